@@ -1,0 +1,92 @@
+// Angles and compass points. Angles are exact hundredths of a degree, so two notations for one
+// plane come out equal, and not just close.
+
+pub type Degrees = Decimal(2)
+
+// A direction, clockwise from north.
+pub type Azimuth = Degrees where 0 <= it < 360
+
+// A tilt, down from the horizontal.
+pub type Dip = Degrees where 0 <= it <= 90
+
+// A change of direction, which is clockwise if it's positive.
+pub type Turn = Degrees where -180 <= it <= 180, "Enter from -180 to 180."
+
+pub table Compass | letters: Str | azimuth: Azimuth {
+  north           | "N"          | 0
+  north_east      | "NE"         | 45
+  east            | "E"          | 90
+  south_east      | "SE"         | 135
+  south           | "S"          | 180
+  south_west      | "SW"         | 225
+  west            | "W"          | 270
+  north_west      | "NW"         | 315
+}
+
+pub fn turned(from: Azimuth, turn: Turn) -> Azimuth {
+  claim result.units == (from.units + turn.units).floor_mod(36_000)
+
+  sum: Degrees = from + turn
+  if sum < 0 { sum + 360 } else if sum >= 360 { sum - 360 } else { sum }
+}
+
+pub fn opposite(direction: Azimuth) -> Azimuth { turned(direction, 180) }
+
+// The angle between two directions, the short way round.
+pub fn gap(a: Azimuth, b: Azimuth) -> Degrees {
+  claim 0 <= result <= 180
+  claim turned(a, result) == b or turned(b, result) == a
+
+  difference: Degrees = if a < b { b - a } else { a - b }
+  if difference > 180 { 360 - difference } else { difference }
+}
+
+// People write compass points loosely, as in "S" for a plane that dips toward 135°. But a point
+// that is almost at right angles to a direction says nothing about it.
+pub fn Compass.points_to(self, direction: Azimuth) -> Bool { gap(@azimuth, direction) < 67.5 }
+
+pub fn nearest_point(direction: Azimuth) -> Compass {
+  claim gap(result.azimuth, direction) <= 22.5
+
+  match (direction.units + 2250) / 4500 {
+    1 => :north_east
+    2 => :east
+    3 => :south_east
+    4 => :south
+    5 => :south_west
+    6 => :west
+    7 => :north_west
+    else => :north
+  }
+}
+
+pub fn as_float(angle: Degrees) -> F64 { F64(angle.units) / 100.0 }
+
+// Rounds a computed angle to a tenth of a degree, which is finer than a compass can be read.
+pub fn to_tenth(degrees: F64) -> Degrees {
+  Degrees.units(10 * (degrees * 10.0).round().to_int_clamped(-7200, 7200))
+}
+
+// The direction for any number of degrees from -720 to 720, to the nearest tenth.
+pub fn azimuth_near(degrees: F64) -> Azimuth {
+  Degrees.units(to_tenth(degrees).units.floor_mod(36_000))
+}
+
+// Writes an angle with at least `digits` before the point, and with no zeros at the end.
+pub fn angle_text(angle: Degrees, digits: Size = 1) -> Text {
+  (whole, hundredths) = (angle.units.abs() / 100, angle.units.abs() % 100)
+  start = "{if angle < 0 { "-" } else { "" }}{whole.zero_pad(digits)}"
+  if hundredths == 0 { return start }
+  if hundredths % 10 == 0 {
+    "{start}.{hundredths / 10}"
+  } else {
+    "{start}.{hundredths.zero_pad(2)}"
+  }
+}
+
+pub fn azimuth_text(direction: Azimuth) -> Text { angle_text(direction, digits: 3) }
+
+expect turned(358, 3.4) == 1.4 and turned(2, -3) == 359
+expect gap(350, 10) == 20 and gap(10, 190) == 180
+expect azimuth_near(359.96) == 0 and azimuth_near(-90.04) == 270
+expect azimuth_text(5) == "005" and angle_text(-0.5) == "-0.5" and angle_text(7.05) == "7.05"
