@@ -12,15 +12,23 @@ pub type Dip = Degrees where 0 <= it <= 90
 // A change of direction, which is clockwise if it's positive.
 pub type Turn = Degrees where -180 <= it <= 180, "Enter from -180 to 180."
 
-pub table Compass | letters: Str | azimuth: Azimuth {
-  north           | "N"          | 0
-  north_east      | "NE"         | 45
-  east            | "E"          | 90
-  south_east      | "SE"         | 135
-  south           | "S"          | 180
-  south_west      | "SW"         | 225
-  west            | "W"          | 270
-  north_west      | "NW"         | 315
+pub table Compass  | letters: Str | azimuth: Azimuth {
+  north            | "N"          | 0
+  north_north_east | "NNE"        | 22.5
+  north_east       | "NE"         | 45
+  east_north_east  | "ENE"        | 67.5
+  east             | "E"          | 90
+  east_south_east  | "ESE"        | 112.5
+  south_east       | "SE"         | 135
+  south_south_east | "SSE"        | 157.5
+  south            | "S"          | 180
+  south_south_west | "SSW"        | 202.5
+  south_west       | "SW"         | 225
+  west_south_west  | "WSW"        | 247.5
+  west             | "W"          | 270
+  west_north_west  | "WNW"        | 292.5
+  north_west       | "NW"         | 315
+  north_north_west | "NNW"        | 337.5
 }
 
 pub fn turned(from: Azimuth, turn: Turn) -> Azimuth {
@@ -45,6 +53,7 @@ pub fn gap(a: Azimuth, b: Azimuth) -> Degrees {
 // that is almost at right angles to a direction says nothing about it.
 pub fn Compass.points_to(self, direction: Azimuth) -> Bool { gap(@azimuth, direction) < 67.5 }
 
+// The nearest of the eight main points.
 pub fn nearest_point(direction: Azimuth) -> Compass {
   claim gap(result.azimuth, direction) <= 22.5
 
