@@ -1,0 +1,98 @@
+// A crew's notebook, and what becomes of each of its lines.
+import json { Json }
+import ./angles { Azimuth, Compass, Dip, Turn, nearest_point }
+import ./notation { Convention, Doubt, Meaning, interpret }
+import ./plane { Plane }
+import ./shorthand { LetterO, Problem, Style, Unit, note_part, read_line, reading_part }
+
+// `convention` is none until someone declares or confirms it. `declination` is how far east of true
+// north the compass pointed.
+pub data Notebook {
+  key id: Int,
+  name: Text,
+  text: Text = "",
+  convention: Convention? = none,
+  unit: Unit = :degrees,
+  letter_o: LetterO = :unknown,
+  declination: Turn = 0,
+}
+
+pub Notebook is Json
+
+// One way to settle a held reading. `side` is by the notebook's north, and `plane` by true north.
+pub data Choice { side: Compass, plane: Plane }
+
+pub type Outcome = accepted(Plane) | held(Doubt, Choice, Choice) | unreadable(Problem) | waiting
+
+// A line that isn't blank or just a note. Lines count from 1.
+pub data Entry { notebook_id: Int, line: Int, written: Text, note: Text, outcome: Outcome }
+
+pub fn Entry.id(self) -> Text { "{@notebook_id}:{@line}" }
+
+pub fn Entry.plane(self) -> Plane? {
+  if @outcome is :accepted(plane) { plane } else { none }
+}
+
+pub fn Notebook.entries(self) -> List<Entry> {
+  // No line is skipped, and nothing is read until the convention is settled.
+  claim result.size == @text.lines().count(line => not reading_part(line).is_empty())
+  claim if @convention is none { result.all(entry => entry.outcome is :waiting) }
+
+  var entries = List<Entry>()
+  for index, line in @text.lines() {
+    written = reading_part(line)
+    if written.is_empty() { continue }
+    outcome = @outcome_of(line)
+    entries.push(Entry {
+      notebook_id: @id,
+      line: index + 1,
+      written,
+      note: note_part(line),
+      outcome,
+    })
+  }
+
+  entries
+}
+
+fn Notebook.outcome_of(self, line: Str) -> Outcome {
+  convention = @convention else return :waiting
+  style = Style { convention, unit: @unit, letter_o: @letter_o }
+  reading = read_line(line, style) catch problem { return :unreadable(problem) }
+  by_true_north(interpret(reading, convention), reading.dip, @declination)
+}
+
+// North is corrected last, since a crew's letters refer to the north that their compass showed.
+fn by_true_north(meaning: Meaning, dip: Dip, declination: Turn) -> Outcome {
+  claim (result is :held(_, _, _)) == (meaning is :two(_, _, _))
+  claim if meaning is :one(plane) { result == :accepted(plane.corrected(declination)) }
+
+  match meaning {
+    :one(plane) => :accepted(plane.corrected(declination))
+    :two(doubt, first, second) =>
+      :held(doubt, choice(first, dip, declination), choice(second, dip, declination))
+  }
+}
+
+fn choice(direction: Azimuth, dip: Dip, declination: Turn) -> Choice {
+  Choice { side: nearest_point(direction), plane: Plane(direction, dip).corrected(declination) }
+}
+
+// Records a reviewer's decision in the entry's line.
+pub fn Notebook.decide(edit self, entry: Entry, side: Compass) {
+  @rewrite(entry, line => shorthand.with_decision(line, side))
+}
+
+// Turns the entry's line into a note, so that it's kept but no longer read.
+pub fn Notebook.leave_out(edit self, entry: Entry) {
+  @rewrite(entry, line => "# left out: {line.trim()}")
+}
+
+// Does nothing if the line has changed since the entry was made from it.
+fn Notebook.rewrite(edit self, entry: Entry, change: fn(Str) -> Text) {
+  var lines: List<Text> = @text.split('\n').list().map(line => Text(line))
+  line = lines.get(entry.line - 1) else return
+  if reading_part(line) != entry.written { return }
+  lines[entry.line - 1] = change(line)
+  @text = lines.join("\n")
+}

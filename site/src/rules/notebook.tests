@@ -1,0 +1,70 @@
+fn crew(text: Str) -> Notebook {
+  Notebook { id: 1, name: "Crew", text, convention: :lettered, declination: 3 }
+}
+
+test "each line is accepted, held or unreadable, and keeps its number" {
+  entries = crew("# Face 12\nN45E 60SE # wet\r\n\nN45E 60\nN45E 95SE").entries()
+  expect entries.map(entry => entry.line) == [2, 4, 5]
+  expect entries[0].written == "N45E 60SE" and entries[0].note == "wet"
+  expect entries[0].outcome == :accepted(Plane(138, 60))
+  expect entries[1].outcome == :held(
+    :no_side,
+    Choice { side: :south_east, plane: Plane(138, 60) },
+    Choice { side: :north_west, plane: Plane(318, 60) },
+  )
+  expect entries[2].outcome == :unreadable(:dip_too_steep)
+}
+
+test "nothing is read before the convention is settled" {
+  expect Notebook { id: 1, name: "Crew", text: "135/60" }.entries().map(entry => entry.outcome)
+    == [:waiting]
+}
+
+test "letters are judged by the compass's north, and not by true north" {
+  notebook = Notebook { ..crew("000/60E"), declination: 170 }
+  expect notebook.entries()[0].plane() == Plane(260, 60)
+}
+
+test "a decision settles one line, and not its twin" {
+  var notebook = crew("N45E 60\nN45E 60 # twin\n")
+  notebook.decide(notebook.entries()[1], :north_west)
+  expect notebook.text == "N45E 60\nN45E 60 [dips NW] # twin\n"
+  expect notebook.entries().map(entry => entry.plane()) == [none, Plane(318, 60)]
+}
+
+test "a decision about a line that has since changed is dropped" {
+  entry = crew("N45E 60").entries()[0]
+  text = each("N10E 20", "")
+  var notebook = crew(text)
+  notebook.decide(entry, :south_east)
+  notebook.leave_out(entry)
+  expect notebook.text == text
+}
+
+test "a line that's left out stays in the notebook" {
+  var notebook = crew("N45E 60\nN10E 20E")
+  notebook.leave_out(notebook.entries()[0])
+  expect notebook.text == "# left out: N45E 60\nN10E 20E"
+  expect notebook.entries().size == 1
+}
+
+test "a held reading becomes the plane that was offered" (
+  bearing: Azimuth,
+  dip: Dip,
+  letters: Compass?,
+  convention: Convention,
+  declination: Turn,
+) {
+  numbers = if convention == :dip_direction { "{dip}/{bearing}" } else { "{bearing}/{dip}" }
+  var notebook = Notebook {
+    ..crew("{numbers} {letters?.letters else ""}"),
+    convention,
+    declination,
+  }
+
+  entry = notebook.entries()[0]
+  :held(_, first, second) = entry.outcome else return
+  chosen = each(first, second)
+  notebook.decide(entry, chosen.side)
+  expect notebook.entries()[0].plane() == chosen.plane
+}
