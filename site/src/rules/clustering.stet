@@ -1,0 +1,107 @@
+// Finds where poles crowd together. Nothing here is random, and the order of the readings doesn't
+// matter, so the same planes always give the same families.
+import ./plane { Plane }
+import ./sphere { Vector, closeness, pole_of, resultant }
+
+pub type Cone = Int where 5 <= it <= 40
+pub type FamilySize = Int where 2 <= it <= 30
+
+// A family has at least `least_size` poles, each within `cone` degrees of their average.
+pub data Settings { cone: Cone = 20, least_size: FamilySize = 5 }
+
+// Each search below settles in a few rounds. This only stops one that rounding keeps astir.
+const most_rounds = 200
+
+// A survey with more poles than this has a crowd's pole among any even sample of this many.
+const most_seeds = 1000
+
+// The cosine of the cone, which is how close a pole has to be.
+fn Settings.reach(self) -> F64 { F64(@cone).to_radians().cos() }
+
+// The average poles of the families, from the largest family to the smallest.
+pub fn find_centers(planes: [Plane], settings: Settings) -> List<Vector> {
+  poles = planes.sorted_by(plane => (plane.direction, plane.dip)).map(pole_of)
+  settle(find_peaks(poles, settings), poles, settings)
+}
+
+// The position of the center that's nearest to a pole, if any is within the cone.
+pub fn nearest_center(pole: Vector, centers: [Vector], settings: Settings) -> Size? {
+  claim if result is some(position) { position < centers.size }
+
+  var nearest: Size? = none, best = settings.reach()
+  for position, center in centers {
+    if closeness(pole, center) > best { (nearest, best) = (position, closeness(pole, center)) }
+  }
+
+  nearest
+}
+
+// Climbs to a peak from each pole in turn, starting with the most crowded. The fringe of a family
+// climbs to that family's own peak, so it doesn't become a second family.
+fn find_peaks(poles: [Vector], settings: Settings) -> List<Vector> {
+  reach = settings.reach()
+  var peaks = List<Vector>()
+  for seed in seeds(poles, reach) {
+    if peaks.any(other => closeness(seed, other) > reach) { continue }
+    peak = climb(seed, poles, reach)
+    is_new = peaks.all(other => closeness(peak, other) <= reach)
+    if is_new and crowd(peak, poles, reach) >= settings.least_size { peaks.push(peak) }
+  }
+
+  peaks
+}
+
+fn seeds(poles: [Vector], reach: F64) -> List<Vector> {
+  var ranked = List<(Int, Vector)>()
+  for at in 0..poles.size by poles.size / most_seeds + 1 {
+    ranked.push((crowd(poles[at], poles, reach), poles[at]))
+  }
+
+  ranked.sorted_by(seed => -seed.0).map(seed => seed.1)
+}
+
+fn crowd(center: Vector, poles: [Vector], reach: F64) -> Int {
+  poles.count(pole => closeness(pole, center) > reach)
+}
+
+// Moves a cone to the average of the poles inside it, until it stays put. This is "mean shift".
+fn climb(start: Vector, poles: [Vector], reach: F64) -> Vector {
+  var center = start
+  for _ in 0..most_rounds {
+    next = average(poles.filter(pole => closeness(pole, center) > reach), center)
+    if next == center { break }
+    center = next
+  }
+
+  center
+}
+
+fn average(poles: [Vector], near: Vector) -> Vector { resultant(poles, near).normalize() else near }
+
+// Cones may overlap. So give each pole to its nearest center, and move each center to the average
+// of its own poles, until nothing changes. A center that's left with too few is dropped.
+fn settle(take centers: List<Vector>, poles: [Vector], settings: Settings) -> List<Vector> {
+  var rounds = 0
+  loop {
+    groups = gather(centers, poles, settings)
+    order = List.filled_by(centers.size, at => at).sorted_by(at => -groups[at].size)
+    if order.last() is some(smallest) and groups[smallest].size < settings.least_size {
+      _ = centers.remove(smallest)
+      continue
+    }
+
+    moved = List.filled_by(centers.size, at => average(groups[at], centers[at]))
+    if moved == centers or rounds == most_rounds { return order.map(at => centers[at]) }
+    centers = moved
+    rounds += 1
+  }
+}
+
+fn gather(centers: [Vector], poles: [Vector], settings: Settings) -> List<List<Vector>> {
+  var groups = List.filled(centers.size, List<Vector>())
+  for pole in poles {
+    if nearest_center(pole, centers, settings) is some(at) { groups[at].push(pole) }
+  }
+
+  groups
+}

@@ -1,0 +1,123 @@
+import random
+import vectors
+import ./angles { Azimuth, Degrees, Dip, opposite, turned }
+import ./notebook { Notebook }
+
+fn entries_of(planes: [Plane]) -> List<Entry> {
+  text = planes.map(plane => plane.label()).join("\n")
+  Notebook { id: 1, name: "", text, convention: :direction_dip }.entries()
+}
+
+fn grouped(lines: Str, cone: clustering.Cone = 20) -> Grouping {
+  notebook = Notebook {
+    id: 1,
+    name: "",
+    text: lines.replace(" ", "\n"),
+    convention: :direction_dip,
+  }
+
+  group(notebook.entries(), Settings { cone, least_size: 3 })
+}
+
+test "two crowds, a stray, a held reading and a mistake" {
+  grouping = grouped("270/20 100/50 100/60 010/80 100/70 270/30 100/60W 270/40 100/60 100/99")
+  expect grouping.families.map(family => family.members) == [[1, 2, 4, 8], [0, 5, 7]]
+  expect grouping.families.map(family => family.summary.average) == [Plane(100, 60), Plane(270, 30)]
+  expect grouping.unassigned == [3]
+
+  // The angles from the average are 10, 0, 10 and 0, and K is 3 / (4 - 2 - 2 cos 10°).
+  expect grouping.families[0].summary.scatter.is_near(7.0711, 0.0001)
+  expect (grouping.families[0].summary.fisher_k else 0.0).is_near(98.73, 0.01)
+}
+
+test "an average across north points north" {
+  expect grouped("355/60 000/60 005/60").families[0].summary.average.direction == 0
+}
+
+test "nearly flat planes are close, whichever way they dip" {
+  expect grouped("000/04 090/04 180/04 270/04").families.map(family => family.summary.average)
+    == [Plane(0, 0)]
+}
+
+test "identical readings have no scatter and no K" {
+  summary = grouped("100/60 100/60 100/60").families[0].summary
+  expect summary.scatter < 1e-9 and summary.fisher_k is none
+}
+
+test "no readings, or too few, make no family" {
+  expect grouped("") == Grouping { families: [], unassigned: [] }
+  expect grouped("100/60 100/61") == Grouping { families: [], unassigned: [0, 1] }
+}
+
+test "a narrower cone splits neighbors" {
+  lines = "100/49 100/50 100/51 100/64 100/65 100/66"
+  expect grouped(lines).families.size == 1 and grouped(lines, cone: 8).families.size == 2
+}
+
+test "steep planes that lean opposite ways share an upright family, in every direction" {
+  direction = Azimuth(Degrees.units(100 * each(0..360)))
+  back = opposite(direction)
+  planes = [Plane(direction, 88), Plane(back, 88), Plane(direction, 84), Plane(back, 84)]
+  grouping = group(entries_of(planes), Settings { least_size: 3 })
+  expect grouping.families.map(family => family.members) == [[0, 1, 2, 3]]
+  expect grouping.families[0].summary.average == Plane(direction, 90)
+  expect grouping.families[0].summary.scatter.is_near(20.0.sqrt(), 1e-6)
+}
+
+test "gentler planes that lean opposite ways don't" {
+  expect grouped("090/60 090/61 090/62 270/60 270/61 270/62").families.size == 2
+}
+
+// A few loose crowds, which may overlap.
+fn survey_from(seed: u64) -> List<Plane> {
+  var rng = random.new(seed)
+  var planes = List<Plane>()
+  for _ in 0..1 + rng.below(5) {
+    center =
+      pole_of(Plane(Azimuth(Degrees.units(rng.below(36_000))), Dip(Degrees.units(rng.below(9001)))))
+    for _ in 0..rng.below(25) {
+      shake = vectors.vec3(rng.float() - 0.5, rng.float() - 0.5, rng.float() - 0.5)
+      planes.push(plane_of(center + shake * 0.6))
+    }
+  }
+
+  planes
+}
+
+test "families keep their promises" (seed: u64, settings: Settings) {
+  planes = survey_from(seed)
+  grouping = group(entries_of(planes), settings)
+  averages = grouping.families.map(family => pole_of(family.summary.average))
+
+  // Averages are rounded to a tenth of a degree.
+  slack = 0.08
+  for at, family in grouping.families {
+    poles = family.members.map(member => pole_of(planes[member]))
+    expect poles.size >= settings.least_size
+    expect at == 0 or poles.size <= grouping.families[at - 1].members.size
+    expect angle_between(resultant(poles, averages[at]), averages[at]) <= slack
+    for pole in poles {
+      own = angle_between(pole, averages[at])
+      expect own <= F64(settings.cone) + slack
+      expect averages.all(other => angle_between(pole, other) >= own - 2.0 * slack)
+    }
+  }
+
+  for stray in grouping.unassigned {
+    expect averages.all(
+      other => angle_between(pole_of(planes[stray]), other) >= F64(settings.cone) - slack
+    )
+  }
+}
+
+test "the order of the readings doesn't matter" (seed: u64, settings: Settings) {
+  planes = survey_from(seed)
+  forward = group(entries_of(planes), settings).families
+  backward = group(entries_of(planes.reversed()), settings).families
+  expect forward.map(family => (family.summary.average, family.members)) == backward.map(
+    family => (
+      family.summary.average,
+      family.members.map(at => Size(planes.size - 1 - at)).reversed(),
+    )
+  )
+}
