@@ -1,0 +1,33 @@
+test "the angle to the axis, worked out by hand" {
+  expect meet(Plane(20, 90), 20).angle.is_near(90.0, 1e-9)
+  expect meet(Plane(20, 35), 20).angle.is_near(35.0, 1e-9)
+  expect meet(Plane(110, 70), 20).angle.is_near(0.0, 1e-9)
+
+  // Its sine is sin 45° × cos 45°, which is a half.
+  expect meet(Plane(35, 45), 350).angle.is_near(30.0, 1e-9)
+  expect meet(Plane(35, 45), 5).strike_angle == some(60)
+}
+
+test "a flat plane has no strike, and never meets the axis" (heading: Azimuth) {
+  meeting = meet(Plane(0, 0), heading)
+  expect meeting.strike_angle is none and meeting.angle.is_near(0.0, 1e-9)
+}
+
+fn rating(direction: Azimuth, dip: Dip) -> Rating { meet(Plane(direction, dip), 0).rating }
+
+test "each cell of Bieniawski's table, for a drive to the north" {
+  expect rating(0, 60) == :very_favorable and rating(0, 30) == :favorable
+  expect rating(180, 60) == :fair and rating(180, 30) == :unfavorable
+  expect rating(90, 60) == :very_unfavorable and rating(270, 30) == :fair
+  expect rating(each(0, 90, 180), 10) == :fair
+}
+
+test "the table's borders" {
+  expect rating(0, 19.9) == :fair and rating(0, 20) == :favorable
+  expect rating(0, 44.9) == :favorable and rating(0, 45) == :very_favorable
+  expect rating(45, 60) == :very_favorable and rating(45.1, 60) == :very_unfavorable
+}
+
+test "an upright plane is rated the same from both portals" {
+  expect meet(Plane(0, 90), each(0, 180)).rating == :fair
+}
