@@ -1,0 +1,44 @@
+// Everything that a person has entered. All else on the page is worked out from this.
+import json { Json }
+import ./angles { Azimuth }
+import ./clustering { Settings }
+import ./notebook { Entry, Notebook }
+
+pub data Survey {
+  notebooks: List<Notebook> = [],
+  heading: Azimuth = 0,
+  settings: Settings = Settings {},
+  next_id: Int = 1,
+}
+
+pub Survey is Json
+
+// A survey with one blank notebook, ready to paste into.
+pub fn blank_survey() -> Survey {
+  var survey = Survey {}
+  _ = survey.add_notebook()
+  survey
+}
+
+// Returns the new notebook's id.
+pub fn Survey.add_notebook(edit self, name: Str? = none, text: Str = "") -> Int {
+  id = @next_id
+  @notebooks.push(Notebook { id, name: name else "Notebook {id}", text })
+  @next_id += 1
+  id
+}
+
+pub fn Survey.remove_notebook(edit self, id: Int) {
+  @notebooks.retain(notebook => notebook.id != id)
+}
+
+pub fn entries_in(notebooks: [Notebook]) -> List<Entry> {
+  notebooks.flat_map(notebook => notebook.entries())
+}
+
+test "a removed notebook's id isn't used again" {
+  var survey = blank_survey()
+  survey.remove_notebook(survey.add_notebook())
+  _ = survey.add_notebook()
+  expect survey.notebooks.map(notebook => notebook.name) == ["Notebook 1", "Notebook 3"]
+}
