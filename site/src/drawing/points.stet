@@ -1,0 +1,9 @@
+// Points in an SVG drawing, where y runs down the screen.
+import vectors { Vec2 }
+
+pub type Point = Vec2<F64>
+
+// The `points` of a polyline or a polygon.
+pub fn points_text(points: [Point]) -> Text {
+  points.map(point => "{point.x.to_fixed(1)},{point.y.to_fixed(1)}").join(" ")
+}

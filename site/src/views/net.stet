@@ -1,0 +1,96 @@
+// The circular plot, with a dot for each reading's pole.
+import ../drawing/points { points_text }
+import ../drawing/projection { cone_outlines, great_circle, pole_point, radius, toward }
+import ../rules/angles { as_float }
+import ../rules/families { Family, family_name }
+import ../rules/notebook { Entry }
+import ../state
+import ./colors { color_of }
+
+const grid: List<Text> = projection.grid_lines().map(line => points_text(line))
+
+pub view Net() {
+  <svg
+    class="net"
+    viewBox="-250 -250 500 500"
+    role="group"
+    aria-label="Plot of the readings' poles"
+  >
+    <circle class="paper" r={radius}/>
+    for i, line in grid key i { <polyline class="grid" points={line}/> }
+    for family in state.grouping.families { <Backdrop family={family}/> }
+    <Rim/>
+    <Tunnel/>
+    <g class="unassigned">
+      <Poles positions={state.grouping.unassigned}/>
+    </g>
+    for family in state.grouping.families {
+      <g class="family color-{color_of(family.number)}" data-family={family.number}>
+        <Poles positions={family.members}/>
+      </g>
+    }
+    for family in state.grouping.families { <Average family={family}/> }
+  </svg>
+}
+
+view Rim() {
+  <circle class="rim" r={radius}/>
+  for bearing in 0..360 by 10 {
+    (inner, outer) = (toward(F64(bearing), radius), toward(F64(bearing), radius + 5.0))
+    <line class="tick" x1={inner.x} y1={inner.y} x2={outer.x} y2={outer.y}/>
+  }
+  for bearing in 0..360 by 30 {
+    at = toward(F64(bearing), radius + 19.0)
+    <text class="bearing" class.cardinal={bearing % 90 == 0} x={at.x} y={at.y}>
+      {rim_label(bearing)}
+    </text>
+  }
+}
+
+table rim_label(bearing: Int) -> Text {
+  0    => "N"
+  90   => "E"
+  180  => "S"
+  270  => "W"
+  else => bearing.zero_pad(3)
+}
+
+view Tunnel() {
+  <g class="tunnel" transform="rotate({as_float(state.heading)})">
+    <rect x="-7" y={-radius} width="14" height={2.0 * radius}/>
+    <line y1={radius} y2={-radius}/>
+  </g>
+}
+
+// A family's cone, and the curve of its average plane.
+view Backdrop(family: Family) {
+  <g class="family color-{color_of(family.number)}" data-family={family.number}>
+    for i, outline in cone_outlines(family.summary.average, state.settings.cone) key i {
+      <polygon class="cone" points={points_text(outline)}/>
+    }
+    <polyline class="great-circle" points={points_text(great_circle(family.summary.average))}/>
+  </g>
+}
+
+view Poles(positions: [Size]) {
+  for position in positions {
+    entry = state.entries.get(position) else continue
+    at = pole_point(entry.plane() else continue)
+    <circle class="pole" cx={at.x.round_to(1)} cy={at.y.round_to(1)} r="3.6"/>
+  }
+}
+
+view Average(family: Family) {
+  at = pole_point(family.summary.average)
+
+  <g
+    class="family average color-{color_of(family.number)}"
+    data-family={family.number}
+    transform="translate({at.x.round_to(1)} {at.y.round_to(1)})"
+  >
+    <path d="M-6 0H6M0 -6V6"/>
+    <text x={if at.x > 150.0 { -26 } else { 26 }} y={if at.y < -150.0 { 22 } else { -22 }}>
+      {family_name(family.number)}
+    </text>
+  </g>
+}

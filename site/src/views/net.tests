@@ -1,0 +1,24 @@
+import test_tabs { css }
+import ../helpers { open_with, two_families }
+
+with test_tabs
+
+test "each reading is a dot in its family's color, where its pole belongs" {
+  tab = open_with(two_families)
+  expect tab.count(css("[data-family='1'] .pole")) == 4
+  expect tab.count(css("[data-family='2'] .pole")) == 3
+
+  // The pole of 270/20 is 200 × √2 × sin 10° to the east.
+  expect tab.attribute(css(".unassigned .pole"), "cx") == "49.1"
+  expect tab.attribute(css(".unassigned .pole"), "cy") == "0"
+
+  // The pole of 100/60 is 141.4 from the middle, toward 280°.
+  expect tab.attribute(css(".average[data-family='1']"), "transform") == "translate(-139.3 -24.6)"
+  expect tab.attribute(css(".tunnel"), "transform") == "rotate(100)"
+}
+
+test "only the upright family's cone crosses the rim" {
+  tab = open_with(two_families)
+  expect tab.count(css("[data-family='1'] .cone")) == 1
+  expect tab.count(css("[data-family='2'] .cone")) == 2
+}
