@@ -11,7 +11,7 @@
   --held: light-dark(#9a5b00, #f0b24a);
 }
 
-body { background: var(--page); }
+html, body { background: var(--page); }
 
 .color-1 { --family: light-dark(#1668b0, #62aef0); }
 .color-2 { --family: light-dark(#c2491a, #f48a5a); }
@@ -30,4 +30,24 @@ body { background: var(--page); }
   background: var(--card);
 }
 
-.plot { max-width: 40rem; }
+.panel > header { display: flex; flex-wrap: wrap; align-items: center; gap: 0.25rem 0.5rem; margin-bottom: 0.5rem; }
+.panel > header h2 { margin: 0 auto 0 0; font-size: 1.25rem; }
+
+.page { max-width: 86rem; margin: 0 auto; padding: 1rem 1.5rem 3rem; }
+main { display: grid; grid-template-columns: minmax(0, 1fr); gap: 1rem; }
+
+.masthead { display: flex; flex-wrap: wrap; align-items: center; gap: 0.5rem 1rem; margin-bottom: 0.9rem; }
+.masthead hgroup { margin-inline-end: auto; }
+.masthead h1 { font-size: 1.75rem; }
+.masthead p { margin: 0; color: var(--muted-foreground); }
+
+.workbench { display: grid; grid-template-columns: minmax(0, 4fr) minmax(0, 3fr); gap: 1rem; align-items: start; }
+
+@media (max-width: 68rem) {
+  .workbench { grid-template-columns: minmax(0, 1fr); }
+}
+
+@media (max-width: 42rem) {
+  .page { padding: 0.75rem 0.6rem 2rem; }
+  .panel { padding: 0.9rem 0.8rem; }
+}

@@ -1,6 +1,6 @@
 // What the page tests share.
 import json
-import test_tabs { BrowserTab, open_tab }
+import test_tabs { BrowserTab, css, open_tab }
 import ./rules/clustering
 import ./rules/notebook { Notebook }
 import ./rules/survey { Survey }
@@ -22,3 +22,6 @@ pub fn open_with(text: Str) -> BrowserTab {
   tab.reload()
   tab
 }
+
+// What's shown beside each line of the open notebook.
+pub fn results(tab: BrowserTab) -> List<Text> { tab.texts(css(".results li > :first-child")) }

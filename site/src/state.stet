@@ -2,6 +2,7 @@
 import storage
 import ./example/example { example_survey }
 import ./rules/families { group }
+import ./rules/notebook { Notebook }
 import ./rules/survey { entries_in }
 
 live store = storage.slot("survey", example_survey(), area: :unsent)
@@ -12,3 +13,24 @@ pub live heading = @store.value.heading
 
 pub live entries = entries_in(@notebooks)
 pub live grouping = group(@entries, @settings)
+pub live family_numbers = @grouping.numbers(@entries.size)
+
+// The notebook that's open. If it's gone, the first one takes its place.
+var chosen_id = 1
+
+pub live open_notebook: Notebook? =
+  @notebooks.first_where(it => it.id == @chosen_id) else @notebooks.first()
+
+pub fn choose_notebook(id: Int) { @chosen_id = id }
+
+pub fn change_notebook(id: Int, make_change: pure fn(edit Notebook)) {
+  @store.change(survey => {
+    for edit notebook in survey.notebooks {
+      if notebook.id == id { make_change(edit notebook) }
+    }
+  })
+}
+
+pub fn add_notebook() { @chosen_id = @store.change(survey => survey.add_notebook()) }
+
+pub fn remove_notebook(id: Int) { @store.change(survey => survey.remove_notebook(id)) }

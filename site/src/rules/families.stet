@@ -14,6 +14,16 @@ pub data Grouping { families: List<Family>, unassigned: List<Size> }
 
 pub fn family_name(number: Int) -> Text { "F{number}" }
 
+// The number of each entry's family, for a list of `entry_count` entries.
+pub fn Grouping.numbers(self, entry_count: Size) -> List<Int?> {
+  var numbers = List<Int?>.filled(entry_count, none)
+  for family in @families {
+    for member in family.members { numbers[member] = family.number }
+  }
+
+  numbers
+}
+
 // How many times an entry is listed, in the families and the unassigned list together.
 spec fn times_listed(grouping: Grouping, position: Size) -> Int {
   grouping.families.sum(family => family.members.count(member => member == position))

@@ -33,6 +33,10 @@ pub fn Entry.plane(self) -> Plane? {
   if @outcome is :accepted(plane) { plane } else { none }
 }
 
+pub fn Notebook.title(self) -> Text {
+  if @name.is_blank() { "Notebook {@id}" } else { @name.trim() }
+}
+
 pub fn Notebook.entries(self) -> List<Entry> {
   // No line is skipped, and nothing is read until the convention is settled.
   claim result.size == @text.lines().count(line => not reading_part(line).is_empty())

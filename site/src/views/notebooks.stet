@@ -1,0 +1,53 @@
+// The notebooks, with a tab for each.
+import icons { Icon }
+import widgets/tabs
+import ../rules/notebook { Notebook }
+import ../state
+import ./ledger { Ledger }
+import ./notebook_settings { NotebookSettings }
+
+pub view Notebooks() {
+  <section class="panel" aria-labelledby="notebooks">
+    <header>
+      <h2 id="notebooks">"Notebooks"</h2>
+      <button class="ghost small" on.click={add()}><Icon name={icons.plus}/>"New notebook"</button>
+    </header>
+    if state.open_notebook is some(notebook) {
+      <tabs.Tabs
+        id="notebook"
+        aria-label="Notebooks"
+        items={state.notebooks.map(it => it.id)}
+        selected={notebook.id}
+        on.select={state.choose_notebook(value)}
+      >
+        view label(id) {
+          if state.notebooks.first_where(it => it.id == id) is some(listed) {
+            <TabLabel notebook={listed}/>
+          }
+        }
+      </tabs.Tabs>
+      <tabs.Panel id="notebook">
+        <div class="notebook" key={notebook.id}>
+          <NotebookSettings notebook={notebook}/>
+          <Ledger notebook={notebook}/>
+        </div>
+      </tabs.Panel>
+    } else {
+      <p class="empty">
+        "There are no notebooks. Start a new one, and paste a crew's readings into it."
+      </p>
+    }
+  </section>
+}
+
+fn add() {
+  state.add_notebook()
+  Window.focus("readings")
+}
+
+view TabLabel(notebook: Notebook) {
+  {notebook.title()}
+  if notebook.convention is none {
+    <span class="pending" role="img" aria-label="(needs a convention)"></span>
+  }
+}
