@@ -3,6 +3,7 @@ import storage
 import ./example/example { example_survey }
 import ./rules/families { group }
 import ./rules/notebook { Notebook }
+import ./rules/suggestion { suggest }
 import ./rules/survey { entries_in }
 
 live store = storage.slot("survey", example_survey(), area: :unsent)
@@ -20,6 +21,12 @@ var chosen_id = 1
 
 pub live open_notebook: Notebook? =
   @notebooks.first_where(it => it.id == @chosen_id) else @notebooks.first()
+
+pub live suggestion = if @open_notebook is some(notebook) and notebook.convention is none {
+  suggest(notebook, @grouping.families, @settings)
+} else {
+  none
+}
 
 pub fn choose_notebook(id: Int) { @chosen_id = id }
 

@@ -16,6 +16,7 @@ polyline { fill: none; }
 .great-circle { stroke: var(--family); stroke-width: 1.8; stroke-opacity: 0.8; }
 .pole { fill: var(--family); stroke: var(--paper); stroke-width: 0.8; }
 .unassigned .pole { fill: var(--unassigned); }
+.preview { fill: none; stroke: var(--foreground); stroke-width: 1.2; pointer-events: none; }
 
 .average { pointer-events: none; }
 .average path { stroke: var(--foreground); stroke-width: 1.8; }

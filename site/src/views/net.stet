@@ -29,6 +29,7 @@ pub view Net() {
         <Poles positions={family.members}/>
       </g>
     }
+    <Preview/>
     for family in state.grouping.families { <Average family={family}/> }
   </svg>
 }
@@ -77,6 +78,15 @@ view Poles(positions: [Size]) {
     entry = state.entries.get(position) else continue
     at = pole_point(entry.plane() else continue)
     <circle class="pole" cx={at.x.round_to(1)} cy={at.y.round_to(1)} r="3.6"/>
+  }
+}
+
+// Where the open notebook's poles would fall, if its suggested convention were confirmed.
+view Preview() {
+  suggestion = state.suggestion else return
+
+  for i, plane in suggestion.planes key i {
+    <circle class="preview" cx={pole_point(plane).x} cy={pole_point(plane).y} r="4.2"/>
   }
 }
 

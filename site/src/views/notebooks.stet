@@ -3,6 +3,7 @@ import icons { Icon }
 import widgets/tabs
 import ../rules/notebook { Notebook }
 import ../state
+import ./convention_prompt { ConventionPrompt }
 import ./ledger { Ledger }
 import ./notebook_settings { NotebookSettings }
 
@@ -27,6 +28,7 @@ pub view Notebooks() {
         }
       </tabs.Tabs>
       <tabs.Panel id="notebook">
+        if notebook.convention is none { <ConventionPrompt notebook={notebook}/> }
         <div class="notebook" key={notebook.id}>
           <NotebookSettings notebook={notebook}/>
           <Ledger notebook={notebook}/>

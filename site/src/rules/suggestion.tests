@@ -1,0 +1,36 @@
+import ./families { Summary }
+
+const foliation = Family {
+  number: 1,
+  members: [],
+  summary: Summary { average: Plane(135, 60), scatter: 5.0, fisher_k: none },
+}
+
+fn suggested(text: Str, families: [Family] = []) -> (Convention, Evidence, Int)? {
+  found = try suggest(Notebook { id: 1, name: "", text }, families, Settings {})
+  (found.convention, found.evidence, found.count)
+}
+
+test "bare numbers alone suggest nothing" {
+  expect suggested(each("", "135/60", "135/60\n140/55\n130/62", "045/90\n050/90", "hello")) is none
+}
+
+test "letters across the strike suggest that the sides are written" {
+  expect suggested("N45E 60SE\n050/55SE\n040/62") == (:lettered, :has_sides, 2)
+}
+
+test "an order that's the only one possible is suggested" {
+  expect suggested("60/135\n55/140\n30/080") == (:dip_direction, :reads_most, 3)
+  expect suggested("135/60SE\n140/55SE") == (:direction_dip, :reads_most, 2)
+}
+
+test "the other notebooks' families tell bare numbers apart" {
+  expect suggested("133/60\n140/55", [foliation]) == (:direction_dip, :matches_families, 2)
+  expect suggested("043/60\n050/55", [foliation]) == (:right_hand, :matches_families, 2)
+  expect suggested("223/60\n230/55", [foliation]) == (:left_hand, :matches_families, 2)
+}
+
+test "one match, a tie or a minority is no evidence" {
+  text = each("043/60", "043/60\n050/55\n223/60\n230/55", "043/60\n050/55\n300/10\n300/11\n300/12")
+  expect suggested(text, [foliation]) is none
+}

@@ -1,0 +1,34 @@
+// Asks for a notebook's convention, and offers the likeliest one to confirm.
+import ../rules/notebook { Notebook }
+import ../rules/suggestion { Evidence }
+import ../state
+import ../wording { convention_name }
+
+pub view ConventionPrompt(notebook: Notebook) {
+  live total = state.entries.count(entry => entry.notebook_id == notebook.id)
+
+  <div class="prompt" role="status">
+    if state.suggestion is some(found) {
+      <p>
+        "This looks like " <strong>{convention_name(found.convention)}</strong> ". "
+        "{reason(found.evidence, "{found.count} of {@total}")} The rings on the plot show where they'd fall."
+      </p>
+      <button
+        class="primary"
+        on.click={state.change_notebook(notebook.id, it => it.convention = found.convention)}
+      >
+        "Confirm"
+      </button>
+    } else if @total == 0 {
+      <p>"Paste this crew's readings, and choose the convention that they used."</p>
+    } else {
+      <p>"The readings alone don't show which convention this is. Choose it below."</p>
+    }
+  </div>
+}
+
+table reason(evidence: Evidence, share: Str) -> Text {
+  :has_sides        | _ => "Letters give the side of the strike in {share} readings."
+  :reads_most       | _ => "It fits {share} readings, and no other fits as many."
+  :matches_families | _ => "Read that way, {share} readings join the other notebooks' families."
+}
