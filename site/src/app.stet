@@ -2,6 +2,7 @@
 import widgets/tooltips
 import ./views/net { Net }
 import ./views/notebooks { Notebooks }
+import ./views/review { Review }
 
 view Page() {
   <div class="page">
@@ -15,7 +16,7 @@ view Page() {
     </header>
     <main>
       <div class="workbench">
-        <Notebooks/>
+        <div class="stack"><Notebooks/><Review/></div>
         <section class="panel"><Net/></section>
       </div>
     </main>

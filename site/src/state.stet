@@ -2,7 +2,7 @@
 import storage
 import ./example/example { example_survey }
 import ./rules/families { group }
-import ./rules/notebook { Notebook }
+import ./rules/notebook { Entry, Notebook }
 import ./rules/suggestion { suggest }
 import ./rules/survey { entries_in }
 
@@ -29,6 +29,27 @@ pub live suggestion = if @open_notebook is some(notebook) and notebook.conventio
 }
 
 pub fn choose_notebook(id: Int) { @chosen_id = id }
+
+pub fn notebook_title(id: Int) -> Text {
+  @notebooks.first_where(it => it.id == id)?.title() else ""
+}
+
+// The id of the entry that someone last asked to see in its notebook.
+pub var revealed = ""
+
+// Opens an entry's notebook, with the caret at the end of its line.
+pub action reveal_entry(entry: Entry) {
+  restart if running
+
+  (@chosen_id, @revealed) = (entry.notebook_id, entry.id())
+  await next_draw()
+  lines = (@open_notebook else return).text.lines()
+  Window.focus("readings")
+  Window.place_caret("readings", lines[..min(entry.line, lines.size)].join("\n"))
+  Window.scroll_into_view("line-{entry.line}")
+  await sleep(3s)
+  @revealed = ""
+}
 
 pub fn change_notebook(id: Int, make_change: pure fn(edit Notebook)) {
   @store.change(survey => {

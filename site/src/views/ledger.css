@@ -38,13 +38,25 @@
 
 .results li {
   position: absolute;
-  inset: calc(var(--top) + (var(--line) - 1) * var(--line-height)) 0.4rem auto 0.6rem;
+  inset: calc(var(--top) + (var(--line) - 1) * var(--line-height)) 0 auto;
   display: flex;
   align-items: center;
   justify-content: space-between;
   height: var(--line-height);
   margin: 0;
+  padding: 0 0.4rem 0 0.6rem;
   white-space: nowrap;
+  scroll-margin: 3rem;
+}
+
+/* The highlight reaches back across the text, to the start of the line. */
+.revealed::before {
+  content: "";
+  position: absolute;
+  inset: 0 0 0 auto;
+  width: 100cqw;
+  background: color-mix(in oklab, var(--held) 22%, transparent);
+  pointer-events: none;
 }
 
 .held { color: var(--held); }

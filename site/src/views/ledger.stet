@@ -48,7 +48,12 @@ pub view Ledger(notebook: Notebook) {
 const placeholder = "Paste readings here,\none on each line:\n\n135/60\n140/58 # a note"
 
 view Result(entry: Entry, family: Int?) {
-  <li style.--line={entry.line} value={entry.line}>
+  <li
+    id="line-{entry.line}"
+    class.revealed={state.revealed == entry.id()}
+    style.--line={entry.line}
+    value={entry.line}
+  >
     match entry.outcome {
       :accepted(plane) => {
         <span>{plane.label()}</span> <FamilyTag number={family}/>

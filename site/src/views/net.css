@@ -16,6 +16,7 @@ polyline { fill: none; }
 .great-circle { stroke: var(--family); stroke-width: 1.8; stroke-opacity: 0.8; }
 .pole { fill: var(--family); stroke: var(--paper); stroke-width: 0.8; }
 .unassigned .pole { fill: var(--unassigned); }
+.held path { fill: var(--paper); stroke: var(--held); stroke-width: 1.6; }
 .preview { fill: none; stroke: var(--foreground); stroke-width: 1.2; pointer-events: none; }
 
 .average { pointer-events: none; }

@@ -29,6 +29,7 @@ pub view Net() {
         <Poles positions={family.members}/>
       </g>
     }
+    <Held/>
     <Preview/>
     for family in state.grouping.families { <Average family={family}/> }
   </svg>
@@ -78,6 +79,18 @@ view Poles(positions: [Size]) {
     entry = state.entries.get(position) else continue
     at = pole_point(entry.plane() else continue)
     <circle class="pole" cx={at.x.round_to(1)} cy={at.y.round_to(1)} r="3.6"/>
+  }
+}
+
+// A held reading is marked at both of the places where it might belong.
+view Held() {
+  for entry in state.entries if entry.outcome is :held(_, _, _) key entry.id() {
+    :held(_, first, second) = entry.outcome else continue
+    for i, at in [pole_point(first.plane), pole_point(second.plane)] key i {
+      <g class="held" transform="translate({at.x.round_to(1)} {at.y.round_to(1)})">
+        <path d="M0 -6L6 0L0 6L-6 0Z"/>
+      </g>
+    }
   }
 }
 

@@ -1,0 +1,51 @@
+import test_tabs { css, open_tab, wait }
+import ../helpers { open_with, results, two_families }
+
+with test_tabs
+
+test "a held reading stays out of the families until it's settled" {
+  tab = open_with(two_families + "\n280/62E # faint")
+  expect tab.texts(css("#review .about p"))
+    == ["Its numbers point one way, and its letters another.", "Note: faint"]
+  expect tab.count(css("[data-family='1'] .pole")) == 4 and tab.count(css(".net .held")) == 2
+
+  tab.click("Dips E, 100/62: Crew, line 9")
+  expect tab.value("Readings").ends_with("\n280/62E [dips E] # faint")
+  expect tab.count(css("[data-family='1'] .pole")) == 5 and tab.count(css(".net .held")) == 0
+  expect tab.has_text(css("#review"), "Nothing to review.")
+}
+
+test "the other choice gives the other plane" {
+  tab = open_with("280/62E")
+  tab.click("Dips W, 280/62: Crew, line 1")
+  expect results(tab) == ["280/62"]
+}
+
+test "a double click settles only one reading" {
+  tab = open_with("280/62E\n280/63E\n280/64E")
+  tab.double_click("Dips W, 280/62: Crew, line 1")
+  expect results(tab) == ["280/62", "held for review", "held for review"]
+}
+
+test "a mistake is explained, and can be left out" {
+  tab = open_with("100/95\n100/60")
+  expect tab.has_text(css("#review li"), "The dip is past vertical.")
+  tab.click("Leave out Crew, line 1")
+  expect tab.value("Readings") == "# left out: 100/95\n100/60"
+}
+
+test "a line is found in its notebook, ready to be mended" {
+  tab = open_tab("/")
+  tab.click("Consultant, line 8")
+  wait(100ms)
+  expect tab.is_focused("Readings") and tab.texts(css(".revealed")) == ["held for review"]
+  tab.press("backspace")
+  tab.press("backspace")
+  expect tab.texts(css(".revealed > :first-child")) == ["230/42"]
+}
+
+test "a long run of mistakes is cut short, and hides no held reading" {
+  tab = open_with("100/95\n".repeat(20) + "280/62E")
+  expect tab.count(css("#review li")) == 12 and tab.is_visible("And 9 more after these.")
+  expect tab.is_visible("Crew, line 21")
+}
