@@ -36,11 +36,6 @@ html, body { background: var(--page); }
 .page { max-width: 86rem; margin: 0 auto; padding: 1rem 1.5rem 3rem; }
 main { display: grid; grid-template-columns: minmax(0, 1fr); gap: 1rem; }
 
-.masthead { display: flex; flex-wrap: wrap; align-items: center; gap: 0.5rem 1rem; margin-bottom: 0.9rem; }
-.masthead hgroup { margin-inline-end: auto; }
-.masthead h1 { font-size: 1.75rem; }
-.masthead p { margin: 0; color: var(--muted-foreground); }
-
 .workbench { display: grid; grid-template-columns: minmax(0, 4fr) minmax(0, 3fr); gap: 1rem; align-items: start; }
 
 @media (max-width: 68rem) {

@@ -1,25 +1,43 @@
 // Turns geologists' compass readings into fracture families, and shows how each meets the tunnel.
+import widgets/dialog
+import widgets/shortcuts { Command }
+import widgets/toasts
 import widgets/tooltips
+import ./saved
+import ./views/masthead { Masthead }
 import ./views/net { Net }
 import ./views/notebooks { Notebooks }
 import ./views/review { Review }
 
+type Shortcut = undo | redo
+
+const commands = [
+  Command { id: Shortcut.undo, label: "Undo", keys: "mod+z" },
+  Command { id: Shortcut.redo, label: "Redo", keys: "mod+shift+z" },
+]
+
 view Page() {
-  <div class="page">
-    <header class="masthead">
-      <hgroup>
-        <h1>"Fracture Sets"</h1>
-        <p>
-          "Paste compass readings in any notation. See their families, and how each meets the tunnel."
-        </p>
-      </hgroup>
-    </header>
+  var listener = shortcuts.Listener()
+
+  <div
+    class="page"
+    on.keydown={
+      shortcut = @listener.press(event, commands) else return
+      match shortcut {
+        :undo => saved.step_back()
+        :redo => saved.step_forward()
+      }
+    }
+  >
+    <Masthead/>
     <main>
       <div class="workbench">
         <div class="stack"><Notebooks/><Review/></div>
         <section class="panel"><Net/></section>
       </div>
     </main>
+    <dialog.ConfirmDialog/>
+    <toasts.ToastList/>
     <tooltips.Tooltips/>
   </div>
 }

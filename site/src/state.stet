@@ -1,16 +1,13 @@
-// The survey, which is saved in the browser, and everything that follows from it.
-import storage
-import ./example/example { example_survey }
+// Everything that follows from the survey, and the changes that the views make to it.
 import ./rules/families { group }
 import ./rules/notebook { Entry, Notebook }
 import ./rules/suggestion { suggest }
 import ./rules/survey { entries_in }
+import ./saved
 
-live store = storage.slot("survey", example_survey(), area: :unsent)
-
-pub live notebooks = @store.value.notebooks
-pub live settings = @store.value.settings
-pub live heading = @store.value.heading
+pub live notebooks = saved.current.notebooks
+pub live settings = saved.current.settings
+pub live heading = saved.current.heading
 
 pub live entries = entries_in(@notebooks)
 pub live grouping = group(@entries, @settings)
@@ -51,14 +48,16 @@ pub action reveal_entry(entry: Entry) {
   @revealed = ""
 }
 
-pub fn change_notebook(id: Int, make_change: pure fn(edit Notebook)) {
-  @store.change(survey => {
-    for edit notebook in survey.notebooks {
-      if notebook.id == id { make_change(edit notebook) }
-    }
-  })
+pub fn change_notebook(id: Int, make_change: pure fn(edit Notebook), field: Str = "") {
+  saved.change(
+    survey => survey.change_notebook(id, make_change),
+    field: if field.is_empty() { "" } else { "{field} {id}" },
+  )
 }
 
-pub fn add_notebook() { @chosen_id = @store.change(survey => survey.add_notebook()) }
+pub fn add_notebook() {
+  saved.change(survey => survey.add_notebook())
+  @chosen_id = saved.current.next_id - 1
+}
 
-pub fn remove_notebook(id: Int) { @store.change(survey => survey.remove_notebook(id)) }
+pub fn remove_notebook(id: Int) { saved.change(survey => survey.remove_notebook(id)) }

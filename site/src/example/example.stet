@@ -32,3 +32,8 @@ pub fn example_survey() -> Survey {
     next_id: 5,
   }
 }
+
+// Whether a notebook is one of the example's, which mustn't be mistaken for real measurements.
+pub fn is_made_up(notebook: Notebook) -> Bool {
+  [day_shift, night_shift, consultant, loose_pages].any(text => text == notebook.text)
+}

@@ -16,16 +16,20 @@ pub Survey is Json
 // A survey with one blank notebook, ready to paste into.
 pub fn blank_survey() -> Survey {
   var survey = Survey {}
-  _ = survey.add_notebook()
+  survey.add_notebook()
   survey
 }
 
-// Returns the new notebook's id.
-pub fn Survey.add_notebook(edit self, name: Str? = none, text: Str = "") -> Int {
+pub fn Survey.add_notebook(edit self, name: Str? = none, text: Str = "") {
   id = @next_id
   @notebooks.push(Notebook { id, name: name else "Notebook {id}", text })
   @next_id += 1
-  id
+}
+
+pub fn Survey.change_notebook(edit self, id: Int, make_change: fn(edit Notebook)) {
+  for edit notebook in @notebooks {
+    if notebook.id == id { make_change(edit notebook) }
+  }
 }
 
 pub fn Survey.remove_notebook(edit self, id: Int) {
@@ -38,7 +42,8 @@ pub fn entries_in(notebooks: [Notebook]) -> List<Entry> {
 
 test "a removed notebook's id isn't used again" {
   var survey = blank_survey()
-  survey.remove_notebook(survey.add_notebook())
-  _ = survey.add_notebook()
+  survey.add_notebook()
+  survey.remove_notebook(2)
+  survey.add_notebook()
   expect survey.notebooks.map(notebook => notebook.name) == ["Notebook 1", "Notebook 3"]
 }

@@ -20,7 +20,7 @@ pub view Ledger(notebook: Notebook) {
 
     typed = @text
     if typed != notebook.text {
-      state.change_notebook(notebook.id, it => it.text = copy typed)
+      state.change_notebook(notebook.id, it => it.text = copy typed, field: "text")
     }
   }
 

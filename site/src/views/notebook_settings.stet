@@ -1,8 +1,8 @@
 // Where a notebook's name and its crew's habits are declared.
 import icons { Icon }
+import widgets/toasts
 import ../rules/notation { Convention }
 import ../rules/notebook { Notebook }
-import ../rules/shorthand { LetterO }
 import ../state
 import ../wording { convention_hint, convention_name, convention_sample }
 
@@ -17,13 +17,13 @@ pub view NotebookSettings(notebook: Notebook) {
       <input
         aria-label="Notebook's name"
         value={notebook.name}
-        on.input={state.change_notebook(notebook.id, it => it.name = copy value)}
+        on.input={state.change_notebook(notebook.id, it => it.name = copy value, field: "name")}
       />
       <button
         class="ghost icon"
         aria-label="Remove {notebook.title()}"
         data-tip="Remove this notebook"
-        on.click={state.remove_notebook(notebook.id)}
+        on.click={remove(notebook)}
       >
         <Icon name={icons.trash_2}/>
       </button>
@@ -67,6 +67,11 @@ pub view NotebookSettings(notebook: Notebook) {
       </label>
     }
   </div>
+}
+
+fn remove(notebook: Notebook) {
+  toasts.show("Removed “{notebook.title()}”. Undo brings it back.")
+  state.remove_notebook(notebook.id)
 }
 
 view ConventionChoice(notebook: Notebook, convention: Convention) {

@@ -1,0 +1,71 @@
+// The page's title, and the buttons that act on the whole survey.
+import icons { Icon }
+import widgets/dialog
+import ../example/example { example_survey, is_made_up }
+import ../rules/survey { Survey, blank_survey }
+import ../saved
+import ../state
+
+pub view Masthead() {
+  live shows_example = state.notebooks.any(is_made_up)
+
+  <header class="masthead">
+    <hgroup>
+      <h1>"Fracture Sets"</h1>
+      <p>
+        "Paste compass readings in any notation. See their families, and how each meets the tunnel."
+      </p>
+    </hgroup>
+    <div class="buttons">
+      <button
+        class="ghost icon"
+        aria-label="Undo"
+        data-tip="Undo"
+        data-allow-double-press=""
+        disabled={not saved.can_undo}
+        on.click={saved.step_back()}
+      >
+        <Icon name={icons.undo_2}/>
+      </button>
+      <button
+        class="ghost icon"
+        aria-label="Redo"
+        data-tip="Redo"
+        data-allow-double-press=""
+        disabled={not saved.can_redo}
+        on.click={saved.step_forward()}
+      >
+        <Icon name={icons.redo_2}/>
+      </button>
+      if @shows_example {
+        <span class="badge warning">"Example data"</span>
+        <button class="primary" on.click={start_over(blank_survey())}>
+          "Start your own survey"
+        </button>
+      } else {
+        <button class="ghost" on.click={start_over(example_survey())}>"Load the example"</button>
+        <button on.click={start_over(blank_survey())}>"New survey"</button>
+      }
+    </div>
+  </header>
+}
+
+action start_over(fresh: Survey) {
+  skip if running
+
+  has_own_work =
+    state.notebooks.any(notebook => not notebook.text.is_blank() and not is_made_up(notebook))
+  if has_own_work {
+    detail = "Undo can bring them back until you close or reload this page."
+    is_sure = await dialog.confirm(
+      "Replace all the notebooks?",
+      detail: detail,
+      accept: "Replace",
+      is_destructive: true,
+    )
+    if not is_sure { return }
+  }
+
+  saved.change(survey => survey = copy fresh)
+  state.choose_notebook(1)
+}
