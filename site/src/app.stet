@@ -5,8 +5,8 @@ import widgets/toasts
 import widgets/tooltips
 import ./saved
 import ./views/masthead { Masthead }
-import ./views/net { Net }
 import ./views/notebooks { Notebooks }
+import ./views/plot { Plot }
 import ./views/review { Review }
 
 type Shortcut = undo | redo
@@ -33,7 +33,7 @@ view Page() {
     <main>
       <div class="workbench">
         <div class="stack"><Notebooks/><Review/></div>
-        <section class="panel"><Net/></section>
+        <Plot/>
       </div>
     </main>
     <dialog.ConfirmDialog/>

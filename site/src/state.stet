@@ -1,4 +1,5 @@
 // Everything that follows from the survey, and the changes that the views make to it.
+import ./rules/angles { Azimuth }
 import ./rules/families { group }
 import ./rules/notebook { Entry, Notebook }
 import ./rules/suggestion { suggest }
@@ -7,7 +8,10 @@ import ./saved
 
 pub live notebooks = saved.current.notebooks
 pub live settings = saved.current.settings
-pub live heading = saved.current.heading
+
+// While the tunnel is being dragged round the plot, the page shows that heading without saving it.
+pub var dragged_heading: Azimuth? = none
+pub live heading = @dragged_heading else saved.current.heading
 
 pub live entries = entries_in(@notebooks)
 pub live grouping = group(@entries, @settings)
@@ -30,6 +34,8 @@ pub fn choose_notebook(id: Int) { @chosen_id = id }
 pub fn notebook_title(id: Int) -> Text {
   @notebooks.first_where(it => it.id == id)?.title() else ""
 }
+
+pub fn place_of(entry: Entry) -> Text { "{notebook_title(entry.notebook_id)}, line {entry.line}" }
 
 // The id of the entry that someone last asked to see in its notebook.
 pub var revealed = ""
@@ -61,3 +67,11 @@ pub fn add_notebook() {
 }
 
 pub fn remove_notebook(id: Int) { saved.change(survey => survey.remove_notebook(id)) }
+
+pub fn set_heading(direction: Azimuth) { saved.change(survey => survey.heading = direction) }
+
+pub fn drag_heading(direction: Azimuth) { @dragged_heading = direction }
+
+pub fn drop_heading() { set_heading(@dragged_heading.take() else return) }
+
+pub fn cancel_drag() { @dragged_heading = none }

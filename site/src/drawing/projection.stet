@@ -8,6 +8,9 @@ import ./points { Point }
 
 pub const radius = 200.0
 
+// The drawing reaches this far from its middle, which leaves room round the rim.
+pub const extent = 242.0
+
 // Where a line that points down meets the plot. One that points up is put on the rim.
 fn project(line: Vector) -> Point {
   flat = vec2(line.x, -line.y)

@@ -4,7 +4,7 @@
 pub type Degrees = Decimal(2)
 
 // A direction, clockwise from north.
-pub type Azimuth = Degrees where 0 <= it < 360
+pub type Azimuth = Degrees where 0 <= it < 360, "Enter from 0 to 359.99."
 
 // A tilt, down from the horizontal.
 pub type Dip = Degrees where 0 <= it <= 90

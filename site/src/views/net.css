@@ -15,6 +15,8 @@ polyline { fill: none; }
 .cone { fill: var(--family); fill-opacity: 0.13; stroke: var(--family); stroke-opacity: 0.5; }
 .great-circle { stroke: var(--family); stroke-width: 1.8; stroke-opacity: 0.8; }
 .pole { fill: var(--family); stroke: var(--paper); stroke-width: 0.8; }
+.pole, .held { cursor: pointer; }
+.pole:hover { stroke: var(--foreground); stroke-width: 2; }
 .unassigned .pole { fill: var(--unassigned); }
 .held path { fill: var(--paper); stroke: var(--held); stroke-width: 1.6; }
 .preview { fill: none; stroke: var(--foreground); stroke-width: 1.2; pointer-events: none; }

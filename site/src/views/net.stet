@@ -1,9 +1,10 @@
 // The circular plot, with a dot for each reading's pole.
 import ../drawing/points { points_text }
-import ../drawing/projection { cone_outlines, great_circle, pole_point, radius, toward }
+import ../drawing/projection { cone_outlines, extent, great_circle, pole_point, radius, toward }
 import ../rules/angles { as_float }
 import ../rules/families { Family, family_name }
 import ../rules/notebook { Entry }
+import ../rules/plane { Plane }
 import ../state
 import ./colors { color_of }
 
@@ -12,8 +13,8 @@ const grid: List<Text> = projection.grid_lines().map(line => points_text(line))
 pub view Net() {
   <svg
     class="net"
-    viewBox="-250 -250 500 500"
-    role="group"
+    viewBox="{-extent} {-extent} {2.0 * extent} {2.0 * extent}"
+    role="img"
     aria-label="Plot of the readings' poles"
   >
     <circle class="paper" r={radius}/>
@@ -77,17 +78,32 @@ view Backdrop(family: Family) {
 view Poles(positions: [Size]) {
   for position in positions {
     entry = state.entries.get(position) else continue
-    at = pole_point(entry.plane() else continue)
-    <circle class="pole" cx={at.x.round_to(1)} cy={at.y.round_to(1)} r="3.6"/>
+    plane = entry.plane() else continue
+    at = pole_point(plane)
+    <circle
+      class="pole"
+      data-tip={tip(entry, plane)}
+      on.click={state.reveal_entry(entry)}
+      cx={at.x.round_to(1)}
+      cy={at.y.round_to(1)}
+      r="3.6"
+    />
   }
 }
+
+fn tip(entry: Entry, plane: Plane) -> Text { "{plane.label()} · {state.place_of(entry)}" }
 
 // A held reading is marked at both of the places where it might belong.
 view Held() {
   for entry in state.entries if entry.outcome is :held(_, _, _) key entry.id() {
     :held(_, first, second) = entry.outcome else continue
     for i, at in [pole_point(first.plane), pole_point(second.plane)] key i {
-      <g class="held" transform="translate({at.x.round_to(1)} {at.y.round_to(1)})">
+      <g
+        class="held"
+        data-tip="Held: {entry.written} · {state.place_of(entry)}"
+        on.click={Window.scroll_to("review")}
+        transform="translate({at.x.round_to(1)} {at.y.round_to(1)})"
+      >
         <path d="M0 -6L6 0L0 6L-6 0Z"/>
       </g>
     }
@@ -106,14 +122,15 @@ view Preview() {
 view Average(family: Family) {
   at = pole_point(family.summary.average)
 
+  // The name goes just outside the cone, toward the middle of the plot, where it hides no dots.
+  offset = toward(as_float(family.summary.average.direction), 2.4 * F64(state.settings.cone) + 13.0)
+
   <g
     class="family average color-{color_of(family.number)}"
     data-family={family.number}
     transform="translate({at.x.round_to(1)} {at.y.round_to(1)})"
   >
     <path d="M-6 0H6M0 -6V6"/>
-    <text x={if at.x > 150.0 { -26 } else { 26 }} y={if at.y < -150.0 { 22 } else { -22 }}>
-      {family_name(family.number)}
-    </text>
+    <text x={offset.x} y={offset.y}>{family_name(family.number)}</text>
   </g>
 }

@@ -32,7 +32,7 @@ pub view Review() {
 }
 
 view Item(entry: Entry) {
-  live place = "{state.notebook_title(entry.notebook_id)}, line {entry.line}"
+  live place = state.place_of(entry)
 
   <li>
     <div class="about">

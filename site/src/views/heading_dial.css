@@ -1,0 +1,19 @@
+.dial { position: relative; max-width: 36rem; margin: 0 auto; }
+
+.handle {
+  position: absolute;
+  display: grid;
+  place-items: center;
+  width: 2.1rem;
+  height: 2.1rem;
+  translate: -50% -50%;
+  border-radius: 50%;
+  background: var(--primary);
+  color: var(--primary-foreground);
+  font-size: 1.1rem;
+  cursor: grab;
+  touch-action: none;
+  user-select: none;
+}
+
+.handle:active { cursor: grabbing; }

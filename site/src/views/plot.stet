@@ -1,0 +1,60 @@
+// The circular plot's panel, with its key and the settings that shape the families.
+import ../saved
+import ../state
+import ./heading_dial { HeadingDial }
+import ./net { Net }
+
+pub view Plot() {
+  <section class="panel" aria-labelledby="plot">
+    <header>
+      <h2 id="plot">"Plot"</h2>
+      <label class="heading">
+        "Tunnel heading, °"
+        <input inputmode="decimal" value={state.heading} on.change={state.set_heading(value)}/>
+      </label>
+    </header>
+    <HeadingDial><Net/></HeadingDial>
+    <Key/>
+    <div class="sliders">
+      <label>
+        <span>"Family's reach " <strong>"{state.settings.cone}°"</strong></span>
+        <input
+          type="range"
+          aria-label="Family's reach"
+          min="5"
+          max="40"
+          value={state.settings.cone}
+          on.input={saved.change(survey => survey.settings.cone = value, field: "cone")}
+        />
+      </label>
+      <label>
+        <span>"Smallest family " <strong>"{state.settings.least_size} readings"</strong></span>
+        <input
+          type="range"
+          aria-label="Smallest family"
+          min="2"
+          max="30"
+          value={state.settings.least_size}
+          on.input={saved.change(survey => survey.settings.least_size = value, field: "size")}
+        />
+      </label>
+    </div>
+  </section>
+}
+
+view Key() {
+  <ul class="key">
+    <li><Symbol><circle class="color-1" r="4" fill="var(--family)"/></Symbol>"Pole"</li>
+    <li><Symbol><circle r="4" fill="var(--unassigned)"/></Symbol>"Unassigned"</li>
+    <li><Symbol><path d="M0 -5L5 0L0 5L-5 0Z" stroke="var(--held)"/></Symbol>"Held, both ways"</li>
+    <li><Symbol><path d="M-5 0H5M0 -5V5" stroke="currentColor"/></Symbol>"Average pole"</li>
+    <li>
+      <Symbol><path class="color-1" d="M-6 4Q0 -8 6 4" stroke="var(--family)"/></Symbol>
+      "Average plane"
+    </li>
+  </ul>
+}
+
+view Symbol(children: view()) {
+  <svg viewBox="-7 -7 14 14" aria-hidden="true">children()</svg>
+}

@@ -1,0 +1,68 @@
+import test_tabs { BrowserTab, css, wait }
+import ../helpers { open_with, two_families }
+
+with test_tabs
+
+const heading = "Tunnel heading, °"
+
+// Takes hold of the tunnel's arrow, and pulls it to the plot's south-west.
+fn pull_tunnel(tab: BrowserTab) {
+  tab.hover(css(".handle"))
+  tab.pointer_down()
+  tab.point_at(css(".net"), -150.0, 150.0)
+}
+
+test "dragging the tunnel turns it, as one step to undo" {
+  tab = open_with(two_families)
+  pull_tunnel(tab)
+  expect tab.value(heading) == "225.00" and tab.is_disabled("Undo")
+  tab.pointer_up()
+  tab.point_at(css(".net"), 10.0, 10.0)
+  expect tab.attribute(css(".tunnel"), "transform") == "rotate(225)"
+  tab.click("Undo")
+  expect tab.value(heading) == "100.00" and tab.is_disabled("Undo")
+}
+
+test "Escape gives up a drag" {
+  tab = open_with(two_families)
+  pull_tunnel(tab)
+  tab.press("escape")
+  tab.point_at(css(".net"), 10.0, 10.0)
+  tab.pointer_up()
+  expect tab.value(heading) == "100.00" and tab.is_disabled("Undo")
+}
+
+test "so does a touch that's interrupted" {
+  tab = open_with(two_families)
+  tab.finger_down(css(".handle"), 18.0, 18.0)
+  tab.finger_move(css(".net"), -150.0, 150.0)
+  expect tab.value(heading) == "225.00"
+  tab.cancel_touch()
+  expect tab.value(heading) == "100.00"
+}
+
+test "a heading is typed, and one past a full circle isn't used" {
+  tab = open_with(two_families)
+  tab.type(heading, "12.5")
+  tab.press("enter")
+  tab.type(heading, "400")
+  tab.press("enter")
+  expect tab.attribute(css(".tunnel"), "transform") == "rotate(12.5)"
+}
+
+test "the sliders regroup the readings" {
+  tab = open_with(two_families)
+  tab.type("Smallest family", "4")
+  expect tab.texts(css(".results .tag")) == ["F1", "F1", "F1", "F1", "–", "–", "–", "–"]
+  tab.type("Smallest family", "2")
+  tab.type("Family's reach", "5")
+  expect tab.texts(css(".results .tag")) == ["–", "F2", "–", "F2", "F1", "F1", "F1", "–"]
+}
+
+test "a dot names its reading, and leads to its line" {
+  tab = open_with(two_families)
+  expect tab.attribute(css(".unassigned .pole"), "data-tip") == "270/20 · Crew, line 8"
+  tab.click(css(".unassigned .pole"))
+  wait(100ms)
+  expect tab.attribute(css(".revealed"), "value") == "8"
+}
