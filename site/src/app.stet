@@ -5,6 +5,7 @@ import widgets/toasts
 import widgets/tooltips
 import ./saved
 import ./views/masthead { Masthead }
+import ./views/meetings { Meetings }
 import ./views/notebooks { Notebooks }
 import ./views/plot { Plot }
 import ./views/review { Review }
@@ -32,7 +33,7 @@ view Page() {
     <Masthead/>
     <main>
       <div class="workbench">
-        <div class="stack"><Notebooks/><Review/></div>
+        <div class="stack"><Notebooks/><Review/><Meetings/></div>
         <Plot/>
       </div>
     </main>

@@ -37,6 +37,11 @@ pub fn notebook_title(id: Int) -> Text {
 
 pub fn place_of(entry: Entry) -> Text { "{notebook_title(entry.notebook_id)}, line {entry.line}" }
 
+// The family under the pointer, which the plot picks out from the rest.
+pub var spotlit: Int? = none
+
+pub fn spotlight(family_number: Int?) { @spotlit = family_number }
+
 // The id of the entry that someone last asked to see in its notebook.
 pub var revealed = ""
 

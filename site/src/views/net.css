@@ -12,6 +12,8 @@ polyline { fill: none; }
 .tunnel rect { fill: var(--foreground); fill-opacity: 0.08; }
 .tunnel line { stroke: var(--foreground); stroke-width: 1.2; stroke-dasharray: 10 4 2 4; }
 
+.family { transition: opacity 0.15s; }
+.dimmed { opacity: 0.18; }
 .cone { fill: var(--family); fill-opacity: 0.13; stroke: var(--family); stroke-opacity: 0.5; }
 .great-circle { stroke: var(--family); stroke-width: 1.8; stroke-opacity: 0.8; }
 .pole { fill: var(--family); stroke: var(--paper); stroke-width: 0.8; }

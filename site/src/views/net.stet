@@ -26,7 +26,11 @@ pub view Net() {
       <Poles positions={state.grouping.unassigned}/>
     </g>
     for family in state.grouping.families {
-      <g class="family color-{color_of(family.number)}" data-family={family.number}>
+      <g
+        class="family color-{color_of(family.number)}"
+        class.dimmed={is_dimmed(family)}
+        data-family={family.number}
+      >
         <Poles positions={family.members}/>
       </g>
     }
@@ -34,6 +38,12 @@ pub view Net() {
     <Preview/>
     for family in state.grouping.families { <Average family={family}/> }
   </svg>
+}
+
+fn is_dimmed(family: Family) -> Bool {
+  state.spotlit is some(number)
+    and number != family.number
+    and number <= state.grouping.families.size
 }
 
 view Rim() {
@@ -67,7 +77,11 @@ view Tunnel() {
 
 // A family's cone, and the curve of its average plane.
 view Backdrop(family: Family) {
-  <g class="family color-{color_of(family.number)}" data-family={family.number}>
+  <g
+    class="family color-{color_of(family.number)}"
+    class.dimmed={is_dimmed(family)}
+    data-family={family.number}
+  >
     for i, outline in cone_outlines(family.summary.average, state.settings.cone) key i {
       <polygon class="cone" points={points_text(outline)}/>
     }
@@ -127,6 +141,7 @@ view Average(family: Family) {
 
   <g
     class="family average color-{color_of(family.number)}"
+    class.dimmed={is_dimmed(family)}
     data-family={family.number}
     transform="translate({at.x.round_to(1)} {at.y.round_to(1)})"
   >

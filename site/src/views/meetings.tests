@@ -1,0 +1,39 @@
+import test_tabs { css }
+import ../helpers { open_with, two_families }
+
+with test_tabs
+
+test "each card has its family's figures, which follow the heading" {
+  tab = open_with(two_families)
+  expect tab.texts(css("article .average")) == ["100/60", "010/90"]
+  expect tab.texts(css("article h3 small")) == ["± 7.1° · 4 readings", "± 1.6° · 3 readings"]
+  expect tab.texts(css("article strong")) == ["60.0°", "0.0°"]
+  expect tab.texts(css("article footer small")) == ["Driven with the dip", "Runs along the tunnel"]
+  expect tab.texts(css("article .badge")) == ["Very favorable", "Very unfavorable"]
+
+  // The sines are now sin 60° × cos 30°, and cos 60°.
+  tab.type("Tunnel heading, °", "250")
+  tab.press("enter")
+  expect tab.texts(css("article strong")) == ["48.6°", "30.0°"]
+  expect tab.texts(css("article footer small"))[0] == "Driven against the dip"
+  expect tab.texts(css("article .badge")) == ["Fair", "Very unfavorable"]
+}
+
+test "a plane that's square to the drive is drawn as the tunnel's own outline" {
+  tab = open_with("100/90\n100/90\n280/90")
+  drawn = (tab.attribute(css(".slice.middle"), "points") else "").split(' ').list()
+  expect points_text(cutaway.ring(0.0)).split(' ').all(corner => drawn.has(corner))
+}
+
+test "pointing at a card picks its family out on the plot" {
+  tab = open_with(two_families)
+  tab.hover(css("article.color-2"))
+  expect tab.count(css(".dimmed .pole")) == 4
+  tab.hover(css("h1"))
+  expect tab.count(css(".dimmed")) == 0
+}
+
+test "with no families, the page says what one takes" {
+  expect open_with("100/60")
+    .is_visible("There are no families yet. One takes 3 readings within 20° of their average.")
+}
