@@ -23,15 +23,20 @@ html, body { background: var(--page); }
 .color-8 { --family: light-dark(#6b4a35, #c4a088); }
 
 .panel {
+  --background: var(--card);
   min-width: 0;
   padding: 1.1rem 1.25rem;
   border: 1px solid var(--border);
   border-radius: 12px;
   background: var(--card);
+  scroll-margin-top: 0.75rem;
 }
 
 .panel > header { display: flex; flex-wrap: wrap; align-items: center; gap: 0.25rem 0.5rem; margin-bottom: 0.5rem; }
 .panel > header h2 { margin: 0 auto 0 0; font-size: 1.25rem; }
+
+.footnote { margin: 0.6rem 0 0; color: var(--muted-foreground); font-size: 0.85rem; }
+.written { font-family: var(--font-numbers); }
 
 .page { max-width: 86rem; margin: 0 auto; padding: 1rem 1.5rem 3rem; }
 main { display: grid; grid-template-columns: minmax(0, 1fr); gap: 1rem; }

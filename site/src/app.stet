@@ -4,10 +4,12 @@ import widgets/shortcuts { Command }
 import widgets/toasts
 import widgets/tooltips
 import ./saved
+import ./views/family_table { FamilyTable }
 import ./views/masthead { Masthead }
 import ./views/meetings { Meetings }
 import ./views/notebooks { Notebooks }
 import ./views/plot { Plot }
+import ./views/reading_table { ReadingTable }
 import ./views/review { Review }
 
 type Shortcut = undo | redo
@@ -36,6 +38,8 @@ view Page() {
         <div class="stack"><Notebooks/><Review/><Meetings/></div>
         <Plot/>
       </div>
+      <FamilyTable/>
+      <ReadingTable/>
     </main>
     <dialog.ConfirmDialog/>
     <toasts.ToastList/>

@@ -25,3 +25,8 @@ pub fn open_with(text: Str) -> BrowserTab {
 
 // What's shown beside each line of the open notebook.
 pub fn results(tab: BrowserTab) -> List<Text> { tab.texts(css(".results li > :first-child")) }
+
+// The cells of one row of a panel's table, joined by bars. Rows count from 1.
+pub fn table_row(tab: BrowserTab, panel: Str, number: Int) -> Text {
+  tab.texts(css("#{panel} tbody tr:nth-child({number} of :has(td + td)) > *")).join(" | ")
+}

@@ -1,0 +1,101 @@
+// The two tables that the page puts out, in which every notebook is written the same way.
+import fields
+import ./rules/angles { Azimuth, Degrees, to_tenth }
+import ./rules/families { Family, family_name }
+import ./rules/notebook { Entry, Notebook, Outcome }
+import ./rules/tunnel { Rating, meet }
+import ./wording { convention_name }
+
+pub data FamilyRow {
+  number: Int,
+  readings: Int,
+  dip_direction: Degrees,
+  dip: Degrees,
+  strike: Degrees,
+  scatter: Degrees,
+  fisher_k: Int?,
+  angle_to_axis: Degrees,
+  strike_to_heading: Degrees?,
+  lie: Text,
+  rating: Rating,
+}
+
+pub FamilyRow is fields.Fields
+
+// A row has angles only if its reading was accepted. `place` is its family's name, or else says
+// where the reading is.
+pub data ReadingRow {
+  position: Int,
+  notebook: Text,
+  line: Int,
+  written: Text,
+  convention: Text,
+  declination: Degrees,
+  dip_direction: Degrees?,
+  dip: Degrees?,
+  strike: Degrees?,
+  family: Int?,
+  place: Text,
+  note: Text,
+}
+
+pub ReadingRow is fields.Fields
+
+pub fn family_row(family: Family, heading: Azimuth) -> FamilyRow {
+  average = family.summary.average
+  meeting = meet(average, heading)
+  FamilyRow {
+    number: family.number,
+    readings: family.members.size,
+    dip_direction: average.direction,
+    dip: average.dip,
+    strike: average.strike(),
+    scatter: to_tenth(family.summary.scatter),
+    fisher_k: family.summary.fisher_k.map(k => k.round().to_int_clamped()),
+    angle_to_axis: to_tenth(meeting.angle),
+    strike_to_heading: meeting.strike_angle,
+    lie: meeting.lie.label,
+    rating: meeting.rating,
+  }
+}
+
+// `family_numbers` has an item for each of the entries.
+pub fn reading_rows(
+  notebooks: [Notebook],
+  entries: [Entry],
+  family_numbers: [Int?],
+) -> List<ReadingRow> {
+  List.filled_by(entries.size, position => {
+    entry = entries[position]
+    notebook =
+      notebooks.first_where(it => it.id == entry.notebook_id) else panic("an entry has a notebook")
+    ReadingRow {
+      position,
+      notebook: notebook.title(),
+      line: entry.line,
+      written: entry.written,
+      convention: convention_text(notebook),
+      declination: notebook.declination,
+      dip_direction: entry.plane()?.direction,
+      dip: entry.plane()?.dip,
+      strike: entry.plane()?.strike(),
+      family: family_numbers[position],
+      place: place_name(entry.outcome, family_numbers[position]),
+      note: entry.note,
+    }
+  })
+}
+
+fn convention_text(notebook: Notebook) -> Text {
+  name = convention_name(notebook.convention else return "")
+  if notebook.unit == :gon { "{name}, in gon" } else { name }
+}
+
+fn place_name(outcome: Outcome, family: Int?) -> Text {
+  match outcome {
+    :accepted(_) => family_name(family else return "Unassigned")
+    :held(_, _, _) => "Held"
+    :unreadable(_) => "Unreadable"
+    :waiting => "Waiting"
+  }
+}

@@ -1,0 +1,52 @@
+// The table of families.
+import extra/data_table { column }
+import ../report { family_row }
+import ../rules/angles { azimuth_text }
+import ../state
+import ./family_tag { FamilyTag }
+import ./figures { Angle, Bearing }
+import ./rating_badge { RatingBadge }
+
+pub view FamilyTable() {
+  live rows = state.grouping.families.map(family => family_row(family, state.heading))
+
+  live columns = [
+    column("number", "Family"),
+    column("readings", "Count"),
+    column("dip_direction", "Dip direction"),
+    column("dip", "Dip"),
+    column("strike", "Strike"),
+    column("scatter", "Scatter"),
+    column("fisher_k", "Fisher K"),
+    column("angle_to_axis", "Angle to axis"),
+    column("strike_to_heading", "Strike to heading"),
+    column("lie", "How it lies"),
+    column("rating", "Rating"),
+  ]
+
+  live table = data_table.table(@rows, row => "{row.number}", @columns, default_sort: "number")
+
+  <section class="panel" id="families" aria-labelledby="families-title">
+    <header><h2 id="families-title">"Families"</h2></header>
+    <data_table.Table table={@table} label="Families" empty="There are no families yet.">
+      view cell(row, field) {
+        match field {
+          "number" => <FamilyTag number={row.number}/>
+          "dip_direction" => <Bearing degrees={row.dip_direction}/>
+          "dip" => <Angle degrees={row.dip}/>
+          "strike" => <Bearing degrees={row.strike}/>
+          "scatter" => { "± " <Angle degrees={row.scatter}/> }
+          "angle_to_axis" => <Angle degrees={row.angle_to_axis}/>
+          "strike_to_heading" => <Angle degrees={row.strike_to_heading}/>
+          "rating" => <RatingBadge rating={row.rating}/>
+          else => "{@table.cell_text(row, field)}"
+        }
+      }
+    </data_table.Table>
+    if @table.page_count > 1 { <data_table.Footer table={@table}/> }
+    <p class="footnote">
+      "Bearings are from true north, strikes follow the right-hand rule, and the tunnel is level and heads toward {azimuth_text(state.heading)}°. "
+      "Ratings are Bieniawski's (1989), and go by orientation alone."
+    </p>
+  </section>
+}

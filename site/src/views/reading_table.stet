@@ -1,0 +1,42 @@
+// The table of all the readings. Its filter gives a family's members, or the unassigned list.
+import extra/data_table { DataTable, column }
+import ../report { reading_rows }
+import ../state
+import ./family_tag { FamilyTag }
+import ./figures { Angle, Bearing }
+
+pub view ReadingTable() {
+  live rows = reading_rows(state.notebooks, state.entries, state.family_numbers)
+
+  live columns = [
+    column("notebook", "Notebook", filter: true),
+    column("line", "Line"),
+    column("written", "As written"),
+    column("convention", "Read as", cell_class: "wide-only"),
+    column("declination", "Declination", cell_class: "wide-only"),
+    column("dip_direction", "Dip direction"),
+    column("dip", "Dip"),
+    column("strike", "Strike"),
+    column("place", "Family", filter: true),
+    column("note", "Note", cell_class: "wrap"),
+  ]
+
+  live table = data_table.table(@rows, row => "{row.position}", @columns)
+
+  <section class="panel" id="table" aria-labelledby="table-title">
+    <header><h2 id="table-title">"All readings"</h2></header>
+    <DataTable table={@table} label="All readings" empty="Paste some readings into a notebook.">
+      view cell(row, field) {
+        match field {
+          "written" => <span class="written">{row.written}</span>
+          "declination" => <Angle degrees={row.declination}/>
+          "dip_direction" => <Bearing degrees={row.dip_direction}/>
+          "dip" => <Angle degrees={row.dip}/>
+          "strike" => <Bearing degrees={row.strike}/>
+          "place" if row.family is not none => <FamilyTag number={row.family}/>
+          else => "{@table.cell_text(row, field)}"
+        }
+      }
+    </DataTable>
+  </section>
+}

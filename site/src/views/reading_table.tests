@@ -1,0 +1,27 @@
+import test_tabs { css }
+import ../helpers { open_with, table_row, two_families }
+
+with test_tabs
+
+test "every line has a row, and only an accepted one has angles" {
+  tab = open_with(two_families + "\n100/60W\nmud")
+  tab.type("Declination, °E", "-10.04")
+  tab.press("enter")
+  expect table_row(tab, "table", 2)
+    == "Crew | 2 | 100/60 | Dip direction / dip | -10.0° | 090.0° | 60.0° | 000.0° | F1 | wet"
+  expect tab.texts(css("#table td:nth-child(9)"))
+    == ["F1", "F1", "F1", "F1", "F2", "F2", "F2", "Unassigned", "Held", "Unreadable"]
+  expect tab.texts(css("#table td:nth-child(7)")).filter(dip => not dip.is_empty()).size == 8
+}
+
+test "one plane from two notebooks is written the same way" {
+  tab = open_with("135/54")
+  tab.click("New notebook")
+  tab.paste("Readings", "S50W 60SE")
+  tab.type("Unit", "gon")
+  tab.click("Strike / dip and side")
+  expect table_row(tab, "table", 1)
+    == "Crew | 1 | 135/54 | Dip direction / dip | 0.0° | 135.0° | 54.0° | 045.0° | Unassigned | "
+  expect table_row(tab, "table", 2)
+    == "Notebook 2 | 1 | S50W 60SE | Strike / dip and side, in gon | 0.0° | 135.0° | 54.0° | 045.0° | Unassigned | "
+}
