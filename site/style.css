@@ -36,6 +36,7 @@ html, body { background: var(--page); }
 .panel > header h2 { margin: 0 auto 0 0; font-size: 1.25rem; }
 
 .footnote { margin: 0.6rem 0 0; color: var(--muted-foreground); font-size: 0.85rem; }
+.caution { margin: 0 0 0.4rem; color: var(--held); }
 .written { font-family: var(--font-numbers); }
 
 .page { max-width: 86rem; margin: 0 auto; padding: 1rem 1.5rem 3rem; }

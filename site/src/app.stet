@@ -11,6 +11,7 @@ import ./views/notebooks { Notebooks }
 import ./views/plot { Plot }
 import ./views/reading_table { ReadingTable }
 import ./views/review { Review }
+import ./views/tally { Tally }
 
 type Shortcut = undo | redo
 
@@ -34,6 +35,7 @@ view Page() {
   >
     <Masthead/>
     <main>
+      <Tally/>
       <div class="workbench">
         <div class="stack"><Notebooks/><Review/><Meetings/></div>
         <Plot/>

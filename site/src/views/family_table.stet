@@ -9,6 +9,7 @@ import ./rating_badge { RatingBadge }
 
 pub view FamilyTable() {
   live rows = state.grouping.families.map(family => family_row(family, state.heading))
+  live unsettled = state.entries.count(entry => entry.plane() is none)
 
   live columns = [
     column("number", "Family"),
@@ -28,6 +29,11 @@ pub view FamilyTable() {
 
   <section class="panel" id="families" aria-labelledby="families-title">
     <header><h2 id="families-title">"Families"</h2></header>
+    if @unsettled > 0 {
+      <p class="caution">
+        "These figures leave out {@unsettled.with_noun("reading that is", "readings that are")} held, unreadable or waiting for a convention."
+      </p>
+    }
     <data_table.Table table={@table} label="Families" empty="There are no families yet.">
       view cell(row, field) {
         match field {

@@ -1,9 +1,17 @@
 // The table of all the readings. Its filter gives a family's members, or the unassigned list.
-import extra/data_table { DataTable, column }
+import extra/data_table { DataTable, Query, column }
 import ../report { reading_rows }
 import ../state
 import ./family_tag { FamilyTag }
 import ./figures { Angle, Bearing }
+
+var query = Query {}
+
+// Brings the table into view, with only the readings in one place, such as "F1" or "Unassigned".
+pub fn show_readings(place: Str) {
+  @query = Query {}.with_filter("place", place, true)
+  Window.scroll_to("table")
+}
 
 pub view ReadingTable() {
   live rows = reading_rows(state.notebooks, state.entries, state.family_numbers)
@@ -21,7 +29,8 @@ pub view ReadingTable() {
     column("note", "Note", cell_class: "wrap"),
   ]
 
-  live table = data_table.table(@rows, row => "{row.position}", @columns)
+  live table =
+    data_table.table(@rows, row => "{row.position}", @columns, @query, on.query: @query = value)
 
   <section class="panel" id="table" aria-labelledby="table-title">
     <header><h2 id="table-title">"All readings"</h2></header>
