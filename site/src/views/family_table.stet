@@ -1,8 +1,10 @@
 // The table of families.
 import extra/data_table { column }
+import ../export { families_text }
 import ../report { family_row }
 import ../rules/angles { azimuth_text }
 import ../state
+import ./export_buttons { ExportButtons }
 import ./family_tag { FamilyTag }
 import ./figures { Angle, Bearing }
 import ./rating_badge { RatingBadge }
@@ -28,7 +30,18 @@ pub view FamilyTable() {
   live table = data_table.table(@rows, row => "{row.number}", @columns, default_sort: "number")
 
   <section class="panel" id="families" aria-labelledby="families-title">
-    <header><h2 id="families-title">"Families"</h2></header>
+    <header>
+      <h2 id="families-title">"Families"</h2>
+      <ExportButtons
+        what="the families"
+        is_empty={@rows.is_empty()}
+        on.copy_table={export_buttons.copy_text(families_text(@rows, state.heading, '\t'))}
+        on.download={export_buttons.download(
+          "fracture-families.csv",
+          families_text(@rows, state.heading, ','),
+        )}
+      />
+    </header>
     if @unsettled > 0 {
       <p class="caution">
         "These figures leave out {@unsettled.with_noun("reading that is", "readings that are")} held, unreadable or waiting for a convention."

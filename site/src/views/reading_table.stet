@@ -1,7 +1,9 @@
 // The table of all the readings. Its filter gives a family's members, or the unassigned list.
 import extra/data_table { DataTable, Query, column }
+import ../export { readings_text }
 import ../report { reading_rows }
 import ../state
+import ./export_buttons { ExportButtons }
 import ./family_tag { FamilyTag }
 import ./figures { Angle, Bearing }
 
@@ -33,7 +35,15 @@ pub view ReadingTable() {
     data_table.table(@rows, row => "{row.position}", @columns, @query, on.query: @query = value)
 
   <section class="panel" id="table" aria-labelledby="table-title">
-    <header><h2 id="table-title">"All readings"</h2></header>
+    <header>
+      <h2 id="table-title">"All readings"</h2>
+      <ExportButtons
+        what="all the readings"
+        is_empty={@rows.is_empty()}
+        on.copy_table={export_buttons.copy_text(readings_text(@rows, '\t'))}
+        on.download={export_buttons.download("fracture-readings.csv", readings_text(@rows, ','))}
+      />
+    </header>
     <DataTable table={@table} label="All readings" empty="Paste some readings into a notebook.">
       view cell(row, field) {
         match field {

@@ -1,0 +1,43 @@
+import csv
+import test_tabs
+import ../helpers { open_with, two_families }
+
+with test_tabs
+
+test "the families' file has the heading that its angles go by" {
+  tab = open_with(two_families)
+  tab.type("Tunnel heading, °", "70")
+  tab.press("enter")
+  tab.click("Download CSV of the families")
+  expect tab.downloads()[0].name == "fracture-families.csv"
+  expect tab.downloads()[0].body.starts_with("\u{feff}")
+  expect tab.downloads()[0].text().lines() == [
+    "Family,Count,Dip direction,Dip,Strike (right-hand rule),Scatter,Fisher K,Tunnel heading,Angle to axis,Strike to heading,How it lies,Rating",
+    "F1,4,100,60,10,7.1,99,70,48.6,60,Driven with the dip,Very favorable",
+    "F2,3,10,90,280,1.6,1642,70,30,30,Runs along the tunnel,Very unfavorable",
+  ]
+}
+
+test "the readings' file has every line whatever the filter, and nothing that a spreadsheet would run" {
+  tab = open_with("10/12 # =1+1\n100/60W # wet, open")
+  tab.type("Declination, °E", "-2.25")
+  tab.press("enter")
+  tab.click("1 unassigned")
+  tab.click("Download CSV of all the readings")
+  expect csv.rows(tab.downloads()[0].text(), ',')[1..].map(cells => cells.join("|")) == [
+    "Crew|1|'10/12|Dip direction / dip|-2.25|7.75|12|277.75|Unassigned|'=1+1",
+    "Crew|2|'100/60W|Dip direction / dip|-2.25||||Held|wet, open",
+  ]
+}
+
+test "a copy has tabs between its cells" {
+  tab = open_with(two_families)
+  tab.click("Copy the families")
+  expect (tab.copied() else "").contains("F1\t4\t100\t60\t")
+  tab.click("Copy all the readings")
+  expect (tab.copied() else "").lines().size == 9
+}
+
+test "an empty table isn't offered" {
+  expect open_with("").is_disabled("Download CSV of the families")
+}
