@@ -66,8 +66,8 @@ pub fn change_notebook(id: Int, make_change: pure fn(edit Notebook), field: Str 
   )
 }
 
-pub fn add_notebook() {
-  saved.change(survey => survey.add_notebook())
+pub fn add_notebook(name: Str? = none, text: Str = "") {
+  saved.change(survey => survey.add_notebook(name: name, text: text))
   @chosen_id = saved.current.next_id - 1
 }
 

@@ -1,16 +1,30 @@
 // The notebooks, with a tab for each.
 import icons { Icon }
+import uploads
 import widgets/tabs
 import ../rules/notebook { Notebook }
 import ../state
 import ./convention_prompt { ConventionPrompt }
 import ./ledger { Ledger }
+import ./notebook_files
 import ./notebook_settings { NotebookSettings }
 
 pub view Notebooks() {
-  <section class="panel" aria-labelledby="notebooks">
+  <uploads.DropZone
+    class="panel"
+    role="region"
+    aria-labelledby="notebooks"
+    on.files={for file in value { notebook_files.open_file(file) }}
+  >
     <header>
       <h2 id="notebooks">"Notebooks"</h2>
+      <uploads.FileButton
+        class="ghost small"
+        accept=".txt,.csv,.tsv,.dat"
+        on.files={for file in value { notebook_files.open_file(file) }}
+      >
+        <Icon name={icons.folder_open}/>"Open files"
+      </uploads.FileButton>
       <button class="ghost small" on.click={add()}><Icon name={icons.plus}/>"New notebook"</button>
     </header>
     if state.open_notebook is some(notebook) {
@@ -39,7 +53,7 @@ pub view Notebooks() {
         "There are no notebooks. Start a new one, and paste a crew's readings into it."
       </p>
     }
-  </section>
+  </uploads.DropZone>
 }
 
 fn add() {
