@@ -5,8 +5,10 @@ import ../example/example { example_survey, is_made_up }
 import ../rules/survey { Survey, blank_survey }
 import ../saved
 import ../state
+import ./guide { Guide }
 
 pub view Masthead() {
+  var shows_guide = false
   live shows_example = state.notebooks.any(is_made_up)
 
   <header class="masthead">
@@ -37,6 +39,7 @@ pub view Masthead() {
       >
         <Icon name={icons.redo_2}/>
       </button>
+      <button class="ghost" on.click={@shows_guide = true}><Icon name={icons.book_open}/>"Guide"</button>
       if @shows_example {
         <span class="badge warning">"Example data"</span>
         <button class="primary" on.click={start_over(blank_survey())}>
@@ -48,6 +51,7 @@ pub view Masthead() {
       }
     </div>
   </header>
+  if @shows_guide { <Guide on.close={@shows_guide = false}/> }
 }
 
 action start_over(fresh: Survey) {

@@ -1,0 +1,61 @@
+// Explains the notations, and how each figure is worked out.
+import icons { Icon }
+import widgets/dialog
+import ../rules/notation { Convention }
+import ../wording { convention_name, convention_sample }
+
+// Other ways in which the guide's one plane can be written.
+table other_samples(convention: Convention) -> List<Text> {
+  :direction_dip => ["135, 60", "135-60 SE"]
+  :dip_direction => ["60 S45E"]
+  :right_hand    => ["N45E 60"]
+  :left_hand     => ["S45W 60"]
+  :lettered      => ["045/60SE", "N225 60S"]
+}
+
+pub view Guide(on.close) {
+  <dialog.Sheet side={:right} class="guide" aria-labelledby="guide" on.close={on.close()}>
+    <header>
+      <h2 id="guide">"How it works"</h2>
+      <button class="ghost icon" aria-label="Close" on.click={on.close()}>
+        <Icon name={icons.x}/>
+      </button>
+    </header>
+    <h3>"1. Read"</h3>
+    <p>
+      "Put one reading on each line, and any note after a #. These all mean the same plane, which dips 60° toward the south-east."
+    </p>
+    <dl>
+      for convention in Convention.all {
+        <dt>{convention_name(convention)}</dt>
+        <dd>
+          <code>{convention_sample(convention)}</code>
+          for sample in other_samples(convention) { <code>{sample}</code> }
+        </dd>
+      }
+    </dl>
+    <p>
+      "“To the right” means that the plane dips to your right as you look along the strike. If a reading could tilt two ways, it's held until you choose one. Your choice is written into its line, as in "
+      <code>"[dips SE]"</code> "."
+    </p>
+    <h3>"2. Correct north"</h3>
+    <p>
+      "A notebook's declination is added to each of its bearings. It's in degrees, even if the compass is in gon, and is negative where the needle points west of true north."
+    </p>
+    <h3>"3. Group"</h3>
+    <p>
+      "Each dot is a pole, which is the line at right angles to a fracture, on an equal-area net of the lower hemisphere. Flat fractures plot in the middle, and steep ones near the rim, opposite the way that they dip."
+    </p>
+    <p>
+      "A family is a crowd of poles that are all within its reach of their average. One that's nearly upright shows on both sides of the rim. Scatter is the root mean square of the poles' angles from the average, and Fisher's K is larger for a tighter family. Poles beyond the reach aren't counted, so a narrow reach makes a family look tighter."
+    </p>
+    <h3>"4. Meet the tunnel"</h3>
+    <p>
+      "The angle to the axis is the true angle between the tunnel and a family's average plane: 90° cuts straight across, and 0° runs along it. “Strike to heading” is the angle that you'd measure on a map."
+    </p>
+    <p>
+      "Ratings follow Bieniawski's table (1989), where a strike within 45° of the heading runs along the tunnel. They go by orientation alone, and are no design for support."
+    </p>
+    <p class="muted">"Your survey is saved in this browser, and is never sent anywhere."</p>
+  </dialog.Sheet>
+}

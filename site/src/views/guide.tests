@@ -1,0 +1,18 @@
+import test_tabs { open_tab }
+import ../rules/notebook { Notebook }
+import ../rules/plane { Plane }
+
+test "every sample in the guide is the plane that it says" {
+  convention = each(Convention.all)
+  for text in other_samples(convention) + [Text(convention_sample(convention))] {
+    expect Notebook { id: 1, name: "", text, convention }.entries()[0].plane() == Plane(135, 60)
+  }
+}
+
+test "the guide opens and closes" with test_tabs {
+  tab = open_tab("/")
+  tab.click("Guide")
+  expect tab.is_visible("How it works")
+  tab.click("Close")
+  expect not tab.is_visible("How it works")
+}
