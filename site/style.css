@@ -5,8 +5,8 @@
 :root {
   --font-heading: "Iowan Old Style", "Palatino Linotype", Charter, Georgia, serif;
   --font-numbers: ui-monospace, "SF Mono", Menlo, Consolas, "DejaVu Sans Mono", monospace;
-  --page: light-dark(#f3f0e9, #151412);
-  --paper: light-dark(#fdfbf5, #1c1b18);
+  --page: light-dark(#ece8de, #080807);
+  --paper: light-dark(#fffefb, #1c1b18);
   --unassigned: light-dark(#8a857b, #8f8a80);
   --held: light-dark(#9a5b00, #f0b24a);
 }
@@ -23,12 +23,11 @@ html, body { background: var(--page); }
 .color-8 { --family: light-dark(#6b4a35, #c4a088); }
 
 .panel {
-  --background: var(--card);
   min-width: 0;
   padding: 1.1rem 1.25rem;
   border: 1px solid var(--border);
   border-radius: 12px;
-  background: var(--card);
+  background: var(--background);
   scroll-margin-top: 0.75rem;
 }
 
@@ -42,10 +41,16 @@ html, body { background: var(--page); }
 .page { max-width: 86rem; margin: 0 auto; padding: 1rem 1.5rem 3rem; }
 main { display: grid; grid-template-columns: minmax(0, 1fr); gap: 1rem; }
 
-.workbench { display: grid; grid-template-columns: minmax(0, 4fr) minmax(0, 3fr); gap: 1rem; align-items: start; }
+.workbench { display: grid; grid-template-columns: minmax(0, 1fr); gap: 1rem; align-items: start; }
 
-@media (max-width: 68rem) {
-  .workbench { grid-template-columns: minmax(0, 1fr); }
+/* On a wide screen, the plot stays in view beside whatever is being worked on. */
+@media (min-width: 68rem) {
+  .workbench { grid-template: auto auto 1fr / minmax(41rem, 4fr) minmax(0, 3fr); }
+  .workbench > .plot { grid-area: 1 / 2 / span 3; }
+}
+
+@media screen and (min-width: 68rem) and (min-height: 42rem) {
+  .workbench > .plot { position: sticky; top: 0.75rem; }
 }
 
 @media (max-width: 42rem) {

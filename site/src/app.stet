@@ -37,8 +37,10 @@ view Page() {
     <main>
       <Tally/>
       <div class="workbench">
-        <div class="stack"><Notebooks/><Review/><Meetings/></div>
+        <Notebooks/>
         <Plot/>
+        <Review/>
+        <Meetings/>
       </div>
       <FamilyTable/>
       <ReadingTable/>

@@ -14,8 +14,9 @@
 .ledger:focus-within { outline: 2px solid var(--ring); outline-offset: -1px; }
 .headings, .sheet { display: grid; grid-template-columns: minmax(0, 1fr) 9.25rem; scrollbar-gutter: stable; }
 .sheet { --code-min-height: 100cqh; flex: 1; overflow-y: auto; container-type: size; }
-.sheet :global(.viewer-frame) { border: 0; border-radius: 0; outline: 0; box-shadow: none; }
+.sheet :global(.viewer-frame) { border: 0; border-radius: 0; box-shadow: none; }
 .sheet :global(.viewer-frame *) { line-height: var(--line-height); }
+.sheet :global(.viewer-frame), .sheet :global(.viewer-frame *) { outline: 0; }
 
 .headings {
   flex: none;
@@ -60,3 +61,7 @@
 }
 
 .held { color: var(--held); }
+
+@media (max-width: 42rem) {
+  .headings, .sheet { grid-template-columns: minmax(0, 1fr) 8.6rem; }
+}

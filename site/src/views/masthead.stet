@@ -39,7 +39,9 @@ pub view Masthead() {
       >
         <Icon name={icons.redo_2}/>
       </button>
-      <button class="ghost" on.click={@shows_guide = true}><Icon name={icons.book_open}/>"Guide"</button>
+      <button class="ghost" on.click={@shows_guide = true}>
+        <Icon name={icons.book_open}/>"Guide"
+      </button>
       if @shows_example {
         <span class="badge warning">"Example data"</span>
         <button class="primary" on.click={start_over(blank_survey())}>

@@ -96,6 +96,7 @@ view Poles(positions: [Size]) {
     at = pole_point(plane)
     <circle
       class="pole"
+      role="presentation"
       data-tip={tip(entry, plane)}
       on.click={state.reveal_entry(entry)}
       cx={at.x.round_to(1)}
@@ -114,6 +115,7 @@ view Held() {
     for i, at in [pole_point(first.plane), pole_point(second.plane)] key i {
       <g
         class="held"
+        role="presentation"
         data-tip="Held: {entry.written} · {state.place_of(entry)}"
         on.click={Window.scroll_to("review")}
         transform="translate({at.x.round_to(1)} {at.y.round_to(1)})"

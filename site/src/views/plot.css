@@ -26,7 +26,3 @@
 
 .sliders span { display: flex; justify-content: space-between; }
 .sliders input { width: 100%; }
-
-@media screen and (min-width: 68.01rem) and (min-height: 44rem) {
-  section { position: sticky; top: 0.75rem; }
-}

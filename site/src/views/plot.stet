@@ -5,7 +5,7 @@ import ./heading_dial { HeadingDial }
 import ./net { Net }
 
 pub view Plot() {
-  <section class="panel" aria-labelledby="plot">
+  <section class="panel plot" aria-labelledby="plot">
     <header>
       <h2 id="plot">"Plot"</h2>
       <label class="heading">

@@ -22,8 +22,8 @@ pub view ReadingTable() {
     column("notebook", "Notebook", filter: true),
     column("line", "Line"),
     column("written", "As written"),
-    column("convention", "Read as", cell_class: "wide-only"),
-    column("declination", "Declination", cell_class: "wide-only"),
+    column("convention", "Read as"),
+    column("declination", "Declination"),
     column("dip_direction", "Dip direction"),
     column("dip", "Dip"),
     column("strike", "Strike"),
@@ -44,7 +44,12 @@ pub view ReadingTable() {
         on.download={export_buttons.download("fracture-readings.csv", readings_text(@rows, ','))}
       />
     </header>
-    <DataTable table={@table} label="All readings" empty="Paste some readings into a notebook.">
+    <DataTable
+      cards={false}
+      table={@table}
+      label="All readings"
+      empty="Paste some readings into a notebook."
+    >
       view cell(row, field) {
         match field {
           "written" => <span class="written">{row.written}</span>
