@@ -4,7 +4,7 @@ import ./plane { Plane }
 import ./sphere { Vector, closeness, pole_of, resultant }
 
 pub type Cone = Int where 5 <= it <= 40
-pub type FamilySize = Int where 2 <= it <= 30
+pub type FamilySize = Int where it >= 2
 
 // A family has at least `least_size` poles, each within `cone` degrees of their average.
 pub data Settings { cone: Cone = 20, least_size: FamilySize = 5 }

@@ -84,7 +84,8 @@ fn survey_from(seed: u64) -> List<Plane> {
   planes
 }
 
-test "families keep their promises" (seed: u64, settings: Settings) {
+test "families keep their promises" (seed: u64, cone: clustering.Cone, extra: u8) {
+  settings = Settings { cone, least_size: 2 + extra % 29 }
   planes = survey_from(seed)
   grouping = group(entries_of(planes), settings)
   averages = grouping.families.map(family => pole_of(family.summary.average))
@@ -110,7 +111,8 @@ test "families keep their promises" (seed: u64, settings: Settings) {
   }
 }
 
-test "the order of the readings doesn't matter" (seed: u64, settings: Settings) {
+test "the order of the readings doesn't matter" (seed: u64, cone: clustering.Cone, extra: u8) {
+  settings = Settings { cone, least_size: 2 + extra % 29 }
   planes = survey_from(seed)
   forward = group(entries_of(planes), settings).families
   backward = group(entries_of(planes.reversed()), settings).families

@@ -2,8 +2,8 @@
 import widgets/toasts
 import ../state
 
-// That's tens of thousands of readings, and a larger file is almost surely something else.
-const largest_file = 500_000
+// That's over ten thousand readings, and a larger file is almost surely something else.
+const largest_file = 100_000
 
 pub action open_file(file: File) {
   queue if running

@@ -5,6 +5,9 @@ import ./heading_dial { HeadingDial }
 import ./net { Net }
 
 pub view Plot() {
+  // In a large survey even the strays form crowds, so the slider has to go further.
+  live largest_size = max(max(30, state.entries.size / 10), state.settings.least_size)
+
   <section class="panel plot" aria-labelledby="plot">
     <header>
       <h2 id="plot">"Plot"</h2>
@@ -33,7 +36,7 @@ pub view Plot() {
           type="range"
           aria-label="Smallest family"
           min="2"
-          max="30"
+          max={@largest_size}
           value={state.settings.least_size}
           on.input={saved.change(survey => survey.settings.least_size = value, field: "size")}
         />

@@ -66,3 +66,10 @@ test "a dot names its reading, and leads to its line" {
   wait(100ms)
   expect tab.attribute(css(".revealed"), "value") == "8"
 }
+
+test "a large survey can ask for large families" {
+  tab = open_with("100/60\n".repeat(360) + "280/30\n".repeat(39) + "010/90")
+  expect tab.count(css("article")) == 2
+  tab.type("Smallest family", "40")
+  expect tab.texts(css(".labels > *")) == ["400 readings", "360 in F1", "40 unassigned"]
+}
