@@ -35,6 +35,11 @@ view Page() {
   >
     <Masthead/>
     <main>
+      if saved.is_unreadable {
+        <p class="alert warning" role="alert">
+          "The survey that was saved here couldn't be read, so this is the example."
+        </p>
+      }
       <Tally/>
       <div class="workbench">
         <Notebooks/>

@@ -14,3 +14,11 @@ test "nothing that's clicked or typed at random breaks the page" {
   tab = if each(true, false) { open_tab("/") } else { open_with(two_families + "\n100/60W\nmud") }
   tab.run_random_steps(80)
 }
+
+test "a damaged save is reported, and isn't passed off as the person's survey" {
+  tab = open_tab("/")
+  expect tab.count(css("main > .alert")) == 0
+  tab.store(:unsent, "survey", `{"heading": 999}`)
+  tab.reload()
+  expect tab.has_text(css("main > .alert"), "couldn't be read") and tab.is_visible("Example data")
+}
