@@ -12,6 +12,9 @@ test "a suggestion is only previewed until it's confirmed" {
   ]
   expect tab.count(css(".preview")) == 4 and tab.count(css(".pole")) == 8
 
+  // The pole of 210/30 is 200 × √2 × sin 15° from the middle, toward 030°.
+  expect tab.count(css(".preview[cx^='36.6'][cy^='-63.39']")) == 1
+
   tab.click("Confirm")
   expect results(tab) == ["100/58", "102/61", "098/64", "210/30"]
   expect tab.is_checked("Strike / dip, to the left")

@@ -1,4 +1,4 @@
-import test_tabs { css }
+import test_tabs { BrowserTab, css }
 import ../helpers { open_with, two_families }
 
 with test_tabs
@@ -21,4 +21,18 @@ test "only the upright family's cone crosses the rim" {
   tab = open_with(two_families)
   expect tab.count(css("[data-family='1'] .cone")) == 1
   expect tab.count(css("[data-family='2'] .cone")) == 2
+}
+
+fn points_of(tab: BrowserTab, selector: Str) -> List<Text> {
+  (tab.attribute(css(selector), "points") else "").split(' ').list().map(point => Text(point))
+}
+
+test "a family's curve follows its strike, and its cone is as wide as the reach" {
+  tab = open_with("180/60\n".repeat(3))
+  curve = points_of(tab, ".great-circle")
+  expect curve.first() == "200,0" and curve.last() == "-200,0"
+
+  // With a reach of 30°, the cone starts at a line whose parts are ½ east, ¾ north and √3/4 down.
+  tab.type("Family's reach", "30")
+  expect points_of(tab, ".cone").first() == "83.5,-125.3"
 }

@@ -73,3 +73,11 @@ test "a large survey can ask for large families" {
   tab.type("Smallest family", "40")
   expect tab.texts(css(".labels > *")) == ["400 readings", "360 in F1", "40 unassigned"]
 }
+
+test "the arrow sits on the rim, at the heading" {
+  tab = open_with("")
+  (net, arrow) = (tab.bounding_box(css(".net")), tab.bounding_box(css(".handle")))
+  east = arrow.x + arrow.width / 2.0 - net.x - net.width / 2.0
+  north = net.y + net.height / 2.0 - arrow.y - arrow.height / 2.0
+  expect east.atan2(north).to_degrees().is_near(100.0, 0.5)
+}

@@ -49,3 +49,11 @@ test "a long run of mistakes is cut short, and hides no held reading" {
   expect tab.count(css("#review li")) == 12 and tab.is_visible("And 9 more after these.")
   expect tab.is_visible("Crew, line 21")
 }
+
+test "both choices are drawn, on their buttons and on the plot" {
+  tab = open_with("270/60E")
+  expect tab.attribute(css(".choice:nth-child(1) path"), "transform") == "rotate(270)"
+  expect tab.attribute(css(".choice:nth-child(2) path"), "transform") == "rotate(90)"
+  expect tab.count(css(".held[transform^='translate(141.4 ']")) == 1
+  expect tab.count(css(".held[transform^='translate(-141.4 ']")) == 1
+}

@@ -38,3 +38,10 @@ test "the example is settled from start to finish" {
   expect tab.texts(css(".labels strong")) == ["106 readings"] and tab.count(css(".pole")) == 106
   expect tab.count(css("article")) == 4 and tab.count(css("#families .caution")) == 0
 }
+
+test "the bar's parts are as long as their shares" {
+  [four, three, one] =
+    open_with(two_families).bounding_boxes(css(".bar span")) else panic("there are three parts")
+  expect (four.width / one.width).is_near(4.0, 0.05)
+    and (three.width / one.width).is_near(3.0, 0.05)
+}
