@@ -23,7 +23,7 @@ pub view Guide(on.close) {
     </header>
     <h3>"1. Read"</h3>
     <p>
-      "Put one reading on each line, and any note after a #. These all mean the same plane, which dips 60° toward the south-east."
+      "Put one reading on each line, and any note after a #. Tab types a tab there, so press Escape first to move on. The readings below all mean the same plane, which dips 60° toward the south-east."
     </p>
     <dl>
       for convention in Convention.all {
