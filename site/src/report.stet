@@ -3,6 +3,7 @@ import fields
 import ./rules/angles { Azimuth, Degrees, to_tenth }
 import ./rules/families { Family, family_name }
 import ./rules/notebook { Entry, Notebook, Outcome }
+import ./rules/plane { Plane }
 import ./rules/tunnel { Rating, meet }
 import ./wording { convention_name }
 
@@ -11,7 +12,7 @@ pub data FamilyRow {
   readings: Int,
   dip_direction: Degrees,
   dip: Degrees,
-  strike: Degrees,
+  strike: Degrees?,
   scatter: Degrees,
   fisher_k: Int?,
   angle_to_axis: Degrees,
@@ -49,7 +50,7 @@ pub fn family_row(family: Family, heading: Azimuth) -> FamilyRow {
     readings: family.members.size,
     dip_direction: average.direction,
     dip: average.dip,
-    strike: average.strike(),
+    strike: strike_of(average),
     scatter: to_tenth(family.summary.scatter),
     fisher_k: family.summary.fisher_k.map(k => k.round().to_int_clamped()),
     angle_to_axis: to_tenth(meeting.angle),
@@ -78,12 +79,17 @@ pub fn reading_rows(
       declination: notebook.declination,
       dip_direction: entry.plane()?.direction,
       dip: entry.plane()?.dip,
-      strike: entry.plane()?.strike(),
+      strike: strike_of(entry.plane()),
       family: family_numbers[position],
       place: place_name(entry.outcome, family_numbers[position]),
       note: entry.note,
     }
   })
+}
+
+// A flat plane has no strike.
+fn strike_of(plane: Plane?) -> Degrees? {
+  if plane is some(tilted) and tilted.dip > 0 { tilted.strike() } else { none }
 }
 
 fn convention_text(notebook: Notebook) -> Text {

@@ -18,3 +18,8 @@ test "each family's average, scatter and angle to the tunnel" {
 test "the table says when it's empty" {
   expect open_with("").is_visible("There are no families yet.")
 }
+
+test "a flat family has no strike" {
+  expect table_row(open_with("010/0\n100/0\n250/0"), "families", 1)
+    == "F1 | 3 | 000.0° | 0.0° |  | ± 0.0° |  | 0.0° |  | Nearly flat | Fair"
+}
