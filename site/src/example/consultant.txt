@@ -1,4 +1,4 @@
-# Compass already set to true north
+# By true north
 163, 90
 228, 37
 170, 84

@@ -1,4 +1,4 @@
-# No convention on the cover
+# Cover is missing
 160-86
 163-84
 248-70
