@@ -1,6 +1,6 @@
 import random
 import vectors
-import ./angles { Azimuth, Degrees, Dip, opposite, turned }
+import ./angles { Azimuth, Degrees, Dip, as_float, azimuth_near, opposite, to_tenth, turned }
 import ./notebook { Notebook }
 
 fn entries_of(planes: [Plane]) -> List<Entry> {
@@ -122,4 +122,39 @@ test "the order of the readings doesn't matter" (seed: u64, cone: clustering.Con
       family.members.map(at => Size(planes.size - 1 - at)).reversed(),
     )
   )
+}
+
+// A pole that's drawn about `center` from Fisher's distribution.
+fn drawn_about(center: Vector, fisher_k: F64, edit rng: random.Rng) -> Vector {
+  along = 1.0 + (1.0 - rng.float() * (1.0 - (-2.0 * fisher_k).exp())).ln() / fisher_k
+  sideways = center.cross(any_pole(edit rng)).normalize() else return center
+  center * along + sideways * (1.0 - along * along).sqrt()
+}
+
+fn any_pole(edit rng: random.Rng) -> Vector {
+  vectors.vec3(rng.normal(), rng.normal(), rng.normal())
+}
+
+fn to_whole_degrees(plane: Plane) -> Plane {
+  Plane(azimuth_near(as_float(plane.direction).round()), Dip(to_tenth(as_float(plane.dip).round())))
+}
+
+// A survey as a crew would make it, with crowds about the `sets`, and 15% of strays.
+fn field_survey(sets: [Plane], count: Size, fisher_k: F64, edit rng: random.Rng) -> List<Plane> {
+  List.filled_by(count, _ => {
+    set = pole_of(sets[rng.below(sets.size)])
+    pole = if rng.chance(0.15) { any_pole(edit rng) } else { drawn_about(set, fisher_k, edit rng) }
+    to_whole_degrees(plane_of(pole))
+  })
+}
+
+const three_sets: List<Plane> = [Plane(160, 60), Plane(75, 88), Plane(320, 30)]
+
+test "the three sets of a survey with strays are its three largest families" {
+  var rng = random.new(each(0..20))
+  planes = field_survey(three_sets, each(800, 1500), 60.0, edit rng)
+  largest = group(entries_of(planes), Settings {}).families[..3]
+  for set in three_sets {
+    expect largest.any(family => angle_between(pole_of(family.summary.average), pole_of(set)) < 4.0)
+  }
 }
