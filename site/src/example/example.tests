@@ -17,3 +17,11 @@ test "the four families that the example was drawn from are found again" {
   expect entries.count(entry => entry.outcome is :held(_, _, _)) == 3
   expect entries.count(entry => entry.outcome is :unreadable(_)) == 0
 }
+
+test "the table that a first visit shows" {
+  survey = example_survey()
+  grouping = group(entries_in(survey.notebooks), survey.settings)
+  expect grouping.families.map(family => (family.members.size, family.summary.average.label()))
+    == [(35, "161.3/62.5"), (19, "324.6/34.7"), (17, "073.2/88.9"), (12, "228.7/39.5")]
+  expect grouping.unassigned.size == 5
+}

@@ -8,7 +8,11 @@ fn entries_of(planes: [Plane]) -> List<Entry> {
   Notebook { id: 1, name: "", text, convention: :direction_dip }.entries()
 }
 
-fn grouped(lines: Str, cone: clustering.Cone = 20) -> Grouping {
+fn grouped(
+  lines: Str,
+  cone: clustering.Cone = 20,
+  least_size: clustering.FamilySize = 3,
+) -> Grouping {
   notebook = Notebook {
     id: 1,
     name: "",
@@ -16,7 +20,11 @@ fn grouped(lines: Str, cone: clustering.Cone = 20) -> Grouping {
     convention: :direction_dip,
   }
 
-  group(notebook.entries(), Settings { cone, least_size: 3 })
+  group(notebook.entries(), Settings { cone, least_size })
+}
+
+fn sizes_and_averages(grouping: Grouping) -> List<Text> {
+  grouping.families.map(family => "{family.members.size} at {family.summary.average.label()}")
 }
 
 test "two crowds, a stray, a held reading and a mistake" {
@@ -52,6 +60,21 @@ test "no readings, or too few, make no family" {
 test "a narrower cone splits neighbors" {
   lines = "100/49 100/50 100/51 100/64 100/65 100/66"
   expect grouped(lines).families.size == 1 and grouped(lines, cone: 8).families.size == 2
+}
+
+test "crowds that are farther apart than the reach are two families, and nearer ones are one" {
+  far = "100/48 100/49 100/50 100/51 100/52 100/74 100/75 100/76 100/77 100/78"
+  near = "100/48 100/49 100/50 100/51 100/52 100/62 100/63 100/64 100/65 100/66"
+  expect sizes_and_averages(grouped(far, least_size: 5)) == ["5 at 100/50", "5 at 100/76"]
+  expect sizes_and_averages(grouped(near, least_size: 5)) == ["10 at 100/57"]
+  expect sizes_and_averages(grouped(near, cone: 8, least_size: 5)) == ["5 at 100/50", "5 at 100/64"]
+}
+
+// In floating point, the first two averages come out a hair closer than 6°.
+test "averages that are exactly the reach apart stay separate families" {
+  lines = "150/29 150/29 150/35 150/35 150/41 150/41 150/47 150/50"
+  expect sizes_and_averages(grouped(lines, cone: 6, least_size: 2))
+    == ["2 at 150/29", "2 at 150/35", "2 at 150/41", "2 at 150/48.5"]
 }
 
 test "steep planes that lean opposite ways share an upright family, in every direction" {
