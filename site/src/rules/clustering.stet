@@ -1,7 +1,7 @@
 // Finds where poles crowd together. Nothing here is random, and the order of the readings doesn't
 // matter, so the same planes always give the same families.
 import ./plane { Plane }
-import ./sphere { Vector, closeness, pole_of, resultant }
+import ./sphere { Vector, angle_between, closeness, pole_of, resultant }
 
 pub type Cone = Int where 5 <= it <= 40
 pub type FamilySize = Int where it >= 2
@@ -20,6 +20,13 @@ fn Settings.reach(self) -> F64 { F64(@cone).to_radians().cos() }
 
 // The average poles of the families, from the largest family to the smallest.
 pub fn find_centers(planes: [Plane], settings: Settings) -> List<Vector> {
+  // No two are closer than the reach, give or take a billionth of a degree.
+  claim every later in 0..result.size {
+    every earlier in 0..later {
+      angle_between(result[earlier], result[later]) >= F64(settings.cone) - 1e-9
+    }
+  }
+
   poles = planes.sorted_by(plane => (plane.direction, plane.dip)).map(pole_of)
   settle(find_peaks(poles, settings), poles, settings)
 }

@@ -107,46 +107,6 @@ fn survey_from(seed: u64) -> List<Plane> {
   planes
 }
 
-test "families keep their promises" (seed: u64, cone: clustering.Cone, extra: u8) {
-  settings = Settings { cone, least_size: 2 + extra % 29 }
-  planes = survey_from(seed)
-  grouping = group(entries_of(planes), settings)
-  averages = grouping.families.map(family => pole_of(family.summary.average))
-
-  // Averages are rounded to a tenth of a degree.
-  slack = 0.08
-  for at, family in grouping.families {
-    poles = family.members.map(member => pole_of(planes[member]))
-    expect poles.size >= settings.least_size
-    expect at == 0 or poles.size <= grouping.families[at - 1].members.size
-    expect angle_between(resultant(poles, averages[at]), averages[at]) <= slack
-    for pole in poles {
-      own = angle_between(pole, averages[at])
-      expect own <= F64(settings.cone) + slack
-      expect averages.all(other => angle_between(pole, other) >= own - 2.0 * slack)
-    }
-  }
-
-  for stray in grouping.unassigned {
-    expect averages.all(
-      other => angle_between(pole_of(planes[stray]), other) >= F64(settings.cone) - slack
-    )
-  }
-}
-
-test "the order of the readings doesn't matter" (seed: u64, cone: clustering.Cone, extra: u8) {
-  settings = Settings { cone, least_size: 2 + extra % 29 }
-  planes = survey_from(seed)
-  forward = group(entries_of(planes), settings).families
-  backward = group(entries_of(planes.reversed()), settings).families
-  expect forward.map(family => (family.summary.average, family.members)) == backward.map(
-    family => (
-      family.summary.average,
-      family.members.map(at => Size(planes.size - 1 - at)).reversed(),
-    )
-  )
-}
-
 // A pole that's drawn about `center` from Fisher's distribution.
 fn drawn_about(center: Vector, fisher_k: F64, edit rng: random.Rng) -> Vector {
   along = 1.0 + (1.0 - rng.float() * (1.0 - (-2.0 * fisher_k).exp())).ln() / fisher_k
@@ -179,5 +139,81 @@ test "the three sets of a survey with strays are its three largest families" {
   largest = group(entries_of(planes), Settings {}).families[..3]
   for set in three_sets {
     expect largest.any(family => angle_between(pole_of(family.summary.average), pole_of(set)) < 4.0)
+  }
+}
+
+fn expect_promises_kept(planes: [Plane], settings: Settings) {
+  grouping = group(entries_of(planes), settings)
+
+  // The table's averages are rounded to a tenth of a degree, so work out the exact ones.
+  averages = grouping.families.map(family => {
+    shown = pole_of(family.summary.average)
+    exact = resultant(family.members.map(member => pole_of(planes[member])), shown)
+    expect angle_between(exact, shown) <= 0.08
+    exact
+  })
+
+  slack = 1e-6
+  reach = F64(settings.cone)
+  for at, family in grouping.families {
+    expect family.members.size >= settings.least_size
+    expect at == 0 or family.members.size <= grouping.families[at - 1].members.size
+    expect averages[..at].all(other => angle_between(other, averages[at]) >= reach - slack)
+    for member in family.members {
+      pole = pole_of(planes[member])
+      own = angle_between(pole, averages[at])
+      expect own <= reach + slack
+      expect averages.all(other => angle_between(pole, other) >= own - slack)
+    }
+  }
+
+  for stray in grouping.unassigned {
+    expect averages.all(other => angle_between(pole_of(planes[stray]), other) >= reach - slack)
+  }
+}
+
+fn expect_order_ignored(planes: [Plane], settings: Settings) {
+  forward = group(entries_of(planes), settings).families
+  backward = group(entries_of(planes.reversed()), settings).families
+  expect forward.map(family => (family.summary.average, family.members)) == backward.map(
+    family => (
+      family.summary.average,
+      family.members.map(at => Size(planes.size - 1 - at)).reversed(),
+    )
+  )
+}
+
+test "families keep their promises" (seed: u64, cone: clustering.Cone, extra: u8) {
+  expect_promises_kept(survey_from(seed), Settings { cone, least_size: 2 + extra % 29 })
+}
+
+test "the order of the readings doesn't matter" (seed: u64, cone: clustering.Cone, extra: u8) {
+  expect_order_ignored(survey_from(seed), Settings { cone, least_size: 2 + extra % 29 })
+}
+
+test "families keep their promises among strays, in either order" (
+  seed: u64,
+  cone: clustering.Cone,
+  extra: u8,
+) {
+  var rng = random.new(seed)
+  settings = Settings { cone, least_size: 2 + extra % 9 }
+  sets = List.filled_by(1 + rng.below(4), _ => plane_of(any_pole(edit rng)))
+  planes = field_survey(sets, 400, 20.0 + 180.0 * rng.float(), edit rng)
+  expect_promises_kept(planes, settings)
+  expect_order_ignored(planes, settings)
+}
+
+test "a crowd that fits the reach is one family" (seed: u64, cone: clustering.Cone, extra: u8) {
+  var rng = random.new(seed)
+  set = plane_of(any_pole(edit rng))
+
+  // The crowd's scatter is about half the reach, as it is for a K of 60 and a reach of 20°.
+  reach = F64(cone)
+  planes = field_survey([set], 600, 60.0 * (20.0 / reach).powi(2), edit rng)
+  largest = group(entries_of(planes), Settings { cone, least_size: 2 + extra % 9 }).families[0]
+  expect angle_between(pole_of(largest.summary.average), pole_of(set)) < reach / 5.0
+  for at, plane in planes {
+    if angle_between(pole_of(plane), pole_of(set)) < reach / 3.0 { expect largest.members.has(at) }
   }
 }
