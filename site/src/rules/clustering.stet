@@ -15,6 +15,9 @@ const most_rounds = 200
 // A survey with more poles than this has a crowd's pole among any even sample of this many.
 const most_seeds = 1000
 
+// Whole-degree readings can put two averages exactly a cone apart, and rounding mustn't join them.
+const rounding = 1e-9
+
 // The cosine of the cone, which is how close a pole has to be.
 fn Settings.reach(self) -> F64 { F64(@cone).to_radians().cos() }
 
@@ -28,7 +31,15 @@ pub fn find_centers(planes: [Plane], settings: Settings) -> List<Vector> {
   }
 
   poles = planes.sorted_by(plane => (plane.direction, plane.dip)).map(pole_of)
-  settle(find_peaks(poles, settings), poles, settings)
+  var centers = settle(find_peaks(poles, settings), poles, settings)
+
+  // The peaks start out apart, but one that's made of strays can slide into a crowd as it settles,
+  // and take half of it. Each join leaves fewer centers, so this ends.
+  while close_pair(centers, settings) is some((kept, dropped)) {
+    centers = join(kept, dropped, centers, poles, settings)
+  }
+
+  centers
 }
 
 // The position of the center that's nearest to a pole, if any is within the cone.
@@ -102,6 +113,48 @@ fn settle(take centers: List<Vector>, poles: [Vector], settings: Settings) -> Li
     centers = moved
     rounds += 1
   }
+}
+
+fn are_apart(a: Vector, b: Vector, settings: Settings) -> Bool {
+  angle_between(a, b) >= F64(settings.cone) - rounding
+}
+
+// The positions of two centers that are closer to each other than the cone.
+fn close_pair(centers: [Vector], settings: Settings) -> (Size, Size)? {
+  claim (result is none) == every later in 0..centers.size {
+    every earlier in 0..later { are_apart(centers[earlier], centers[later], settings) }
+  }
+
+  for later in 0..centers.size {
+    for earlier in 0..later {
+      if not are_apart(centers[earlier], centers[later], settings) { return (earlier, later) }
+    }
+  }
+
+  none
+}
+
+// Puts one center in place of two, and settles again. Their joint average is the natural start, but
+// in a loose crowd it may reach too few poles to survive. So each half's own center is tried too,
+// and the start that keeps most of the crowd in one family wins.
+fn join(
+  kept: Size,
+  dropped: Size,
+  centers: [Vector],
+  poles: [Vector],
+  settings: Settings,
+) -> List<Vector> {
+  groups = gather(centers, poles, settings)
+  both = groups[kept] + groups[dropped]
+  outcomes = [average(both, centers[kept]), centers[kept], centers[dropped]].map(start => {
+    var fewer: List<Vector> = centers
+    fewer[kept] = start
+    _ = fewer.remove(dropped)
+    settle(fewer, poles, settings)
+  })
+
+  outcomes.max_by(outcome => gather(outcome, both, settings).map(group => group.size).max() else 0)
+    else panic("there are three outcomes")
 }
 
 fn gather(centers: [Vector], poles: [Vector], settings: Settings) -> List<List<Vector>> {

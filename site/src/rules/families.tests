@@ -217,3 +217,14 @@ test "a crowd that fits the reach is one family" (seed: u64, cone: clustering.Co
     if angle_between(pole_of(plane), pole_of(set)) < reach / 3.0 { expect largest.members.has(at) }
   }
 }
+
+// Its halves, of 6 and 5, settle 19.8° apart, and a center between them ends up with too few.
+test "a loose crowd isn't lost when its halves are joined" {
+  lines = """
+    005/84 006/82 008/77 011/61 011/62 012/85 017/77 048/59 079/43 118/72 130/85
+    178/74 182/74 190/82 191/82 200/85 205/74 282/45 287/35 297/27 303/29 307/50
+    312/47 316/44 324/64 330/46 338/69 340/83 345/61 347/85 350/58 350/63 351/42
+    """
+  expect sizes_and_averages(grouped(lines, least_size: 5))
+    == ["8 at 011.1/87", "8 at 351.1/67.3", "7 at 301.2/38.9"]
+}
