@@ -54,7 +54,15 @@ The page's Guide explains the plot and each figure.
   unreadable or waiting is in none. A notebook has as many entries as it has lines with more than a
   note on them.
 - *Only tested:* which family a reading gets. Generated surveys check that it's the nearest one
-  within reach, that no family is too small, and that the order of the readings doesn't matter.
+  within reach, that each average is that of its family's own readings, that no family is too small,
+  and that the order of the readings doesn't matter.
+
+**No two families' averages are closer to each other than the family's reach,** at any setting. The
+angle is between their poles, before rounding, so steep planes that lean opposite ways count as close.
+- *Proved:* the averages that the grouping settles on are at least that far apart, to within a
+  billionth of a degree.
+- *Only tested:* measuring the angle, and that a crowd comes out as one whole family, and is neither
+  cut in two nor left unassigned.
 
 **Nearly vertical planes that lean opposite ways can share a family.**
 - *Only tested,* at each whole degree of the compass, since grouping uses floating-point numbers.
@@ -71,6 +79,10 @@ exports are *only tested,* mostly against answers that were worked out by hand.
   notebook's rule. A line that's left out becomes a note.
 - Families are found by mean shift on the poles, and are numbered from the largest, so an edit can
   renumber them. Scatter is the root mean square angle from the average.
+- Two families that settle closer than the reach are joined, and the readings are shared out again.
+  Any that are then beyond the reach of every average are unassigned. Rarely, that's most of two
+  tiny families on the fringe of a larger one. Strays may form a small family of their own, and
+  averages that are exactly the reach apart aren't joined.
 - The tunnel is level, and its heading is from true north. Ratings are Bieniawski's (1989), by
   orientation alone. An upright plane across the drive gets the more cautious rating, "Fair".
 - Counts aren't weighted for the bias of measuring along a tunnel.
