@@ -1,6 +1,6 @@
 // A crew's notebook, and what becomes of each of its lines.
 import json { Json }
-import ./angles { Azimuth, Compass, Dip, Turn, nearest_point }
+import ./angles { Azimuth, Compass, Dip, Turn, nearest_point, turned }
 import ./notation { Convention, Doubt, Meaning, interpret }
 import ./plane { Plane }
 import ./shorthand { LetterO, Problem, Style, Unit, note_part, read_line, reading_part }
@@ -37,10 +37,45 @@ pub fn Notebook.title(self) -> Text {
   if @name.is_blank() { "Notebook {@id}" } else { @name.trim() }
 }
 
+// Whether this is what a line means by the notebook's own convention, unit, letter O and north.
+pub spec fn is_outcome_of(notebook: Notebook, line: Str, outcome: Outcome) -> Bool {
+  convention = notebook.convention else return outcome == :waiting
+  style = Style { convention, unit: notebook.unit, letter_o: notebook.letter_o }
+  reading = read_line(line, style) catch problem { return outcome == :unreadable(problem) }
+  match interpret(reading, convention) {
+    :one(plane) => outcome == :accepted(plane.corrected(notebook.declination))
+    :two(doubt, first, second) => outcome == :held(
+      doubt,
+      Choice {
+        side: nearest_point(first),
+        plane: Plane(turned(first, notebook.declination), reading.dip),
+      },
+      Choice {
+        side: nearest_point(second),
+        plane: Plane(turned(second, notebook.declination), reading.dip),
+      },
+    )
+  }
+}
+
+// Whether an entry points at a line of this notebook, and says what that line means.
+pub spec fn is_entry_of(notebook: Notebook, entry: Entry) -> Bool {
+  line = notebook.text.lines().get(entry.line - 1) else return false
+  entry.notebook_id == notebook.id
+    and entry.written == reading_part(line)
+    and not entry.written.is_empty()
+    and entry.note == note_part(line)
+    and is_outcome_of(notebook, line, entry.outcome)
+}
+
 pub fn Notebook.entries(self) -> List<Entry> {
   // No line is skipped, and nothing is read until the convention is settled.
   claim result.size == @text.lines().count(line => not reading_part(line).is_empty())
   claim if @convention is none { result.all(entry => entry.outcome is :waiting) }
+
+  // Each entry is from a line of its own, which is read by this notebook's settings.
+  claim every entry in result { is_entry_of(self, entry) }
+  claim every at in 1..result.size { result[at - 1].line < result[at].line }
 
   var entries = List<Entry>()
   for index, line in @text.lines() {
@@ -60,6 +95,8 @@ pub fn Notebook.entries(self) -> List<Entry> {
 }
 
 fn Notebook.outcome_of(self, line: Str) -> Outcome {
+  claim is_outcome_of(self, line, result)
+
   convention = @convention else return :waiting
   style = Style { convention, unit: @unit, letter_o: @letter_o }
   reading = read_line(line, style) catch problem { return :unreadable(problem) }

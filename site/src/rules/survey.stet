@@ -2,7 +2,7 @@
 import json { Json }
 import ./angles { Azimuth }
 import ./clustering { Settings }
-import ./notebook { Entry, Notebook }
+import ./notebook { Entry, Notebook, is_entry_of }
 
 pub data Survey {
   notebooks: List<Notebook> = [],
@@ -37,6 +37,16 @@ pub fn Survey.remove_notebook(edit self, id: Int) {
 }
 
 pub fn entries_in(notebooks: [Notebook]) -> List<Entry> {
+  // No notebook's lines are lost or repeated, and none is read by another notebook's settings.
+  claim result.size == notebooks.sum(notebook => notebook.entries().size)
+  claim every notebook in notebooks {
+    every entry in notebook.entries() { result.has(entry) }
+  }
+
+  claim every entry in result {
+    any notebook in notebooks { is_entry_of(notebook, entry) }
+  }
+
   notebooks.flat_map(notebook => notebook.entries())
 }
 
