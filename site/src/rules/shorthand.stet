@@ -31,7 +31,43 @@ pub fn with_decision(line: Str, side: Compass) -> Text {
   if note_part(line).is_empty() { decided } else { "{decided} # {note_part(line)}" }
 }
 
+// Whether a number in this unit is this many degrees, to the nearest hundredth.
+spec fn is_angle(number: Number, unit: Unit, angle: Degrees) -> Bool {
+  tenths_of_a_degree = if unit == :gon { 9 } else { 10 }
+  (angle.units * 100_000_000 - number.units * tenths_of_a_degree).abs() <= 50_000_005
+}
+
+// Whether the tokens begin with this bearing. A quadrant bearing turns from north or south toward
+// its second letter.
+spec fn starts_with_bearing(tokens: [Token], style: Style, bearing: Azimuth) -> Bool {
+  hundredths = match tokens {
+    [:word(from), :number(number), :word(toward), ..] => {
+      is_eastward = toward == "E" or (toward == "O" and style.letter_o == :east)
+      turn = in_degrees(number, style.unit).units * if is_eastward { 1 } else { -1 }
+      if from == "N" { turn } else { 18_000 - turn }
+    }
+    [:number(number), ..] | [:word("N"), :number(number), ..] =>
+      in_degrees(number, style.unit).units
+    else => return false
+  }
+
+  bearing.units == hundredths.floor_mod(36_000)
+}
+
+// Whether a reading has the tokens' two numbers, in the convention's order and the crew's unit.
+spec fn has_numbers_of(tokens: [Token], style: Style, reading: Reading) -> Bool {
+  is_dip_first = style.convention == :dip_direction
+  dip = if is_dip_first { tokens.first() } else { tokens.last_where(token => token is :number(_)) }
+  dip is some(:number(number))
+    and is_angle(number, style.unit, reading.dip)
+    and starts_with_bearing(tokens[if is_dip_first { 1 } else { 0 }..], style, reading.bearing)
+}
+
 pub fn read_line(line: Str, style: Style) -> Reading {
+  claim if succeeds {
+    has_numbers_of(tokens_of(reading_part(line).cut_text(decision_mark).0), style, result)
+  }
+
   (written, decision) = reading_part(line).cut_text(decision_mark)
   var reading = read_tokens(tokens_of(written), style)
   if decision is some(rest) {
@@ -54,6 +90,8 @@ fn two_numbers(text: Str) -> List<Token>? {
 }
 
 fn read_tokens(take tokens: List<Token>, style: Style) -> Reading {
+  claim if succeeds { has_numbers_of(old tokens, style, result) }
+
   is_dip_first = style.convention == :dip_direction
   var rest = tokens
   var dip: Dip = 0
@@ -106,6 +144,8 @@ fn quadrant(from: Str, angle: Degrees, toward: Str) -> Azimuth {
 
 // Rounding a half to even gives the same answer whichever end of a quadrant it's measured from.
 fn in_degrees(number: Number, unit: Unit) -> Degrees {
+  claim is_angle(number, unit, result)
+
   scaled = number.mul_div(360, unit.circle, :half_even) else panic("scaling makes it no larger")
   Degrees.from_decimal(scaled, :half_even) else panic("Degrees has room for any Number")
 }

@@ -83,6 +83,22 @@ test "mistakes are refused, and never bent into range" {
   expect read_line(line, clar) fails :not_a_reading
 }
 
+test "a line with its parts in the wrong places is refused" {
+  expect read_line(
+    each("135/60 [dips SE", "135/60 [dips up]", "SE 135/60"),
+    clar,
+  ) fails :not_a_reading
+  expect read_line("N45E 60", Style { convention: :dip_direction }) fails :not_a_reading
+}
+
+test "each of the sixteen points is read as its own direction" {
+  letters = "N NNE NE ENE E ESE SE SSE S SSW SW WSW W WNW NW NNW".words().list()
+  at = each(0..16)
+  reading = read_line("135/60 {letters[at]} [dips {letters[15 - at]}]", clar)
+  expect reading.letters?.azimuth.units == 2250 * at
+  expect reading.decision?.azimuth.units == 2250 * (15 - at)
+}
+
 test "a decision goes before the note, and replaces an earlier one" {
   once = with_decision("N45E 60 # wet # open", :south_east)
   expect once == "N45E 60 [dips SE] # wet # open"
