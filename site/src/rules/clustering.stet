@@ -9,13 +9,17 @@ pub type FamilySize = Int where it >= 2
 // A family has at least `least_size` poles, each within `cone` degrees of their average.
 pub data Settings { cone: Cone = 20, least_size: FamilySize = 5 }
 
-// Each search below settles in a few rounds. This only stops one that rounding keeps astir.
-const most_rounds = 200
+// A climb only finds where a center starts, so no harm comes of cutting it short.
+const most_climbs = 200
+
+// Centers usually settle in a few rounds, but take hundreds among many poles that have no crowds.
+const most_rounds = 10_000
 
 // A survey with more poles than this has a crowd's pole among any even sample of this many.
 const most_seeds = 1000
 
 // Whole-degree readings can put two averages exactly a cone apart, and rounding mustn't join them.
+// Nor must it keep a center astir, by letting poles on the cone's edge in and out by turns.
 const rounding = 1e-9
 
 // The cosine of the cone, which is how close a pole has to be.
@@ -85,7 +89,7 @@ fn crowd(center: Vector, poles: [Vector], reach: F64) -> Int {
 // Moves a cone to the average of the poles inside it, until it stays put. This is "mean shift".
 fn climb(start: Vector, poles: [Vector], reach: F64) -> Vector {
   var center = start
-  for _ in 0..most_rounds {
+  for _ in 0..most_climbs {
     next = average(poles.filter(pole => closeness(pole, center) > reach), center)
     if next == center { break }
     center = next
@@ -97,23 +101,41 @@ fn climb(start: Vector, poles: [Vector], reach: F64) -> Vector {
 fn average(poles: [Vector], near: Vector) -> Vector { resultant(poles, near).normalize() else near }
 
 // Cones may overlap. So give each pole to its nearest center, and move each center to the average
-// of its own poles, until nothing changes. A center that's left with too few is dropped.
-fn settle(take centers: List<Vector>, poles: [Vector], settings: Settings) -> List<Vector> {
+// of its own poles, until nothing changes. A center is dropped if it's left with too few, or if
+// it's still moving after `round_limit` rounds, since it isn't then any family's average.
+fn settle(
+  take centers: List<Vector>,
+  poles: [Vector],
+  settings: Settings,
+  round_limit: Size = most_rounds,
+) -> List<Vector> {
   var rounds = 0
   loop {
     groups = gather(centers, poles, settings)
-    order = List.filled_by(centers.size, at => at).sorted_by(at => -groups[at].size)
-    if order.last() is some(smallest) and groups[smallest].size < settings.least_size {
+    positions = List.filled_by(centers.size, at => at)
+    order = positions.sorted_by(at => -groups[at].size)
+    smallest = order.last() else return centers
+    if groups[smallest].size < settings.least_size {
       _ = centers.remove(smallest)
       continue
     }
 
-    moved = List.filled_by(centers.size, at => average(groups[at], centers[at]))
-    if moved == centers or rounds == most_rounds { return order.map(at => centers[at]) }
-    centers = moved
-    rounds += 1
+    moved = positions.map(at => average(groups[at], centers[at]))
+    moving = order.last_where(at => not are_same(centers[at], moved[at]))
+    if moving is none and order == positions { return centers }
+
+    if rounds == round_limit {
+      _ = centers.remove(moving else smallest)
+      rounds = 0
+    } else {
+      // A pole that's halfway between two centers goes to the first, so sorting takes a round too.
+      centers = if moving is none { order.map(at => centers[at]) } else { moved }
+      rounds += 1
+    }
   }
 }
+
+fn are_same(a: Vector, b: Vector) -> Bool { angle_between(a, b) <= rounding }
 
 fn are_apart(a: Vector, b: Vector, settings: Settings) -> Bool {
   angle_between(a, b) >= F64(settings.cone) - rounding

@@ -228,3 +228,27 @@ test "a loose crowd isn't lost when its halves are joined" {
   expect sizes_and_averages(grouped(lines, least_size: 5))
     == ["8 at 011.1/87", "8 at 351.1/67.3", "7 at 301.2/38.9"]
 }
+
+// 160/19 ends up exactly halfway between two averages, so it goes to whichever comes first.
+test "a reading on the border between two families counts toward the one that lists it" {
+  dips: List<Dip> = [8, 10, 13, 14, 16, 19, 22, 23, 24, 26, 27, 30, 35, 35]
+  expect_promises_kept(dips.map(dip => Plane(160, dip)), Settings { cone: 6, least_size: 2 })
+}
+
+// With no crowds to hold them, these averages drift for more than 200 rounds.
+test "a survey that's slow to settle still gets its families' own averages" {
+  set_time_limit(120s)
+  var rng = random.new(1215)
+  planes = List.filled_by(6000, _ => to_whole_degrees(plane_of(any_pole(edit rng))))
+  expect_promises_kept(planes, Settings { cone: 35 })
+}
+
+// In some directions, rounding lets the dips of 2° and 14° in and out by turns, for ever.
+test "readings that are exactly the reach from their average don't cost it its family" {
+  direction = Azimuth(Degrees.units(100 * each(0..360)))
+  dips: List<Dip> = [2, 4, 6, 8, 8, 10, 12, 14, 16]
+  planes = dips.map(dip => Plane(direction, dip))
+  settings = Settings { cone: 6, least_size: 6 }
+  expect group(entries_of(planes), settings).families.size == 1
+  expect_promises_kept(planes, settings)
+}
