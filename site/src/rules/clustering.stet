@@ -15,7 +15,7 @@ const most_climbs = 200
 // Centers usually settle in a few rounds, but take hundreds among many poles that have no crowds.
 const most_rounds = 10_000
 
-// A survey with more poles than this has a crowd's pole among any even sample of this many.
+// Ranking poles by their crowds is slow, so a larger survey ranks an even sample of this many.
 const most_seeds = 1000
 
 // Whole-degree readings can put two averages exactly a cone apart, and rounding mustn't join them.
@@ -62,9 +62,14 @@ pub fn nearest_center(pole: Vector, centers: [Vector], settings: Settings) -> Si
 // climbs to that family's own peak, so it doesn't become a second family.
 fn find_peaks(poles: [Vector], settings: Settings) -> List<Vector> {
   reach = settings.reach()
-  var peaks = List<Vector>()
-  for seed in seeds(poles, reach) {
+  ranked = seeds(poles, reach)
+  var peaks = List<Vector>(), starts = List<Vector>()
+  for at, seed in ranked + poles {
     if peaks.any(other => closeness(seed, other) > reach) { continue }
+
+    // A sample can miss a small crowd, so go on to each pole that no climb started within reach of.
+    if at >= ranked.size and starts.any(start => closeness(seed, start) > reach) { continue }
+    starts.push(seed)
     peak = climb(seed, poles, reach)
     is_new = peaks.all(other => closeness(peak, other) <= reach)
     if is_new and crowd(peak, poles, reach) >= settings.least_size { peaks.push(peak) }

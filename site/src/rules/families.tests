@@ -252,3 +252,40 @@ test "readings that are exactly the reach from their average don't cost it its f
   expect group(entries_of(planes), settings).families.size == 1
   expect_promises_kept(planes, settings)
 }
+
+// The search starts from a sample of a large survey, which may have none of these five.
+test "a small crowd that stands alone is a family, however large the survey" {
+  set_time_limit(120s)
+  var rng = random.new(each(0..6))
+  crowd = [Plane(158, 10), Plane(159, 11), Plane(160, 9), Plane(161, 10), Plane(162, 10)]
+  others = field_survey(three_sets, each(2500, 6000), 60.0, edit rng)
+    .filter(plane => angle_between(pole_of(plane), pole_of(Plane(160, 10))) > 25.0)
+  grouping = group(entries_of(crowd + others), Settings {})
+  expect grouping.families.any(family => family.members == [0, 1, 2, 3, 4])
+}
+
+test "a survey that's large enough to be sampled keeps its promises, in either order" (
+  seed: u64,
+  cone: clustering.Cone,
+  extra: u8,
+) {
+  set_time_limit(120s)
+  var rng = random.new(seed)
+  settings = Settings { cone, least_size: 2 + extra % 29 }
+  sets = List.filled_by(1 + rng.below(4), _ => plane_of(any_pole(edit rng)))
+  planes = field_survey(sets, 1000 + rng.below(2500), 20.0 + 180.0 * rng.float(), edit rng)
+  expect_promises_kept(planes, settings)
+  expect_order_ignored(planes, settings)
+}
+
+// A file of 100 kB has about this many.
+test "a survey of 14,000 readings has its three sets, and keeps its promises" {
+  set_time_limit(120s)
+  var rng = random.new(1)
+  planes = field_survey(three_sets, 14_000, 60.0, edit rng)
+  expect_promises_kept(planes, Settings {})
+  largest = group(entries_of(planes), Settings {}).families[..3]
+  for set in three_sets {
+    expect largest.any(family => angle_between(pole_of(family.summary.average), pole_of(set)) < 1.0)
+  }
+}
