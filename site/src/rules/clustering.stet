@@ -23,7 +23,37 @@ const most_seeds = 1000
 const rounding = 1e-9
 
 // The cosine of the cone, which is how close a pole has to be.
-fn Settings.reach(self) -> F64 { F64(@cone).to_radians().cos() }
+pub fn Settings.reach(self) -> F64 { F64(@cone).to_radians().cos() }
+
+// Whether `found` is the center that's nearest to a pole and within reach of it, or else is none
+// and there's no such center.
+pub spec fn is_nearest(found: Size?, pole: Vector, centers: [Vector], reach: F64) -> Bool {
+  at = found else return not centers.any(center => closeness(pole, center) > reach)
+  at < centers.size
+    and closeness(pole, centers[at]) > reach
+    and not centers.any(center => closeness(pole, center) > closeness(pole, centers[at]))
+}
+
+// The poles that go to the center at this position.
+pub spec fn share_of(at: Int, centers: [Vector], poles: [Vector], settings: Settings) -> [Vector] {
+  poles.filter(pole => nearest_center(pole, centers, settings) is some(own) and own == at)
+}
+
+// Whether each center has enough poles, and no more than the one before, and is their average to
+// within a billionth of a degree.
+pub spec fn is_settled(centers: [Vector], poles: [Vector], settings: Settings) -> Bool {
+  every at, center in centers {
+    share = share_of(at, centers, poles, settings)
+    share.size >= settings.least_size
+      and (at == 0 or share.size <= share_of(at - 1, centers, poles, settings).size)
+      and angle_between(center, average(share, center)) <= 1e-9
+  }
+}
+
+// Sums of floats depend on their order, so the search always takes the poles in this one.
+pub fn sorted_poles(planes: [Plane]) -> List<Vector> {
+  planes.sorted_by(plane => (plane.direction, plane.dip)).map(pole_of)
+}
 
 // The average poles of the families, from the largest family to the smallest.
 pub fn find_centers(planes: [Plane], settings: Settings) -> List<Vector> {
@@ -34,12 +64,19 @@ pub fn find_centers(planes: [Plane], settings: Settings) -> List<Vector> {
     }
   }
 
-  poles = planes.sorted_by(plane => (plane.direction, plane.dip)).map(pole_of)
+  claim is_settled(result, sorted_poles(planes), settings)
+  claim terminates
+  claim never panics
+
+  poles = sorted_poles(planes)
   var centers = settle(find_peaks(poles, settings), poles, settings)
 
   // The peaks start out apart, but one that's made of strays can slide into a crowd as it settles,
   // and take half of it. Each join leaves fewer centers, so this ends.
   while close_pair(centers, settings) is some((kept, dropped)) {
+    invariant is_settled(centers, poles, settings)
+    decreases centers.size
+
     centers = join(kept, dropped, centers, poles, settings)
   }
 
@@ -48,10 +85,23 @@ pub fn find_centers(planes: [Plane], settings: Settings) -> List<Vector> {
 
 // The position of the center that's nearest to a pole, if any is within the cone.
 pub fn nearest_center(pole: Vector, centers: [Vector], settings: Settings) -> Size? {
-  claim if result is some(position) { position < centers.size }
+  claim is_nearest(result, pole, centers, settings.reach())
 
-  var nearest: Size? = none, best = settings.reach()
+  nearest_within(pole, centers, settings.reach())
+}
+
+// This is given the reach, since the prover can't follow a loop in a function that takes a cosine.
+fn nearest_within(pole: Vector, centers: [Vector], reach: F64) -> Size? {
+  claim is_nearest(result, pole, centers, reach)
+
+  var nearest: Size? = none, best = reach
   for position, center in centers {
+    invariant is_nearest(nearest, pole, centers[..position], reach)
+    invariant identical(
+      best,
+      if nearest is some(at) { closeness(pole, centers[at]) } else { reach },
+    )
+
     if closeness(pole, center) > best { (nearest, best) = (position, closeness(pole, center)) }
   }
 
@@ -114,8 +164,14 @@ fn settle(
   settings: Settings,
   round_limit: Size = most_rounds,
 ) -> List<Vector> {
+  claim is_settled(result, poles, settings)
+  claim result.size <= old centers.size
+  claim terminates
+
   var rounds = 0
   loop {
+    decreases (centers.size, round_limit - rounds)
+
     groups = gather(centers, poles, settings)
     positions = List.filled_by(centers.size, at => at)
     order = positions.sorted_by(at => -groups[at].size)
@@ -127,7 +183,18 @@ fn settle(
 
     moved = positions.map(at => average(groups[at], centers[at]))
     moving = order.last_where(at => not are_same(centers[at], moved[at]))
-    if moving is none and order == positions { return centers }
+    if moving is none and order == positions {
+      prove every at in 0..centers.size { order[at] == at }
+      prove every at in 1..centers.size { groups[order[at]].size <= groups[order[at - 1]].size }
+      prove every at in 1..centers.size { groups[at].size <= groups[at - 1].size }
+      prove every at in 0..centers.size { groups[at].size >= settings.least_size }
+      prove every at in 0..centers.size { are_same(centers[at], moved[at]) }
+      prove every at in 0..centers.size {
+        identical(moved[at], average(share_of(at, centers, poles, settings), centers[at]))
+      }
+
+      return centers
+    }
 
     if rounds == round_limit {
       _ = centers.remove(moving else smallest)
@@ -148,6 +215,7 @@ fn are_apart(a: Vector, b: Vector, settings: Settings) -> Bool {
 
 // The positions of two centers that are closer to each other than the cone.
 fn close_pair(centers: [Vector], settings: Settings) -> (Size, Size)? {
+  claim if result is some((earlier, later)) { earlier < later < centers.size }
   claim (result is none) == every later in 0..centers.size {
     every earlier in 0..later { are_apart(centers[earlier], centers[later], settings) }
   }
@@ -171,6 +239,10 @@ fn join(
   poles: [Vector],
   settings: Settings,
 ) -> List<Vector> {
+  proved require kept < dropped < centers.size
+  claim is_settled(result, poles, settings)
+  claim result.size < centers.size
+
   groups = gather(centers, poles, settings)
   both = groups[kept] + groups[dropped]
   outcomes = [average(both, centers[kept]), centers[kept], centers[dropped]].map(start => {
@@ -185,6 +257,9 @@ fn join(
 }
 
 fn gather(centers: [Vector], poles: [Vector], settings: Settings) -> List<List<Vector>> {
+  claim result.size == centers.size
+  claim every at, group in result { identical(group, share_of(at, centers, poles, settings)) }
+
   var groups = List.filled(centers.size, List<Vector>())
   for pole in poles {
     if nearest_center(pole, centers, settings) is some(at) { groups[at].push(pole) }
