@@ -51,9 +51,11 @@ pub spec fn is_settled(centers: [Vector], poles: [Vector], settings: Settings) -
 }
 
 // Sums of floats depend on their order, so the search always takes the poles in this one.
-pub fn sorted_poles(planes: [Plane]) -> List<Vector> {
-  planes.sorted_by(plane => (plane.direction, plane.dip)).map(pole_of)
+pub fn in_order(planes: [Plane]) -> List<Plane> {
+  planes.sorted_by(plane => (plane.direction, plane.dip))
 }
+
+pub fn sorted_poles(planes: [Plane]) -> List<Vector> { in_order(planes).map(pole_of) }
 
 // The average poles of the families, from the largest family to the smallest.
 pub fn find_centers(planes: [Plane], settings: Settings) -> List<Vector> {
@@ -153,7 +155,9 @@ fn climb(start: Vector, poles: [Vector], reach: F64) -> Vector {
   center
 }
 
-fn average(poles: [Vector], near: Vector) -> Vector { resultant(poles, near).normalize() else near }
+pub fn average(poles: [Vector], near: Vector) -> Vector {
+  resultant(poles, near).normalize() else near
+}
 
 // Cones may overlap. So give each pole to its nearest center, and move each center to the average
 // of its own poles, until nothing changes. A center is dropped if it's left with too few, or if

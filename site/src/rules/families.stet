@@ -1,12 +1,17 @@
 // Shares the accepted readings out among the families, and sums each family up.
-import ./clustering { Settings, find_centers, nearest_center }
+import ./clustering {
+  Settings, average, find_centers, in_order, is_nearest, nearest_center, sorted_poles,
+}
 import ./notebook { Entry }
 import ./plane { Plane }
 import ./sphere { Vector, angle_between, plane_of, pole_of, resultant }
 
+part families_lemmas
+
+// `center` is the average pole, and `average` is its plane, to a tenth of a degree.
 // `scatter` is the root mean square of the angles between the poles and their average, in degrees.
 // `fisher_k` is larger for a tighter family, and is none if its planes are all the same.
-pub data Summary { average: Plane, scatter: F64, fisher_k: F64? }
+pub data Summary { center: Vector, average: Plane, scatter: F64, fisher_k: F64? }
 
 // Families are numbered from 1. `members` and `unassigned` are positions in the list of entries.
 pub data Family { key number: Int, members: List<Size>, summary: Summary }
@@ -30,10 +35,56 @@ spec fn times_listed(grouping: Grouping, position: Size) -> Int {
     + grouping.unassigned.count(member => member == position)
 }
 
+// Whether an accepted reading is in the nearest family that reaches it, or else is unassigned.
+spec fn is_well_placed(
+  grouping: Grouping,
+  position: Size,
+  plane: Plane,
+  settings: Settings,
+) -> Bool {
+  centers = grouping.families.map(family => family.summary.center)
+  pole = pole_of(plane)
+  (if grouping.unassigned.has(position) { is_nearest(none, pole, centers, settings.reach()) })
+    and every at, family in grouping.families {
+      if family.members.has(position) { is_nearest(at, pole, centers, settings.reach()) }
+    }
+}
+
+// Whether a family's average is that of its own readings, to within a billionth of a degree.
+spec fn has_own_average(family: Family, entries: [Entry]) -> Bool {
+  center = family.summary.center
+  planes = family.members.filter_map(member => entries.get(member)?.plane())
+  family.summary.average == plane_of(center)
+    and angle_between(center, average(sorted_poles(planes), center)) <= 1e-9
+}
+
 pub fn group(entries: [Entry], settings: Settings) -> Grouping {
   // An accepted reading is listed exactly once. One that's held, unreadable or waiting never is.
   claim every position in 0..entries.size {
     times_listed(result, position) == if entries[position].outcome is :accepted(_) { 1 } else { 0 }
+  }
+
+  // Nothing is listed that isn't an entry.
+  claim result.unassigned.all(position => position < entries.size)
+  claim every family in result.families { family.members.all(member => member < entries.size) }
+
+  claim every position, entry in entries {
+    if entry.plane() is some(plane) { is_well_placed(result, position, plane, settings) }
+  }
+
+  // Each family is large enough, has its own readings' average, and is numbered by its size.
+  claim every at, family in result.families {
+    family.number == at + 1
+      and family.members.size >= settings.least_size
+      and (at == 0 or family.members.size <= result.families[at - 1].members.size)
+      and has_own_average(family, entries)
+  }
+
+  // No two averages are closer than the reach, give or take a billionth of a degree.
+  claim every later, family in result.families {
+    every other in result.families[..later] {
+      angle_between(other.summary.center, family.summary.center) >= F64(settings.cone) - 1e-9
+    }
   }
 
   centers = find_centers(entries.filter_map(entry => entry.plane()), settings)
@@ -46,9 +97,29 @@ pub fn group(entries: [Entry], settings: Settings) -> Grouping {
         == if places[position] is :family(own) and own < at { 1 } else { 0 }
     }
 
+    invariant families.size == at
+    invariant every i, family in families {
+      family.number == i + 1
+        and identical(family.summary.center, centers[i])
+        and family.summary.average == plane_of(centers[i])
+        and family.members == positions_of(:family(i), places)
+    }
+
     members = positions_of(:family(at), places)
     planes = members.filter_map(member => entries[member].plane())
     families.push(Family { number: at + 1, members, summary: summarize(planes, center) })
+  }
+
+  spec poles = sorted_poles(entries.filter_map(entry => entry.plane()))
+  prove every at, family in families {
+    share = clustering.share_of(at, centers, poles, settings)
+    share.size == family.members.size
+      and identical(
+        share,
+        sorted_poles(family.members.filter_map(member => entries.get(member)?.plane())),
+      )
+  } by {
+    family_is_the_share(entries, places, centers, settings, at, family.members)
   }
 
   Grouping { families, unassigned: positions_of(:unassigned, places) }
@@ -66,12 +137,16 @@ fn positions_of(wanted: Place, places: [Place]) -> List<Size> {
     result.count(found => found == position) == if places[position] == wanted { 1 } else { 0 }
   }
 
+  claim result == range_list(0, places.size).filter(at => places[at] == wanted)
+
   var positions = List<Size>()
   for at, place in places {
     invariant every position in 0..places.size {
       positions.count(found => found == position)
         == if position < at and places[position] == wanted { 1 } else { 0 }
     }
+
+    invariant positions == range_list(0, at).filter(i => places[i] == wanted)
 
     if place == wanted { positions.push(at) }
   }
@@ -86,6 +161,7 @@ fn summarize(planes: [Plane], center: Vector) -> Summary {
   shortfall = count - resultant(poles, center).length()
   is_uniform = planes.all(plane => plane == planes[0])
   Summary {
+    center,
     average: plane_of(center),
     scatter,
     fisher_k: if is_uniform { none } else { (count - 1.0) / shortfall },

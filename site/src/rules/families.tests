@@ -150,6 +150,7 @@ fn expect_promises_kept(planes: [Plane], settings: Settings) {
     shown = pole_of(family.summary.average)
     exact = resultant(family.members.map(member => pole_of(planes[member])), shown)
     expect angle_between(exact, shown) <= 0.08
+    expect angle_between(exact, family.summary.center) <= 1e-6
     exact
   })
 

@@ -3,7 +3,12 @@ import ./families { Summary }
 const foliation = Family {
   number: 1,
   members: [],
-  summary: Summary { average: Plane(135, 60), scatter: 5.0, fisher_k: none },
+  summary: Summary {
+    center: pole_of(Plane(135, 60)),
+    average: Plane(135, 60),
+    scatter: 5.0,
+    fisher_k: none,
+  },
 }
 
 fn suggested(text: Str, families: [Family] = []) -> (Convention, Evidence, Int)? {

@@ -1,0 +1,81 @@
+// The search works on sorted poles, and a family lists positions among the entries. These lemmas
+// show that both come to the same readings.
+part of families
+
+spec fn is_before(a: Plane, b: Plane) -> Bool { (a.direction, a.dip) < (b.direction, b.dip) }
+
+proof fn sorting_commutes(planes: [Plane], keep: fn(Plane) -> Bool) {
+  claim identical(in_order(planes).filter(keep), in_order(planes.filter(keep)))
+
+  permutation_filter(in_order(planes), planes, keep)
+  prove is_permutation(in_order(planes).filter(keep), in_order(planes.filter(keep)))
+  prove in_order(planes).filter(keep).sorted(is_before)
+  permutation_sorted(in_order(planes).filter(keep), in_order(planes.filter(keep)), is_before)
+}
+
+proof fn filtering_poles(planes: [Plane], keep: fn(Vector) -> Bool) {
+  claim identical(
+    planes.map(pole_of).filter(keep),
+    planes.filter(plane => keep(pole_of(plane))).map(pole_of),
+  )
+}
+
+proof fn members_are_the_share(
+  entries: [Entry],
+  places: [Place],
+  centers: [Vector],
+  settings: Settings,
+  at: Size,
+  count: Size,
+) {
+  require places.size == entries.size, count <= entries.size
+  require every position, entry in entries {
+    places[position] == place_of(entry, centers, settings)
+  }
+
+  spec members = range_list(0, count).filter(position => places[position] == :family(at))
+  spec planes = members.filter_map(member => entries.get(member)?.plane())
+  claim planes.size == members.size
+  claim identical(
+    planes,
+    entries[..count]
+      .filter_map(entry => entry.plane())
+      .filter(plane => nearest_center(pole_of(plane), centers, settings) == at),
+  )
+
+  if count > 0 {
+    members_are_the_share(entries, places, centers, settings, at, count - 1)
+  }
+}
+
+proof fn family_is_the_share(
+  entries: [Entry],
+  places: [Place],
+  centers: [Vector],
+  settings: Settings,
+  at: Size,
+  members: [Size],
+) {
+  require places.size == entries.size
+  require every position, entry in entries {
+    places[position] == place_of(entry, centers, settings)
+  }
+
+  require members == range_list(0, places.size).filter(position => places[position] == :family(at))
+
+  spec accepted = entries.filter_map(entry => entry.plane())
+  spec share = clustering.share_of(at, centers, sorted_poles(accepted), settings)
+  claim share.size == members.size
+  claim identical(share, sorted_poles(members.filter_map(member => entries.get(member)?.plane())))
+
+  members_are_the_share(entries, places, centers, settings, at, entries.size)
+  sorting_commutes(accepted, plane => nearest_center(pole_of(plane), centers, settings) == at)
+  filtering_poles(in_order(accepted), pole => nearest_center(pole, centers, settings) == at)
+  spec own = accepted.filter(plane => nearest_center(pole_of(plane), centers, settings) == at)
+  prove identical(own, members.filter_map(member => entries.get(member)?.plane()))
+  prove identical(
+    share,
+    sorted_poles(accepted).filter(pole => nearest_center(pole, centers, settings) == at),
+  )
+  prove identical(share, in_order(own).map(pole_of))
+}
