@@ -43,6 +43,10 @@ pub data ReadingRow {
 pub ReadingRow is fields.Fields
 
 pub fn family_row(family: Family, heading: Azimuth) -> FamilyRow {
+  claim result.number == family.number and result.readings == family.members.size
+  claim result.dip_direction == family.summary.average.direction
+  claim result.dip == family.summary.average.dip
+
   average = family.summary.average
   meeting = meet(average, heading)
   FamilyRow {
@@ -66,6 +70,24 @@ pub fn reading_rows(
   entries: [Entry],
   family_numbers: [Int?],
 ) -> List<ReadingRow> {
+  // Each entry has one row, with its own plane and family.
+  claim result.size == entries.size
+  claim every position, row in result {
+    entry = entries[position]
+    row.line == entry.line
+      and row.written == entry.written
+      and row.family == family_numbers[position]
+      and match entry.outcome {
+        :accepted(plane) => row.dip_direction == some(plane.direction)
+          and row.dip == some(plane.dip)
+          and row.place == if row.family is some(number) { "F{number}" } else { "Unassigned" }
+        :held(_, _, _) => row.dip_direction is none and row.dip is none and row.place == "Held"
+        :unreadable(_) =>
+          row.dip_direction is none and row.dip is none and row.place == "Unreadable"
+        :waiting => row.dip_direction is none and row.dip is none and row.place == "Waiting"
+      }
+  }
+
   List.filled_by(entries.size, position => {
     entry = entries[position]
     notebook =

@@ -21,6 +21,18 @@ pub fn family_name(number: Int) -> Text { "F{number}" }
 
 // The number of each entry's family, for a list of `entry_count` entries.
 pub fn Grouping.numbers(self, entry_count: Size) -> List<Int?> {
+  require @families.all(family => family.members.all(member => member < entry_count))
+  claim never panics
+  claim result.size == entry_count
+  claim every position, found in result {
+    match found {
+      some(number) => any family in @families {
+        family.number == number and family.members.has(position)
+      }
+      none => every family in @families { not family.members.has(position) }
+    }
+  }
+
   var numbers = List<Int?>.filled(entry_count, none)
   for family in @families {
     for member in family.members { numbers[member] = family.number }
@@ -30,7 +42,7 @@ pub fn Grouping.numbers(self, entry_count: Size) -> List<Int?> {
 }
 
 // How many times an entry is listed, in the families and the unassigned list together.
-spec fn times_listed(grouping: Grouping, position: Size) -> Int {
+pub spec fn times_listed(grouping: Grouping, position: Size) -> Int {
   grouping.families.sum(family => family.members.count(member => member == position))
     + grouping.unassigned.count(member => member == position)
 }
@@ -86,6 +98,10 @@ pub fn group(entries: [Entry], settings: Settings) -> Grouping {
       angle_between(other.summary.center, family.summary.center) >= F64(settings.cone) - 1e-9
     }
   }
+
+  // The prover can't see that an arctangent gives a dip of 90° at most.
+  claim never panics except [plane_of]
+  claim terminates
 
   centers = find_centers(entries.filter_map(entry => entry.plane()), settings)
   places = entries.map(entry => place_of(entry, centers, settings))

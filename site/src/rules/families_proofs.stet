@@ -1,0 +1,35 @@
+// The brief's rules about families, for the calls that the page makes.
+import ./clustering { Settings }
+import ./families { Grouping, group, times_listed }
+import ./notebook { Entry }
+
+// The number beside a reading is that of the family that lists it, and of no other. An accepted
+// reading has none only if it's in the unassigned list, and any other line has none.
+pub proof fn each_reading_shows_its_family(entries: [Entry], settings: Settings, position: Size) {
+  require position < entries.size
+
+  claim if group(entries, settings) returns grouping
+      and grouping.numbers(entries.size) returns numbers {
+    shown = numbers[position]
+    is_accepted = entries[position].outcome is :accepted(_)
+    (every family in grouping.families { family.members.has(position) == (shown == family.number) })
+      and (shown is not some(number) or (is_accepted and 1 <= number <= grouping.families.size))
+      and grouping.unassigned.has(position) == (is_accepted and shown is none)
+  }
+
+  if group(entries, settings) returns grouping { listings(grouping, position) }
+}
+
+// What the count of an entry's listings says about which lists have it.
+proof fn listings(grouping: Grouping, position: Size) {
+  spec times = times_listed(grouping, position)
+  spec is_in_a_family = any family in grouping.families { family.members.has(position) }
+
+  claim (times > 0) == (is_in_a_family or grouping.unassigned.has(position))
+  claim if is_in_a_family and grouping.unassigned.has(position) { times > 1 }
+  claim every later, family in grouping.families {
+    every other in grouping.families[..later] {
+      if family.members.has(position) and other.members.has(position) { times > 1 }
+    }
+  }
+}
