@@ -50,7 +50,7 @@ pub spec fn is_settled(centers: [Vector], poles: [Vector], settings: Settings) -
   }
 }
 
-// Sums of floats depend on their order, so the search always takes the poles in this one.
+// Sums of floats depend on their order, so the search is always given the poles in this one.
 pub fn in_order(planes: [Plane]) -> List<Plane> {
   planes.sorted_by(plane => (plane.direction, plane.dip))
 }
@@ -58,7 +58,7 @@ pub fn in_order(planes: [Plane]) -> List<Plane> {
 pub fn sorted_poles(planes: [Plane]) -> List<Vector> { in_order(planes).map(pole_of) }
 
 // The average poles of the families, from the largest family to the smallest.
-pub fn find_centers(planes: [Plane], settings: Settings) -> List<Vector> {
+pub fn find_centers(poles: [Vector], settings: Settings) -> List<Vector> {
   // No two are closer than the reach, give or take a billionth of a degree.
   claim every later in 0..result.size {
     every earlier in 0..later {
@@ -66,11 +66,10 @@ pub fn find_centers(planes: [Plane], settings: Settings) -> List<Vector> {
     }
   }
 
-  claim is_settled(result, sorted_poles(planes), settings)
+  claim is_settled(result, poles, settings)
   claim terminates
   claim never panics
 
-  poles = sorted_poles(planes)
   var centers = settle(find_peaks(poles, settings), poles, settings)
 
   // The peaks start out apart, but one that's made of strays can slide into a crowd as it settles,

@@ -41,6 +41,8 @@ pub fn Grouping.numbers(self, entry_count: Size) -> List<Int?> {
   numbers
 }
 
+pub spec fn Grouping.centers(self) -> [Vector] { @families.map(family => family.summary.center) }
+
 // How many times an entry is listed, in the families and the unassigned list together.
 pub spec fn times_listed(grouping: Grouping, position: Size) -> Int {
   grouping.families.sum(family => family.members.count(member => member == position))
@@ -54,7 +56,7 @@ spec fn is_well_placed(
   plane: Plane,
   settings: Settings,
 ) -> Bool {
-  centers = grouping.families.map(family => family.summary.center)
+  centers = grouping.centers()
   pole = pole_of(plane)
   (if grouping.unassigned.has(position) { is_nearest(none, pole, centers, settings.reach()) })
     and every at, family in grouping.families {
@@ -99,11 +101,15 @@ pub fn group(entries: [Entry], settings: Settings) -> Grouping {
     }
   }
 
+  // The averages depend on nothing but the accepted planes and the settings.
+  claim identical(result.centers(), find_centers(accepted_poles(entries), settings))
+
   // The prover can't see that an arctangent gives a dip of 90° at most.
   claim never panics except [plane_of]
   claim terminates
 
-  centers = find_centers(entries.filter_map(entry => entry.plane()), settings)
+  poles = accepted_poles(entries)
+  centers = find_centers(poles, settings)
   places = entries.map(entry => place_of(entry, centers, settings))
 
   var families = List<Family>()
@@ -126,7 +132,6 @@ pub fn group(entries: [Entry], settings: Settings) -> Grouping {
     families.push(Family { number: at + 1, members, summary: summarize(planes, center) })
   }
 
-  spec poles = sorted_poles(entries.filter_map(entry => entry.plane()))
   prove every at, family in families {
     share = clustering.share_of(at, centers, poles, settings)
     share.size == family.members.size
@@ -139,6 +144,10 @@ pub fn group(entries: [Entry], settings: Settings) -> Grouping {
   }
 
   Grouping { families, unassigned: positions_of(:unassigned, places) }
+}
+
+pub fn accepted_poles(entries: [Entry]) -> List<Vector> {
+  sorted_poles(entries.filter_map(entry => entry.plane()))
 }
 
 type Place = family(Size) | unassigned | not_accepted

@@ -1,6 +1,6 @@
 // The brief's rules about families, for the calls that the page makes.
-import ./clustering { Settings }
-import ./families { Grouping, group, times_listed }
+import ./clustering { Settings, in_order }
+import ./families { Grouping, accepted_poles, group, times_listed }
 import ./notebook { Entry }
 
 // The number beside a reading is that of the family that lists it, and of no other. An accepted
@@ -18,6 +18,25 @@ pub proof fn each_reading_shows_its_family(entries: [Entry], settings: Settings,
   }
 
   if group(entries, settings) returns grouping { listings(grouping, position) }
+}
+
+// The same planes in any order give the very same averages, whatever else is among the entries.
+pub proof fn order_is_ignored(entries: [Entry], shuffled: [Entry], settings: Settings) {
+  spec planes = entries.filter_map(entry => entry.plane())
+  spec others = shuffled.filter_map(entry => entry.plane())
+
+  require is_permutation(planes, others)
+
+  claim if group(entries, settings) returns first and group(shuffled, settings) returns second {
+    identical(first.centers(), second.centers())
+  }
+
+  permutation_sorted(
+    in_order(planes),
+    in_order(others),
+    (a, b) => (a.direction, a.dip) < (b.direction, b.dip),
+  )
+  prove identical(accepted_poles(entries), accepted_poles(shuffled))
 }
 
 // What the count of an entry's listings says about which lists have it.
