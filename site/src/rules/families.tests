@@ -160,12 +160,16 @@ fn expect_promises_kept(planes: [Plane], settings: Settings) {
     expect family.members.size >= settings.least_size
     expect at == 0 or family.members.size <= grouping.families[at - 1].members.size
     expect averages[..at].all(other => angle_between(other, averages[at]) >= reach - slack)
+    var squares = 0.0
     for member in family.members {
       pole = pole_of(planes[member])
       own = angle_between(pole, averages[at])
+      squares += own * own
       expect own <= reach + slack
       expect averages.all(other => angle_between(pole, other) >= own - slack)
     }
+
+    expect family.summary.scatter.is_near((squares / F64(family.members.size)).sqrt(), slack)
   }
 
   for stray in grouping.unassigned {
@@ -241,7 +245,11 @@ test "a survey that's slow to settle still gets its families' own averages" {
   set_time_limit(120s)
   var rng = random.new(1215)
   planes = List.filled_by(6000, _ => to_whole_degrees(plane_of(any_pole(edit rng))))
-  expect_promises_kept(planes, Settings { cone: 35 })
+  settings = Settings { cone: 35 }
+  expect_promises_kept(planes, settings)
+
+  // Giving up on an average would keep the promises too, but would lose its family.
+  expect group(entries_of(planes), settings).families.size == 9
 }
 
 // In some directions, rounding lets the dips of 2° and 14° in and out by turns, for ever.

@@ -34,7 +34,7 @@ test "a decision settles one line, and not its twin" {
 
 test "a decision about a line that has since changed is dropped" {
   entry = crew("N45E 60").entries()[0]
-  text = each("N10E 20", "")
+  text = each("N10E 20", "N45E 60NW", "")
   var notebook = crew(text)
   notebook.decide(entry, :south_east)
   notebook.leave_out(entry)

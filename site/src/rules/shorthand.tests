@@ -55,6 +55,23 @@ test "gon are converted, for the dip too" {
   expect read_line("150/101", in_gon) fails :dip_too_steep
 }
 
+test "a bearing in gon is rounded the same way from either end of its quadrant" {
+  in_gon = Style { ..lettered, unit: :gon }
+  (quadrant, plain) = each(("S0.05E", "199.95"), ("N0.15W", "399.85"), ("S99.75W", "299.75"))
+  expect read_line("{quadrant} 60", in_gon) == read_line("{plain} 60", in_gon)
+}
+
+test "each limit is allowed, and a hundredth more isn't" {
+  expect read_line("360/90", clar) == Reading { bearing: 0, dip: 90 }
+  expect read_line("N90W 60", lettered).bearing == 270
+  expect read_line("360.01/90", clar) fails :bearing_too_large
+  expect read_line("360/90.01", clar) fails :dip_too_steep
+  expect read_line(
+    each("N90.01W 60", "S90.01W 60", "S90.01E 60"),
+    lettered,
+  ) fails :quadrant_too_wide
+}
+
 test "the letter O isn't read until its language is known" {
   expect read_line("000/60 O", lettered) fails :unknown_o
   expect read_line("N30O 60N", lettered) fails :unknown_o

@@ -54,3 +54,13 @@ test "a plane comes back from either end of its pole" (direction: u16, dip: u16)
   plane = Plane(azimuth_near(F64(direction % 3600) / 10.0), Dip(to_tenth(F64(dip % 901) / 10.0)))
   expect plane_of(pole_of(plane)) == plane and plane_of(-pole_of(plane)) == plane
 }
+
+// The claims about families measure with these two functions, so here they're held to the textbook.
+test "the angle between two planes follows the law of cosines" (a: Plane, b: Plane) {
+  (dip_a, dip_b) = (as_float(a.dip).to_radians(), as_float(b.dip).to_radians())
+  turn = (as_float(a.direction) - as_float(b.direction)).to_radians()
+  cosine = (dip_a.cos() * dip_b.cos() + dip_a.sin() * dip_b.sin() * turn.cos()).abs()
+  angle = angle_between(pole_of(a), pole_of(b))
+  expect closeness(pole_of(a), pole_of(b)).is_near(cosine, 1e-12)
+  expect 0.0 <= angle <= 90.0 and angle.to_radians().cos().is_near(cosine, 1e-12)
+}

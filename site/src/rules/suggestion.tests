@@ -39,3 +39,20 @@ test "one match, a tie or a minority is no evidence" {
   text = each("043/60", "043/60\n050/55\n223/60\n230/55", "043/60\n050/55\n300/10\n300/11\n300/12")
   expect suggested(text, [foliation]) is none
 }
+
+test "sides on just half of the readings aren't enough" {
+  expect suggested("N45E 60SE\n040/62") is none
+}
+
+test "the best convention has to lead by a quarter of the readings" {
+  fit_either_order = "30/40\n"
+  expect suggested("60/135\n55/140\n" + fit_either_order.repeat(6))
+    == (:dip_direction, :reads_most, 8)
+  expect suggested("60/135\n55/140\n" + fit_either_order.repeat(7)) is none
+}
+
+test "a suggestion goes by the notebook's own unit and north" {
+  notebook = Notebook { id: 1, name: "", text: "100/70\n110/60", unit: :gon, declination: 40 }
+  found = suggest(notebook, [foliation], Settings {}) else panic("both readings fit the family")
+  expect found.convention == :direction_dip and found.planes == [Plane(130, 63), Plane(139, 54)]
+}

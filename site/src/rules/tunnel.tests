@@ -8,6 +8,16 @@ test "the angle to the axis, worked out by hand" {
   expect meet(Plane(35, 45), 5).strike_angle == some(60)
 }
 
+test "the angle's sine is that of the dip, times the cosine of its turn from the heading" (
+  plane: Plane,
+  heading: Azimuth,
+) {
+  turn = (as_float(plane.direction) - as_float(heading)).to_radians()
+  sine = as_float(plane.dip).to_radians().sin() * turn.cos().abs()
+  angle = meet(plane, heading).angle
+  expect 0.0 <= angle <= 90.0 and angle.to_radians().sin().is_near(sine, 1e-12)
+}
+
 test "a flat plane has no strike, and never meets the axis" (heading: Azimuth) {
   meeting = meet(Plane(0, 0), heading)
   expect meeting.strike_angle is none and meeting.angle.is_near(0.0, 1e-9)
@@ -26,6 +36,7 @@ test "the table's borders" {
   expect rating(0, 19.9) == :fair and rating(0, 20) == :favorable
   expect rating(0, 44.9) == :favorable and rating(0, 45) == :very_favorable
   expect rating(45, 60) == :very_favorable and rating(45.1, 60) == :very_unfavorable
+  expect rating(0, 89.9) == :very_favorable and rating(0, 90) == :fair
 }
 
 test "an upright plane is rated the same from both portals" {
