@@ -70,7 +70,7 @@ pub fn reading_rows(
   entries: [Entry],
   family_numbers: [Int?],
 ) -> List<ReadingRow> {
-  // Each entry has one row, with its own plane and family.
+  // Each entry has one row, with its own plane, family and declination.
   claim result.size == entries.size
   claim every position, row in result {
     entry = entries[position]
@@ -86,6 +86,12 @@ pub fn reading_rows(
           row.dip_direction is none and row.dip is none and row.place == "Unreadable"
         :waiting => row.dip_direction is none and row.dip is none and row.place == "Waiting"
       }
+  }
+
+  claim every position, row in result {
+    any notebook in notebooks {
+      notebook.id == entries[position].notebook_id and row.declination == notebook.declination
+    }
   }
 
   List.filled_by(entries.size, position => {

@@ -18,6 +18,12 @@ test "the families' file has the heading that its angles go by" {
   ]
 }
 
+test "a figure that a family doesn't have is left empty in the file" {
+  tab = open_with("010/0\n100/0\n250/0")
+  tab.click("Download CSV of the families")
+  expect tab.downloads()[0].text().lines()[1] == "F1,3,0,0,,0,,100,0,,Nearly flat,Fair"
+}
+
 test "the readings' file has every line whatever the filter, and nothing that a spreadsheet would run" {
   tab = open_with("10/12 # =1+1\n100/60W # wet, open")
   tab.type("Declination, °E", "-2.25")

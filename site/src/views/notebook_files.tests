@@ -23,3 +23,13 @@ test "a file that isn't text, or is huge, is turned down" {
   )
   expect tab.texts(css("[role=tab]")) == ["Crew"]
 }
+
+test "a file of 100 kB is opened, and one with a byte more isn't" {
+  tab = open_with("100/60")
+  largest = "10/20 #".pad_end(100_000, 'x')
+  tab.add_file("fits.txt", "text/plain", largest.bytes)
+  tab.add_file("over.txt", "text/plain", "{largest}x".bytes)
+  tab.drop_files(css(".drop-zone"), ["fits.txt", "over.txt"])
+  expect becomes_true(4s, () => tab.is_visible("“over.txt” is too large to be a notebook."))
+  expect tab.texts(css("[role=tab]")) == ["Crew", "fits"]
+}

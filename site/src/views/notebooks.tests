@@ -12,6 +12,14 @@ test "each line's plane and family are shown beside it" {
   expect tab.texts(css(".results .tag")) == ["F1", "F1", "F1", "F1", "F2", "F2", "F2", "–"]
 }
 
+test "a later notebook's lines are shown with their own families" {
+  tab = open_with(two_families)
+  tab.click("New notebook")
+  tab.paste("Readings", "# Face 2\n010/89\n\n300/45\n100/61")
+  tab.click("Dip direction / dip")
+  expect tab.texts(css(".results .tag")) == ["F2", "–", "F1"]
+}
+
 test "pasted readings wait until their convention is declared" {
   tab = open_with("")
   tab.click("New notebook")

@@ -25,3 +25,14 @@ test "one plane from two notebooks is written the same way" {
   expect table_row(tab, "table", 2)
     == "Notebook 2 | 1 | S50W 60SE | Strike / dip and side, in gon | 0.0° | 135.0° | 54.0° | 045.0° | Unassigned | "
 }
+
+test "each row has its own notebook's declination" {
+  tab = open_with("135/54")
+  tab.click("New notebook")
+  tab.paste("Readings", "132/54")
+  tab.click("Dip direction / dip")
+  tab.type("Declination, °E", "3")
+  tab.press("enter")
+  expect tab.texts(css("#table td:nth-child(5)")) == ["0.0°", "3.0°"]
+  expect tab.texts(css("#table td:nth-child(6)")) == ["135.0°", "135.0°"]
+}
