@@ -75,7 +75,6 @@ pub fn find_centers(poles: [Vector], settings: Settings) -> List<Vector> {
   // The peaks start out apart, but one that's made of strays can slide into a crowd as it settles,
   // and take half of it. Each join leaves fewer centers, so this ends.
   while close_pair(centers, settings) is some((kept, dropped)) {
-    invariant is_settled(centers, poles, settings)
     decreases centers.size
 
     centers = join(kept, dropped, centers, poles, settings)
@@ -187,6 +186,7 @@ fn settle(
     moved = positions.map(at => average(groups[at], centers[at]))
     moving = order.last_where(at => not are_same(centers[at], moved[at]))
     if moving is none and order == positions {
+      // The centers are in order of size, so none is smaller than the last, which has enough.
       prove every at in 0..centers.size { order[at] == at }
       prove every at in 1..centers.size { groups[order[at]].size <= groups[order[at - 1]].size }
       prove every at in 1..centers.size { groups[at].size <= groups[at - 1].size }

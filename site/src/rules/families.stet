@@ -171,8 +171,6 @@ fn positions_of(wanted: Place, places: [Place]) -> List<Size> {
         == if position < at and places[position] == wanted { 1 } else { 0 }
     }
 
-    invariant positions == range_list(0, at).filter(i => places[i] == wanted)
-
     if place == wanted { positions.push(at) }
   }
 

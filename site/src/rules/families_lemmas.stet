@@ -73,9 +73,5 @@ proof fn family_is_the_share(
   filtering_poles(in_order(accepted), pole => nearest_center(pole, centers, settings) == at)
   spec own = accepted.filter(plane => nearest_center(pole_of(plane), centers, settings) == at)
   prove identical(own, members.filter_map(member => entries.get(member)?.plane()))
-  prove identical(
-    share,
-    sorted_poles(accepted).filter(pole => nearest_center(pole, centers, settings) == at),
-  )
   prove identical(share, in_order(own).map(pole_of))
 }

@@ -36,7 +36,6 @@ pub proof fn order_is_ignored(entries: [Entry], shuffled: [Entry], settings: Set
     in_order(others),
     (a, b) => (a.direction, a.dip) < (b.direction, b.dip),
   )
-  prove identical(accepted_poles(entries), accepted_poles(shuffled))
 }
 
 // What the count of an entry's listings says about which lists have it.
