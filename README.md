@@ -36,39 +36,61 @@ The page's Guide explains the plot and each figure.
 ## The rules that it keeps
 
 **Equivalent notations give the same plane.** Angles are exact hundredths of a degree.
-- *Proved:* once a line's numbers and letters have been read, all five conventions give the very same
-  plane. An upright plane is the same from both sides. Correcting north turns the dip direction by
-  the declination, and leaves the dip alone.
-- *Only tested:* reading the text, which includes the order of the two numbers, quadrant bearings,
-  gon, decimal commas and the letter O, and giving each line its own notebook's settings.
+- *Proved:* each entry comes from a line of its own, and is read by its own notebook's convention,
+  unit, letter O and declination. If a line can be read, its two numbers are taken in the
+  convention's order, gon become degrees, and a quadrant bearing turns the right way. From there,
+  crews who measure one fracture get the very same plane by true north, in all five conventions and
+  at any declination. An upright plane is the same from both sides.
+- *Only tested:* splitting a line into its numbers, words and note, which includes decimal commas;
+  which compass point a side's letters name; and which lines are refused as unreadable.
 
 **A reading with two possible tilt directions is held for review.**
-- *Proved,* for the numbers and letters that were read: a tilted strike that has no rule is held
-  exactly when no letters pick one of its sides. Until someone decides otherwise, a tilted reading
-  is never accepted against its letters or its notebook's rule. Either decision gives the plane that
-  dips that way. No line is accepted until its notebook has a convention.
+- *Proved* of a notebook's entries, for the numbers and letters that were read: a tilted strike that
+  has no rule is held exactly when no letters pick one of its sides, and both are offered, by true
+  north. Until someone decides otherwise, a tilted reading is never accepted against its letters or
+  its notebook's rule. Either decision gives the plane that dips that way. No line is accepted until
+  its notebook has a convention.
 - *Only tested:* writing a decision into its line and reading it back, and the suggestions.
 
 **Every accepted reading belongs to one family or the unassigned list.**
-- *Proved:* each accepted reading is listed exactly once among those, and one that's held,
-  unreadable or waiting is in none. A notebook has as many entries as it has lines with more than a
-  note on them.
-- *Only tested:* which family a reading gets. Generated surveys check that it's the nearest one
-  within reach, that each average is that of its family's own readings, that no family is too small,
-  and that the order of the readings doesn't matter.
+- *Proved:* a notebook has one entry for each line with more than a note on it, and the survey has
+  all of its notebooks' entries. Each accepted reading is listed exactly once, and one that's held,
+  unreadable or waiting is in no list. The family's number that a reading is given is that of the
+  family that lists it. Its row in the table of readings has that number, and its own plane.
+- *Proved:* a reading is in the nearest family that reaches it, and is unassigned only if none does.
+  The same planes in any order give the very same averages.
+
+**A family has at least the smallest size, and its average is that of its own readings.**
+- *Checked on every call:* the search goes on until both hold, and drops a family for which they
+  don't.
+- *Proved:* no family gets past that check, so each one in the grouping is large enough, and has its
+  members' average to within a billionth of a degree, before rounding. Families are numbered from
+  the largest, and a family's row has its count and its average. The search always ends, and never
+  panics.
 
 **No two families' averages are closer to each other than the family's reach,** at any setting. The
 angle is between their poles, before rounding, so steep planes that lean opposite ways count as close.
-- *Proved:* the averages that the grouping settles on are at least that far apart, to within a
-  billionth of a degree.
-- *Only tested:* measuring the angle, and that a crowd comes out as one whole family, and is neither
-  cut in two nor left unassigned.
+- *Checked on every call:* any two that are closer are joined.
+- *Proved:* the grouping's families are at least that far apart, to within a billionth of a degree.
+
+**A crowd comes out as one whole family,** and is neither cut in two nor left unassigned.
+- *Only tested,* on generated surveys of up to 14,000 readings. The proofs above would all hold of a
+  search that found no families. One rare exception is known, and is given below.
 
 **Nearly vertical planes that lean opposite ways can share a family.**
 - *Only tested,* at each whole degree of the compass, since grouping uses floating-point numbers.
 
-The averages, the scatter, the angle to the tunnel's axis, the ratings and all that the page draws or
-exports are *only tested,* mostly against answers that were worked out by hand.
+### Where the proofs stop
+
+- The claims about families use the code's own floating-point geometry, which is *only tested:* a
+  plane's pole, the angle between two poles, the reach's cosine, averaging poles, and rounding an
+  average to a tenth of a degree.
+- The scatter, Fisher's K, the angle to the tunnel's axis and the ratings are *only tested,* against
+  formulas or answers that were worked out by hand.
+- The proofs end at the entries, the grouping and the tables' rows. That the page passes each to the
+  next, that no two notebooks share an id, and all that it saves, draws or exports are *only tested.*
+- The ranges of the heading, a declination and the two sliders are *checked as the page runs,* when
+  they're entered or loaded.
 
 ## What it decides where the brief is silent
 
@@ -83,6 +105,11 @@ exports are *only tested,* mostly against answers that were worked out by hand.
   Any that are then beyond the reach of every average are unassigned. Rarely, that's most of two
   tiny families on the fringe of a larger one. Strays may form a small family of their own, and
   averages that are exactly the reach apart aren't joined.
+- Rounding decides where a reading goes if it's exactly halfway between two averages, or exactly the
+  reach from one.
+- From 1,000 readings up, the search starts from an even sample, and then from any reading that's
+  beyond the reach of every start so far. A family whose average is still moving after 10,000 rounds
+  is dropped, and its readings are shared out again. No survey that was tried has come to that.
 - The tunnel is level, and its heading is from true north. Ratings are Bieniawski's (1989), by
   orientation alone. An upright plane across the drive gets the more cautious rating, "Fair".
 - Counts aren't weighted for the bias of measuring along a tunnel.
@@ -93,6 +120,8 @@ exports are *only tested,* mostly against answers that were worked out by hand.
 
 In site/src, rules/ has the rules and their claims, drawing/ has the geometry of the pictures, and
 views/ has the markup. saved.stet keeps the survey and its Undo, and state.stet derives the rest.
+A rule that spans several calls is in a file such as rules/families_proofs.stet. The prover writes
+proofs/, at the top, to save itself a long search.
 
 It uses Stet's look, data_table, code_view, undo, uploads, icons, dialog, toasts, tabs, tooltips and
 shortcuts. These parts might have fitted, and were left:
