@@ -223,6 +223,13 @@ test "a crowd that fits the reach is one family" (seed: u64, cone: clustering.Co
   }
 }
 
+test "a small, tight crowd beside a large one is a family of its own" {
+  large = "100/28 100/32 100/36 100/38 100/40 100/40 100/42 100/44 100/48 100/52 ".repeat(4)
+  small = "100/69 100/70 100/70 100/70 100/70 100/71"
+  expect sizes_and_averages(grouped(large + small, least_size: 5))
+    == ["40 at 100/40", "6 at 100/70"]
+}
+
 // Its halves, of 6 and 5, settle 19.8° apart, and a center between them ends up with too few.
 test "a loose crowd isn't lost when its halves are joined" {
   lines = """
