@@ -230,6 +230,31 @@ test "a small, tight crowd beside a large one is a family of its own" {
     == ["40 at 100/40", "6 at 100/70"]
 }
 
+// The line that's this many degrees from `center`, in any direction.
+fn away_from(center: Vector, degrees: F64, edit rng: random.Rng) -> Vector {
+  sideways = center.cross(any_pole(edit rng)).normalize() else panic("drawn lines aren't parallel")
+  center * degrees.to_radians().cos() + sideways * degrees.to_radians().sin()
+}
+
+fn crowd_within(center: Vector, degrees: F64, count: Size, edit rng: random.Rng) -> List<Plane> {
+  List.filled_by(count, _ => plane_of(away_from(center, degrees * rng.float(), edit rng)))
+}
+
+test "crowds with a gap between them are separate families, however unequal" (
+  seed: u64,
+  cone: clustering.Cone,
+) {
+  var rng = random.new(seed)
+  reach = F64(cone)
+  middle = pole_of(plane_of(any_pole(edit rng)))
+  beside = away_from(middle, (1.5 + 0.7 * rng.float()) * reach, edit rng)
+  large = crowd_within(middle, 0.65 * reach, 80 + rng.below(400), edit rng)
+  small = crowd_within(beside, 0.2 * reach, 5 + rng.below(6), edit rng)
+  grouping = group(entries_of(large + small), Settings { cone })
+  expect grouping.families.map(family => family.members.size) == [large.size, small.size]
+  expect grouping.families[1].members.all(member => member >= large.size)
+}
+
 // Its halves, of 6 and 5, settle 19.8° apart, and a center between them ends up with too few.
 test "a loose crowd isn't lost when its halves are joined" {
   lines = """
