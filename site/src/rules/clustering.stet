@@ -70,7 +70,43 @@ pub fn find_centers(poles: [Vector], settings: Settings) -> List<Vector> {
   claim terminates
   claim never panics
 
-  var centers = settle(find_peaks(poles, settings), poles, settings)
+  peaks = find_peaks(poles, settings.reach(), settings.least_size)
+  centers = settle_apart(peaks, poles, settings)
+  overlooked = overlooked_peaks(centers, poles, settings)
+  if overlooked.is_empty() { return centers }
+
+  // If those only slide into their neighbors, the families stay as they were.
+  more = settle_apart(centers + overlooked, poles, settings)
+  if more.size > centers.size { more } else { centers }
+}
+
+// A climb from a small crowd slides up to any larger one whose fringe is in its cone. So this looks
+// again with half the cone, among the poles that no center reaches.
+fn overlooked_peaks(centers: [Vector], poles: [Vector], settings: Settings) -> List<Vector> {
+  reach = settings.reach()
+  half_reach = (F64(settings.cone) / 2.0).to_radians().cos()
+  strays = poles.filter(pole => nearest_within(pole, centers, reach) is none)
+
+  // A fringe has peaks too, by chance. But a center there would draw on the poles all round it,
+  // whereas a crowd makes up at least two thirds of its own family.
+  find_peaks(strays, half_reach, settings.least_size).filter(peak => {
+    drawn = poles.count(pole => {
+      pull = closeness(pole, peak)
+      pull > reach and nearest_within(pole, centers, pull) is none
+    })
+
+    3 * crowd(peak, strays, half_reach) >= 2 * drawn
+  })
+}
+
+fn settle_apart(starts: [Vector], poles: [Vector], settings: Settings) -> List<Vector> {
+  claim every later in 0..result.size {
+    every earlier in 0..later { are_apart(result[earlier], result[later], settings) }
+  }
+
+  claim is_settled(result, poles, settings)
+
+  var centers = settle(starts, poles, settings)
 
   // The peaks start out apart, but one that's made of strays can slide into a crowd as it settles,
   // and take half of it. Each join leaves fewer centers, so this ends.
@@ -110,8 +146,7 @@ fn nearest_within(pole: Vector, centers: [Vector], reach: F64) -> Size? {
 
 // Climbs to a peak from each pole in turn, starting with the most crowded. The fringe of a family
 // climbs to that family's own peak, so it doesn't become a second family.
-fn find_peaks(poles: [Vector], settings: Settings) -> List<Vector> {
-  reach = settings.reach()
+fn find_peaks(poles: [Vector], reach: F64, least_size: FamilySize) -> List<Vector> {
   ranked = seeds(poles, reach)
   var peaks = List<Vector>(), starts = List<Vector>()
   for at, seed in ranked + poles {
@@ -122,7 +157,7 @@ fn find_peaks(poles: [Vector], settings: Settings) -> List<Vector> {
     starts.push(seed)
     peak = climb(seed, poles, reach)
     is_new = peaks.all(other => closeness(peak, other) <= reach)
-    if is_new and crowd(peak, poles, reach) >= settings.least_size { peaks.push(peak) }
+    if is_new and crowd(peak, poles, reach) >= least_size { peaks.push(peak) }
   }
 
   peaks
