@@ -57,6 +57,11 @@ test "no readings, or too few, make no family" {
   expect grouped("100/60 100/61") == Grouping { families: [], unassigned: [0, 1] }
 }
 
+test "just enough readings, all within reach of their average, are a family" {
+  expect sizes_and_averages(grouped("100/40 100/41 100/42 100/45 100/66", least_size: 5))
+    == ["5 at 100/46.7"]
+}
+
 test "a narrower cone splits neighbors" {
   lines = "100/49 100/50 100/51 100/64 100/65 100/66"
   expect grouped(lines).families.size == 1 and grouped(lines, cone: 8).families.size == 2
