@@ -260,6 +260,23 @@ test "crowds with a gap between them are separate families, however unequal" (
   expect grouping.families[1].members.all(member => member >= large.size)
 }
 
+test "readings that all lie within reach of their average, and are enough, are a family" (
+  seed: u64,
+  cone: clustering.Cone,
+  extra: u8,
+) {
+  var rng = random.new(seed)
+  reach = F64(cone)
+  middle = pole_of(plane_of(any_pole(edit rng)))
+  settings = Settings { cone, least_size: 2 + extra % 12 }
+  planes = crowd_within(middle, reach, settings.least_size, edit rng)
+  own_average = resultant(planes.map(pole_of), middle)
+  fits = planes.all(plane => angle_between(pole_of(plane), own_average) < reach - 1e-6)
+  if fits {
+    expect group(entries_of(planes), settings).unassigned.is_empty()
+  }
+}
+
 // Its halves, of 6 and 5, settle 19.8° apart, and a center between them ends up with too few.
 test "a loose crowd isn't lost when its halves are joined" {
   lines = """
