@@ -155,7 +155,15 @@ fn find_peaks(poles: [Vector], reach: F64, least_size: FamilySize) -> List<Vecto
     // A sample can miss a small crowd, so go on to each pole that no climb started within reach of.
     if at >= ranked.size and starts.any(start => closeness(seed, start) > reach) { continue }
     starts.push(seed)
-    peak = climb(seed, poles, reach)
+    var peak = climb(seed, poles, reach)
+
+    // A crowd can be twice the cone across, so a climb from its edge may stop short of its middle.
+    if crowd(peak, poles, reach) < least_size {
+      twice_reach = 2.0 * reach * reach - 1.0
+      around = poles.filter(pole => closeness(pole, seed) > twice_reach)
+      peak = climb(average(around, seed), poles, reach)
+    }
+
     is_new = peaks.all(other => closeness(peak, other) <= reach)
     if is_new and crowd(peak, poles, reach) >= least_size { peaks.push(peak) }
   }
