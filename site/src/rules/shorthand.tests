@@ -29,6 +29,15 @@ test "decimal commas, and the many places of a spreadsheet" {
   expect read_line("135.456789012345 59.999", clar) == Reading { bearing: 135.46, dip: 60 }
 }
 
+test "a third column isn't taken for a decimal place" {
+  expect read_line(each("1,45,8", "135,5,60", "135,60,2", "N45E,60,2"), clar) fails :not_a_reading
+}
+
+test "a decimal comma beside an empty cell doesn't make two numbers" {
+  line = each("135,5;", ";60,5", "135,5/", "\"135,5\",\"\"", "135,5\t\tSE")
+  expect read_line(line, clar) fails :not_a_reading
+}
+
 test "strikes with letters" {
   line = each(
     "045/60SE",
