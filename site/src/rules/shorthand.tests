@@ -159,3 +159,34 @@ test "every way of writing a plane reads back as that plane" (direction: Azimuth
 test "no text makes the reader panic" (line: Text, style: Style) {
   _ = read_line(line, style) catch _ { return }
 }
+
+// How a spreadsheet writes a row.
+table Dialect     | separator: Str | point: Str | quote: Str {
+  commas          | ","            | "."        | ""
+  semicolons      | ";"            | ","        | ""
+  quoted          | ","            | ","        | "\""
+  tabs            | "\t"           | "."        | ""
+  tabs_and_commas | "\t"           | ","        | ""
+}
+
+test "a spreadsheet's row is read if it has just two numbers, and then as those two" (
+  dialect: Dialect,
+  first: u16?,
+  second: u16?,
+  third: u16?,
+) {
+  // Each cell is empty, or has a number that would do for a bearing or a dip.
+  cells = [first, second, third].map(cell => cell.map(n => Degrees.units(10 * (n % 901))))
+  line = cells
+    .map(cell => {
+      written = cell.map(angle => angle_text(angle).replace(".", dialect.point)) else ""
+      "{dialect.quote}{written}{dialect.quote}"
+    })
+    .join(dialect.separator)
+
+  if cells.filter_map(cell => cell) is [bearing, dip] {
+    expect read_line(line, clar) == Reading { bearing, dip }
+  } else {
+    expect read_line(line, clar) fails :not_a_reading
+  }
+}
