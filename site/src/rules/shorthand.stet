@@ -19,6 +19,7 @@ pub data Style { convention: Convention, unit: Unit = :degrees, letter_o: Letter
 pub type Problem = not_a_reading | bearing_too_large | quadrant_too_wide | dip_too_steep | unknown_o
 
 const decision_mark = "[dips "
+const cell_marks = ascii_set("\t/\\;\"")
 
 // The line without its note. It's empty if there's no reading on the line.
 pub fn reading_part(line: Str) -> Str { line.cut('#').0.trim() }
@@ -64,24 +65,24 @@ spec fn has_numbers_of(tokens: [Token], style: Style, reading: Reading) -> Bool 
 }
 
 pub fn read_line(line: Str, style: Style) -> Reading {
-  claim if succeeds {
-    has_numbers_of(tokens_of(reading_part(line).cut_text(decision_mark).0), style, result)
-  }
+  claim if succeeds { has_numbers_of(tokens_of(line), style, result) }
 
-  (written, decision) = reading_part(line).cut_text(decision_mark)
-  var reading = read_tokens(tokens_of(written), style)
-  if decision is some(rest) {
+  var reading = read_tokens(tokens_of(line), style)
+  if reading_part(line).cut_text(decision_mark).1 is some(rest) {
     reading.decision = compass_point(rest.strip_suffix("]") else fail Problem.not_a_reading)
   }
 
   reading
 }
 
-// A comma separates the two numbers, unless that would make too many of them.
-fn tokens_of(written: Str) -> List<Token> {
-  two_numbers(written)
-    else two_numbers(with_decimal_points(written))
-    else fail Problem.not_a_reading
+// A comma separates the two numbers, unless that would make too many of them, or the line has
+// another mark for that. The mark may be a tab at either end, which is beside an empty cell.
+fn tokens_of(line: Str) -> List<Token> {
+  written = reading_part(line).cut_text(decision_mark).0
+  has_cells = line.cut('#').0.bytes.find_in(cell_marks) is not none
+  if not has_cells and two_numbers(written) is some(tokens) { return tokens }
+  decimal = with_decimal_points(written) else fail Problem.not_a_reading
+  two_numbers(decimal) else fail Problem.not_a_reading
 }
 
 fn two_numbers(text: Str) -> List<Token>? {

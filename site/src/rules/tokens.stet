@@ -9,6 +9,7 @@ pub type Token = number(Number) | word(Text)
 const digits_and_point = ascii_set("0123456789.")
 const letters = ascii_set_where(c => c is 'A'..='Z')
 const separators = ascii_set(" \t/\\,;\"")
+const padding = ascii_set(" \t\"")
 const wide_separators: List<Text> = ["°", "º", "˚", "→", "\u{a0}", "\u{feff}"]
 
 // Returns none if the text has anything else in it, such as a minus sign.
@@ -46,16 +47,23 @@ fn read_number(text: Str) -> Number? {
 }
 
 // Turns "135,5" into "135.5". A comma that has several digits after it stays a separator.
-pub fn with_decimal_points(text: Str) -> Text {
+// Returns none if nothing tells the two kinds of comma apart, as in "135,60,5".
+pub fn with_decimal_points(text: Str) -> Text? {
   var bytes: List<u8> = text.bytes
+  var has_bare_separator = false
   for at in 1..bytes.size - 1 {
+    if bytes[at] != ',' { continue }
+    (before, after) = (bytes[at - 1], bytes[at + 1])
     ends_number = at + 2 == bytes.size or not bytes[at + 2].is_digit()
-    if bytes[at] == ',' and bytes[at - 1].is_digit() and bytes[at + 1].is_digit() and ends_number {
+    if before.is_digit() and after.is_digit() and ends_number {
       bytes[at] = '.'
+    } else if not padding.has(before) and not padding.has(after) {
+      has_bare_separator = true
     }
   }
 
-  bytes.utf8_lossy()
+  pointed = bytes.utf8_lossy()
+  if has_bare_separator and pointed != text { none } else { pointed }
 }
 
 expect split_tokens("n45°e-7.5") == [:word("N"), :number(45), :word("E"), :number(7.5)]
@@ -63,3 +71,5 @@ expect split_tokens("135/-60") is none and split_tokens("1.2.3") is none
 
 expect with_decimal_points("135,5/60,5") == "135.5/60.5"
   and with_decimal_points("135,60") == "135,60"
+  and with_decimal_points("135,5, 60,5") == "135.5, 60.5"
+  and with_decimal_points("135,60,5") is none
