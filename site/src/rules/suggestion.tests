@@ -24,6 +24,11 @@ test "letters across the strike suggest that the sides are written" {
   expect suggested("N45E 60SE\n050/55SE\n040/62") == (:lettered, :has_sides, 2)
 }
 
+test "dip directions with loose letters aren't passed off as strikes" {
+  text = "135/60S\n140/55S\n130/62E\n138/58S\n142/61S\n135/57SE\n270/30W\n265/35W"
+  expect suggested(text) == (:direction_dip, :reads_most, 8)
+}
+
 test "an order that's the only one possible is suggested" {
   expect suggested("60/135\n55/140\n30/080") == (:dip_direction, :reads_most, 3)
   expect suggested("135/60SE\n140/55SE") == (:direction_dip, :reads_most, 2)
