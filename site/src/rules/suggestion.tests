@@ -1,3 +1,5 @@
+import random
+import ./angles { Compass, Degrees, gap, turned }
 import ./families { Summary }
 
 const foliation = Family {
@@ -60,4 +62,32 @@ test "a suggestion goes by the notebook's own unit and north" {
   notebook = Notebook { id: 1, name: "", text: "100/70\n110/60", unit: :gon, declination: 40 }
   found = suggest(notebook, [foliation], Settings {}) else panic("both readings fit the family")
   expect found.convention == :direction_dip and found.planes == [Plane(130, 63), Plane(139, 54)]
+}
+
+test "confirming a suggestion gives the planes that a crew wrote down with letters" (
+  seed: u64,
+  convention: Convention,
+) {
+  var rng = random.new(seed)
+  (middle, least_dip) = (rng.below(360), 1 + rng.below(69))
+  planes = List.filled_by(1 + rng.below(12), _ => {
+    direction = Degrees.units(100 * ((middle + rng.below(30)) % 360))
+    Plane(direction, Degrees.units(100 * (least_dip + rng.below(21))))
+  })
+
+  lines = planes.map(plane => {
+    sides = Compass.all.filter(side => gap(side.azimuth, plane.direction) <= 45)
+    numbers = match convention {
+      :direction_dip => "{plane.direction}/{plane.dip}"
+      :dip_direction => "{plane.dip}/{plane.direction}"
+      :right_hand => "{plane.strike()}/{plane.dip}"
+      :left_hand => "{turned(plane.direction, 90)}/{plane.dip}"
+      :lettered => "{turned(plane.direction, if rng.chance(0.5) { 90 } else { -90 })}/{plane.dip}"
+    }
+
+    "{numbers} {sides[rng.below(sides.size)].letters}"
+  })
+
+  notebook = Notebook { id: 1, name: "", text: lines.join("\n") }
+  if suggest(notebook, [], Settings {}) is some(found) { expect found.planes == planes }
 }
