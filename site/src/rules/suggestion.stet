@@ -17,9 +17,11 @@ pub fn suggest(notebook: Notebook, families: [Family], settings: Settings) -> Su
   total = notebook.entries().size
   centers = families.map(family => pole_of(family.summary.average))
 
-  // An upright or a flat plane is accepted without letters, so it's no sign of them.
-  sided = trial(notebook, :lettered, :has_sides, plane => 0 < plane.dip < 90)
-  if 2 * sided.count > total { return sided }
+  sided = trial(notebook, :lettered, :has_sides, has_side)
+  rivals = Convention.all.filter(convention => not convention.gives_strike())
+  if 2 * sided.count > total and rivals.all(rival => sides_rule_out(rival, notebook)) {
+    return sided
+  }
 
   readable = Convention.all.map(convention => trial(notebook, convention, :reads_most, _ => true))
   matching = Convention.all.map(
@@ -31,6 +33,23 @@ pub fn suggest(notebook: Notebook, families: [Family], settings: Settings) -> Su
     )
   )
   clear_winner(readable, total) else clear_winner(matching, total)
+}
+
+// An upright or a flat plane is accepted without letters, so it's no sign of them.
+fn has_side(plane: Plane) -> Bool { 0 < plane.dip < 90 }
+
+// Loose letters, as in "135/60S", can fit a dip direction as well as a strike's side. So a quarter
+// of the readings have to have a side that doesn't fit the rival.
+fn sides_rule_out(rival: Convention, notebook: Notebook) -> Bool {
+  as_strikes = Notebook { ..notebook, convention: :lettered }.entries()
+  var count = 0
+  for at, entry in (Notebook { ..notebook, convention: rival }).entries() {
+    if entry.plane() is none and as_strikes[at].plane() is some(plane) and has_side(plane) {
+      count += 1
+    }
+  }
+
+  4 * count >= as_strikes.size
 }
 
 // Reads the notebook by one convention, and counts the planes that support it.

@@ -31,6 +31,11 @@ test "dip directions with loose letters aren't passed off as strikes" {
   expect suggested(text) == (:direction_dip, :reads_most, 8)
 }
 
+test "letters that fit a dip direction too are no sign of a strike, until a quarter don't" {
+  expect suggested("N45E 40SE\n" + "045/40E\n".repeat(4)) is none
+  expect suggested("N45E 40SE\n" + "045/40E\n".repeat(3)) == (:lettered, :has_sides, 4)
+}
+
 test "an order that's the only one possible is suggested" {
   expect suggested("60/135\n55/140\n30/080") == (:dip_direction, :reads_most, 3)
   expect suggested("135/60SE\n140/55SE") == (:direction_dip, :reads_most, 2)
