@@ -82,6 +82,12 @@ test "averages that are exactly the reach apart stay separate families" {
     == ["2 at 150/29", "2 at 150/35", "2 at 150/41", "2 at 150/48.5"]
 }
 
+test "two sets that are exactly the reach apart are two families, whichever way they dip" {
+  direction = each(0..360)
+  lines = "{direction}/30 {direction}/50 ".repeat(5)
+  expect grouped(lines, least_size: 5).families.map(family => family.members.size) == [5, 5]
+}
+
 test "steep planes that lean opposite ways share an upright family, in every direction" {
   direction = Azimuth(Degrees.units(100 * each(0..360)))
   back = opposite(direction)
