@@ -18,12 +18,14 @@ const most_rounds = 10_000
 // Ranking poles by their crowds is slow, so a larger survey ranks an even sample of this many.
 const most_seeds = 1000
 
-// Whole-degree readings can put two averages exactly a cone apart, and rounding mustn't join them.
-// Nor must it keep a center astir, by letting poles on the cone's edge in and out by turns.
+// Whole-degree readings can put an average exactly a cone from a pole or another average. That's
+// out of reach, whichever way the arithmetic rounds. Nor must rounding keep a center astir.
 const rounding = 1e-9
 
 // The cosine of the cone, which is how close a pole has to be.
-pub fn Settings.reach(self) -> F64 { F64(@cone).to_radians().cos() }
+pub fn Settings.reach(self) -> F64 { reach_of(F64(@cone)) }
+
+fn reach_of(degrees: F64) -> F64 { (degrees - rounding).to_radians().cos() }
 
 // Whether `found` is the center that's nearest to a pole and within reach of it, or else is none
 // and there's no such center.
@@ -84,7 +86,7 @@ pub fn find_centers(poles: [Vector], settings: Settings) -> List<Vector> {
 // again with half the cone, among the poles that no center reaches.
 fn overlooked_peaks(centers: [Vector], poles: [Vector], settings: Settings) -> List<Vector> {
   reach = settings.reach()
-  half_reach = (F64(settings.cone) / 2.0).to_radians().cos()
+  half_reach = reach_of(F64(settings.cone) / 2.0)
   strays = poles.filter(pole => nearest_within(pole, centers, reach) is none)
 
   // A fringe has peaks too, by chance. But a center there would draw on the poles all round it,

@@ -312,7 +312,7 @@ test "a survey that's slow to settle still gets its families' own averages" {
   expect group(entries_of(planes), settings).families.size == 9
 }
 
-// In some directions, rounding lets the dips of 2° and 14° in and out by turns, for ever.
+// If it were left to rounding, the dips of 2° and 14° could go in and out by turns, for ever.
 test "readings that are exactly the reach from their average don't cost it its family" {
   direction = Azimuth(Degrees.units(100 * each(0..360)))
   dips: List<Dip> = [2, 4, 6, 8, 8, 10, 12, 14, 16]
