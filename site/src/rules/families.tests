@@ -283,6 +283,13 @@ test "readings that all lie within reach of their average, and are enough, are a
   }
 }
 
+test "the fringe of a loose crowd doesn't become a second family" {
+  var rng = random.new(each(0..20))
+  middle = pole_of(Plane(160, 60))
+  planes = List.filled_by(each(100, 300), _ => plane_of(drawn_about(middle, 20.0, edit rng)))
+  expect group(entries_of(planes), Settings {}).families.size == 1
+}
+
 // Its halves, of 6 and 5, settle 19.8° apart, and a center between them ends up with too few.
 test "a loose crowd isn't lost when its halves are joined" {
   lines = """
