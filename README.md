@@ -11,6 +11,22 @@ It's written in Stet, whose pages are experimental. It has been tried only in Ch
     stet prove          # proves the claims
     stet release        # writes the site to site/dist
 
+## Open questions for the owner
+
+1. **Should a small crowd in the fringe of a far larger one be a family?** Today it can stay
+   unassigned, as 10 readings do that are 30° from a set of 200 with a K of 40. Each reading goes to
+   the nearest average, so a family there would draw off the large one's readings and slide into it.
+   A reach of 10° finds that crowd three times in four. To find it at 20°, each family would need a
+   reach of its own.
+2. **Should a decision outlast a change of convention?** Today it does. So `045/60 [dips SE]` stays
+   135/60 when its notebook is changed from strikes to dip directions, and isn't held again.
+3. **Should a notebook declare its decimal mark?** Today each line is judged alone. So a bare `135,5`
+   is 135/05, even among lines such as `140,5/60`, and `135,25/60,75` can't be read.
+4. **Should a nearly upright family get the cautious rating?** Across the drive, an average dip of
+   89.9° can be "Very favorable" where 90° is "Fair", even if its readings lean both ways.
+5. **Should the example stay marked once it's edited?** Today "Example data" goes when each of its
+   notebooks has been edited or removed, and the exported tables never have that mark.
+
 ## Using it
 
 The first visit shows a made-up survey. "Start your own survey" clears it.
@@ -73,9 +89,12 @@ angle is between their poles, before rounding, so steep planes that lean opposit
 - *Checked on every call:* any two that are closer are joined.
 - *Proved:* the grouping's families are at least that far apart, to within a billionth of a degree.
 
-**A crowd comes out as one whole family,** and is neither cut in two nor left unassigned.
-- *Only tested,* on generated surveys of up to 14,000 readings. The proofs above would all hold of a
-  search that found no families. One rare exception is known, and is given below.
+**A crowd that stands clear of the others comes out as one whole family,** and is neither cut in two
+nor left unassigned.
+- *Only tested,* on generated surveys of up to 14,000 readings, on small crowds beside large ones,
+  and on crowds of just the smallest size. The proofs above would all hold of a search that found no
+  families. A small crowd in the fringe of a far larger one can be missed (question 1), and so can
+  one that's lost in a join (see below).
 
 **Nearly vertical planes that lean opposite ways can share a family.**
 - *Only tested,* at each whole degree of the compass, since grouping uses floating-point numbers.
@@ -95,18 +114,26 @@ angle is between their poles, before rounding, so steep planes that lean opposit
 ## What it decides where the brief is silent
 
 - Letters pick a side if they point less than 67.5° from it. Upright and flat planes need no side.
+- A comma can be a decimal mark if it has one digit after it. It is one if the line would otherwise
+  have too many numbers, or has a tab, slash, semicolon or quotation mark. A line that uses commas
+  both ways, as `135,60,5` does, isn't read unless the separating one has a space or a quotation
+  mark beside it.
 - O is east in German and west in French and Italian, so a line with an O isn't read until its
   notebook says which.
 - A decision is written into its line, as `[dips SE]`, and overrides the crew's letters and the
   notebook's rule. A line that's left out becomes a note.
 - Families are found by mean shift on the poles, and are numbered from the largest, so an edit can
   renumber them. Scatter is the root mean square angle from the average.
+- A tight crowd among the unassigned readings starts a family too, if it would be at least two
+  thirds of that family.
 - Two families that settle closer than the reach are joined, and the readings are shared out again.
   Any that are then beyond the reach of every average are unassigned. Rarely, that's most of two
   tiny families on the fringe of a larger one. Strays may form a small family of their own, and
   averages that are exactly the reach apart aren't joined.
-- Rounding decides where a reading goes if it's exactly halfway between two averages, or exactly the
-  reach from one.
+- A reading that's exactly the reach from an average is out of its reach. Rounding decides where one
+  goes if it's exactly halfway between two averages.
+- Where several groupings keep the rules, the one that's found can depend on where north is. So in
+  about one survey in 150, a change of declination alone regroups some readings.
 - From 1,000 readings up, the search starts from an even sample, and then from any reading that's
   beyond the reach of every start so far. A family whose average is still moving after 10,000 rounds
   is dropped, and its readings are shared out again. No survey that was tried has come to that.

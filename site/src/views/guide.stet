@@ -47,7 +47,7 @@ pub view Guide(on.close) {
       "Each dot is a pole, which is the line at right angles to a fracture, on an equal-area net of the lower hemisphere. Flat fractures plot in the middle, and steep ones near the rim, opposite the way that they dip."
     </p>
     <p>
-      "A family is a crowd of poles that are all within its reach of their average, and no two families' averages are closer than that. A family that's nearly upright shows on both sides of the rim. Scatter is the root mean square of the poles' angles from the average, and Fisher's K is larger for a tighter family. Poles beyond the reach aren't counted, so a narrow reach makes a family look tighter."
+      "A family is a crowd of poles that are all within its reach of their average, and no two families' averages are closer than that. A family that's nearly upright shows on both sides of the rim. Scatter is the root mean square of the poles' angles from the average, and Fisher's K is larger for a tighter family. Poles beyond the reach aren't counted, so a narrow reach makes a family look tighter. A small crowd close to a much larger one may stay unassigned, so if you see a knot of unassigned dots, try a narrower reach."
     </p>
     <h3>"4. Meet the tunnel"</h3>
     <p>
