@@ -57,3 +57,19 @@ test "both choices are drawn, on their buttons and on the plot" {
   expect tab.count(css(".held[transform^='translate(141.4 ']")) == 1
   expect tab.count(css(".held[transform^='translate(-141.4 ']")) == 1
 }
+
+test "a decision between the sides of a strike isn't applied to a dip direction" {
+  tab = open_with("045/60 # wet")
+  tab.click("Strike / dip and side")
+  tab.click("Dips SE, 135/60: Crew, line 1")
+  expect results(tab) == ["135/60"]
+
+  tab.click("Dip direction / dip")
+  expect results(tab) == ["can't be read"]
+  expect tab.texts(css("#review .about p"))
+    == ["Its decision doesn't fit the notebook's convention.", "Note: wet"]
+  expect tab.value("Readings") == "045/60 [dips SE] # wet"
+
+  tab.click("Strike / dip and side")
+  expect results(tab) == ["135/60"] and tab.has_text(css("#review"), "Nothing to review.")
+}
