@@ -66,3 +66,19 @@ pub proof fn a_decision_settles_it(reading: Reading, convention: Convention, cho
     interpret(decided, convention) == :one(Plane(chosen, reading.dip))
   }
 }
+
+// The harm to avoid is a fracture that's turned from where its crew measured it, by a decision that
+// was made about something else. So where the crew wrote just numbers, those alone place it.
+pub proof fn no_decision_turns_bare_numbers(reading: Reading, convention: Convention) {
+  spec to_right = Plane(turned(reading.bearing, 90), reading.dip)
+  spec to_left = Plane(turned(reading.bearing, -90), reading.dip)
+
+  claim if reading.letters is none and interpret(reading, convention) is :one(plane) {
+    match convention {
+      :direction_dip | :dip_direction => plane == Plane(reading.bearing, reading.dip)
+      :right_hand => plane == to_right
+      :left_hand => plane == to_left
+      :lettered => plane == to_right or plane == to_left
+    }
+  }
+}

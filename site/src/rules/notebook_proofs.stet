@@ -71,3 +71,26 @@ pub proof fn no_entry_leans_against_its_letters(
       and gap(turned(side.azimuth, notebook.declination), plane.direction) < 67.5
   }
 }
+
+// A decision never gives a plane that its line doesn't offer without it. `plain_entry` is from the
+// same reading with no decision, in a notebook that has the same convention and north.
+pub proof fn a_decision_gives_no_new_plane(
+  notebook: Notebook,
+  entry: Entry,
+  plain_notebook: Notebook,
+  plain_entry: Entry,
+  convention: Convention,
+  reading: Reading,
+) {
+  require was_read_as(notebook, entry, convention, reading),
+    was_read_as(plain_notebook, plain_entry, convention, Reading { ..reading, decision: none }),
+    plain_notebook.declination == notebook.declination
+
+  claim if entry.plane() is some(plane) {
+    match plain_entry.outcome {
+      :accepted(only) => plane == only
+      :held(_, first, second) => plane == first.plane or plane == second.plane
+      else => false
+    }
+  }
+}
