@@ -18,13 +18,11 @@ It's written in Stet, whose pages are experimental. It has been tried only in Ch
    the nearest average, so a family there would draw off the large one's readings and slide into it.
    A reach of 10° finds that crowd three times in four. To find it at 20°, each family would need a
    reach of its own.
-2. **Should a decision outlast a change of convention?** Today it does. So `045/60 [dips SE]` stays
-   135/60 when its notebook is changed from strikes to dip directions, and isn't held again.
-3. **Should a notebook declare its decimal mark?** Today each line is judged alone. So a bare `135,5`
+2. **Should a notebook declare its decimal mark?** Today each line is judged alone. So a bare `135,5`
    is 135/05, even among lines such as `140,5/60`, and `135,25/60,75` can't be read.
-4. **Should a nearly upright family get the cautious rating?** Across the drive, an average dip of
+3. **Should a nearly upright family get the cautious rating?** Across the drive, an average dip of
    89.9° can be "Very favorable" where 90° is "Fair", even if its readings lean both ways.
-5. **Should the example stay marked once it's edited?** Today "Example data" goes when each of its
+4. **Should the example stay marked once it's edited?** Today "Example data" goes when each of its
    notebooks has been edited or removed, and the exported tables never have that mark.
 
 ## Using it
@@ -64,9 +62,18 @@ The page's Guide explains the plot and each figure.
 - *Proved* of a notebook's entries, for the numbers and letters that were read: a tilted strike that
   has no rule is held exactly when no letters pick one of its sides, and both are offered, by true
   north. Until someone decides otherwise, a tilted reading is never accepted against its letters or
-  its notebook's rule. Either decision gives the plane that dips that way. No line is accepted until
-  its notebook has a convention.
+  its notebook's rule. On a line that has no decision yet, either choice gives the plane that dips
+  that way. No line is accepted until its notebook has a convention.
 - *Only tested:* writing a decision into its line and reading it back, and the suggestions.
+
+**A decision never gives a plane that its line doesn't offer without it,** under the notebook's
+present settings. That's either of the two that it would be held with, or the one that it would be
+accepted as. Where it would give any other, the line is unreadable, and Review says why. Changing
+the convention never rewrites a line, so changing it back puts the decision in force again.
+- *Proved* of a notebook's entries, for the numbers, letters and decision that were read: an accepted
+  plane is one of those on offer. A line isn't refused for a decision that points to the plane that
+  it gives anyway. A decision that picks neither side of a tilted strike leaves it held.
+- *Only tested:* what Review says, and that a change of convention leaves the text alone.
 
 **Every accepted reading belongs to one family or the unassigned list.**
 - *Proved:* a notebook has one entry for each line with more than a note on it, and the survey has
@@ -120,8 +127,9 @@ nor left unassigned.
   mark beside it.
 - O is east in German and west in French and Italian, so a line with an O isn't read until its
   notebook says which.
-- A decision is written into its line, as `[dips SE]`, and overrides the crew's letters and the
-  notebook's rule. A line that's left out becomes a note.
+- A decision is written into its line, as `[dips SE]`, and is read in place of the crew's letters. So
+  as a dip direction, `135/60 NE [dips N]` would be 315/60, which isn't on offer, and is unreadable.
+  A line that's left out becomes a note.
 - Families are found by mean shift on the poles, and are numbered from the largest, so an edit can
   renumber them. Scatter is the root mean square angle from the average.
 - A tight crowd among the unassigned readings starts a family too, if it would be at least two

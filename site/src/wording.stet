@@ -39,4 +39,5 @@ pub table problem_text(problem: Problem) -> Str {
   :quadrant_too_wide => "A quadrant bearing can't be more than a right angle."
   :dip_too_steep     => "The dip is past vertical. Check the order of the numbers, and the unit."
   :unknown_o         => "O can be east or west. Choose which in the notebook's settings."
+  :misfit_decision   => "Its decision doesn't fit the notebook's convention."
 }

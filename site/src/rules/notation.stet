@@ -12,7 +12,8 @@ pub data Reading { bearing: Azimuth, dip: Dip, letters: Compass? = none, decisio
 // Why a reading has two possible tilt directions.
 pub type Doubt = no_side | side_along_strike | side_contradicts_numbers
 
-pub type Meaning = one(Plane) | two(Doubt, Azimuth, Azimuth)
+// A reading is a `misfit` if its decision would give a plane that it doesn't offer.
+pub type Meaning = one(Plane) | two(Doubt, Azimuth, Azimuth) | misfit
 
 pub fn Convention.gives_strike(self) -> Bool { self is :right_hand | :left_hand | :lettered }
 
@@ -24,14 +25,26 @@ pub fn interpret(reading: Reading, convention: Convention) -> Meaning {
 
   (first, second) = possible_directions(reading, convention)
   if Plane(first, reading.dip) == Plane(second, reading.dip) {
-    return :one(Plane(first, reading.dip))
+    return settle(reading, convention, first)
   }
 
   if reading.decision is some(side) and side.points_to(first) != side.points_to(second) {
-    return :one(Plane(if side.points_to(first) { first } else { second }, reading.dip))
+    return settle(reading, convention, if side.points_to(first) { first } else { second })
   }
 
   :two(doubt_about(reading, convention), first, second)
+}
+
+// A decision may have been made under another convention, or typed by hand, so it isn't trusted.
+fn settle(reading: Reading, convention: Convention, direction: Azimuth) -> Meaning {
+  if reading.offers(convention, direction) { :one(Plane(direction, reading.dip)) } else { :misfit }
+}
+
+// Whether the reading, without its decision, could be the plane that dips this way.
+pub fn Reading.offers(self, convention: Convention, direction: Azimuth) -> Bool {
+  (first, second) = possible_directions(Reading { ..self, decision: none }, convention)
+  plane = Plane(direction, @dip)
+  plane == Plane(first, @dip) or plane == Plane(second, @dip)
 }
 
 // A reviewer's decision takes the place of the crew's letters.

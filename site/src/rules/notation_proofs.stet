@@ -58,12 +58,44 @@ pub proof fn nothing_is_guessed(reading: Reading, convention: Convention) {
 }
 
 // Deciding on the compass point nearest to either direction gives the plane that dips that way.
+// Only a reading that's held by an earlier decision can have a direction that it doesn't offer.
 pub proof fn a_decision_settles_it(reading: Reading, convention: Convention, chosen: Azimuth) {
   spec decided = Reading { ..reading, decision: nearest_point(chosen) }
 
   claim if interpret(reading, convention) is :two(_, first, second)
       and (chosen == first or chosen == second) {
-    interpret(decided, convention) == :one(Plane(chosen, reading.dip))
+    if reading.decision is none or reading.offers(convention, chosen) {
+      interpret(decided, convention) == :one(Plane(chosen, reading.dip))
+    } else {
+      interpret(decided, convention) == :misfit
+    }
+  }
+}
+
+// A reading isn't refused if it has no decision, or one that points to the plane it gives anyway.
+pub proof fn a_needless_decision_does_no_harm(
+  reading: Reading,
+  convention: Convention,
+  side: Compass,
+) {
+  require reading.decision is none
+
+  claim interpret(reading, convention) is not :misfit
+  claim if interpret(reading, convention) is :one(plane)
+      and gap(side.azimuth, plane.direction) < 67.5 {
+    interpret(Reading { ..reading, decision: side }, convention) == :one(plane)
+  }
+}
+
+// A decision that picks neither side of a tilted strike holds it, with or without a rule.
+pub proof fn a_decision_along_the_strike_holds_it(reading: Reading, convention: Convention) {
+  spec (right, left) = (turned(reading.bearing, 90), turned(reading.bearing, -90))
+  spec picks_neither = reading.decision is some(side)
+    and min(gap(side.azimuth, right), gap(side.azimuth, left)) >= 67.5
+
+  claim if convention.gives_strike() and 0 < reading.dip < 90 and picks_neither {
+    interpret(reading, convention) is :two(_, first, second)
+      and ((first, second) == (right, left) or (first, second) == (left, right))
   }
 }
 

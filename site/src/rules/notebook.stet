@@ -55,6 +55,7 @@ pub spec fn is_outcome_of(notebook: Notebook, line: Str, outcome: Outcome) -> Bo
         plane: Plane(turned(second, notebook.declination), reading.dip),
       },
     )
+    :misfit => outcome == :unreadable(:misfit_decision)
   }
 }
 
@@ -112,10 +113,13 @@ fn by_true_north(meaning: Meaning, dip: Dip, declination: Turn) -> Outcome {
     :one(plane) => :accepted(plane.corrected(declination))
     :two(doubt, first, second) =>
       :held(doubt, choice(first, dip, declination), choice(second, dip, declination))
+    :misfit => :unreadable(:misfit_decision)
   }
 }
 
 fn choice(direction: Azimuth, dip: Dip, declination: Turn) -> Choice {
+  claim result.plane == Plane(turned(direction, declination), dip)
+
   Choice { side: nearest_point(direction), plane: Plane(direction, dip).corrected(declination) }
 }
 

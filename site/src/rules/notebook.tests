@@ -68,3 +68,30 @@ test "a held reading becomes the plane that was offered" (
   notebook.decide(entry, chosen.side)
   expect notebook.entries()[0].plane() == chosen.plane
 }
+
+fn outcome(line: Str, convention: Convention) -> Outcome {
+  Notebook { id: 1, name: "Crew", text: line, convention }.entries()[0].outcome
+}
+
+test outcome {
+  "045/60 [dips SE]", :lettered         => :accepted(Plane(135, 60))
+  "045/60 [dips SE]", :right_hand       => :accepted(Plane(135, 60))
+  "045/60 [dips SE]", :left_hand        => :unreadable(:misfit_decision)
+  "045/60 [dips SE]", :direction_dip    => :unreadable(:misfit_decision)
+  "60/045 [dips SE]", :dip_direction    => :unreadable(:misfit_decision)
+  "045/60 NW [dips SE]", :lettered      => :unreadable(:misfit_decision)
+  "135/60 NE [dips NE]", :direction_dip => :accepted(Plane(45, 60))
+  "135/60 NW [dips NW]", :direction_dip => :accepted(Plane(315, 60))
+  "135/60 [dips SE]", :direction_dip    => :accepted(Plane(135, 60))
+  "045/90 [dips SW]", :direction_dip    => :accepted(Plane(45, 90))
+  "045/00 [dips SE]", :direction_dip    => :accepted(Plane(0, 0))
+  "135/60 NW [dips NE]", :direction_dip => :unreadable(:misfit_decision)
+  "135/60 NE [dips N]", :direction_dip  => :unreadable(:misfit_decision)
+  "045/90 [dips SE]", :direction_dip    => :unreadable(:misfit_decision)
+}
+
+test "a decision that picks neither side leaves its line held" {
+  expect outcome("045/60 [dips NE]", each(Convention.lettered, :right_hand))
+      is :held(:side_along_strike, first, second)
+    and (first.plane, second.plane) == (Plane(135, 60), Plane(315, 60))
+}

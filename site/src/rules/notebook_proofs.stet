@@ -1,9 +1,9 @@
 // The brief's rules about notations, for the entries that the page shows. They start from the
 // numbers and letters that were read from a line, whatever those are.
 import ./angles { Azimuth, Dip, gap, turned }
-import ./notation { Convention, Reading }
+import ./notation { Convention, Reading, interpret }
 import ./notebook { Entry, Notebook, is_entry_of }
-import ./plane { Plane }
+import ./plane { Plane, north_is_corrected }
 import ./shorthand { Style, read_line }
 
 // Whether an entry is from a notebook in this convention, and its line was read as `reading`.
@@ -92,5 +92,10 @@ pub proof fn a_decision_gives_no_new_plane(
       :held(_, first, second) => plane == first.plane or plane == second.plane
       else => false
     }
+  }
+
+  if interpret(Reading { ..reading, decision: none }, convention) is :two(_, first, second) {
+    north_is_corrected(first, reading.dip, notebook.declination)
+    north_is_corrected(second, reading.dip, notebook.declination)
   }
 }

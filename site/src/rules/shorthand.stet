@@ -16,7 +16,13 @@ pub type LetterO = unknown | east | west
 // All that has to be known about a crew's habits to read what they wrote.
 pub data Style { convention: Convention, unit: Unit = :degrees, letter_o: LetterO = :unknown }
 
-pub type Problem = not_a_reading | bearing_too_large | quadrant_too_wide | dip_too_steep | unknown_o
+pub type Problem =
+  | not_a_reading
+  | bearing_too_large
+  | quadrant_too_wide
+  | dip_too_steep
+  | unknown_o
+  | misfit_decision
 
 const decision_mark = "[dips "
 const cell_marks = ascii_set("\t/\\;\"")
