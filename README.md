@@ -68,12 +68,14 @@ The page's Guide explains the plot and each figure.
 
 **A decision never gives a plane that its line doesn't offer without it,** under the notebook's
 present settings. That's either of the two that it would be held with, or the one that it would be
-accepted as. Where it would give any other, the line is unreadable, and Review says why. Changing
-the convention never rewrites a line, so changing it back puts the decision in force again.
+accepted as. Where it would give any other, the line is unreadable, and Review has a button that
+removes the decision and keeps the rest. Changing the convention never rewrites a line, so changing
+it back puts the decision in force again.
 - *Proved* of a notebook's entries, for the numbers, letters and decision that were read: an accepted
   plane is one of those on offer. A line isn't refused for a decision that points to the plane that
   it gives anyway. A decision that picks neither side of a tilted strike leaves it held.
-- *Only tested:* what Review says, and that a change of convention leaves the text alone.
+- *Only tested:* what Review shows, removing a decision and undoing that, and that a change of
+  convention leaves the text alone.
 
 **Every accepted reading belongs to one family or the unassigned list.**
 - *Proved:* a notebook has one entry for each line with more than a note on it, and the survey has

@@ -128,6 +128,10 @@ pub fn Notebook.decide(edit self, entry: Entry, side: Compass) {
   @rewrite(entry, line => shorthand.with_decision(line, side))
 }
 
+pub fn Notebook.remove_decision(edit self, entry: Entry) {
+  @rewrite(entry, shorthand.without_decision)
+}
+
 // Turns the entry's line into a note, so that it's kept but no longer read.
 pub fn Notebook.leave_out(edit self, entry: Entry) {
   @rewrite(entry, line => "# left out: {line.trim()}")

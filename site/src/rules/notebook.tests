@@ -41,6 +41,13 @@ test "a decision about a line that has since changed is dropped" {
   expect notebook.text == text
 }
 
+test "a decision is removed from one line, and not from its twin or from a line that has changed" {
+  var notebook = crew("N45E 60NW [dips SE]\r\nN45E 60NW [dips SE] # twin\r\n")
+  notebook.remove_decision(crew("N10E 20W [dips E]").entries()[0])
+  notebook.remove_decision(notebook.entries()[1])
+  expect notebook.text == "N45E 60NW [dips SE]\r\nN45E 60NW # twin\r\n"
+}
+
 test "a line that's left out stays in the notebook" {
   var notebook = crew("N45E 60\nN10E 20E")
   notebook.leave_out(notebook.entries()[0])
@@ -94,4 +101,30 @@ test "a decision that picks neither side leaves its line held" {
   expect outcome("045/60 [dips NE]", each(Convention.lettered, :right_hand))
       is :held(:side_along_strike, first, second)
     and (first.plane, second.plane) == (Plane(135, 60), Plane(315, 60))
+}
+
+test "a line is accepted only as it could be without its decision, which can be taken out again" (
+  bearing: Azimuth,
+  dip: Dip,
+  letters: Compass?,
+  convention: Convention,
+  unit: Unit,
+  declination: Turn,
+) {
+  numbers = if convention == :dip_direction { "{dip}/{bearing}" } else { "{bearing}/{dip}" }
+  written = "{numbers}{letters?.letters else ""}"
+  plain = Notebook { ..crew("{written} # wet"), convention, unit, declination }
+  offered: List<Plane> = match plain.entries()[0].outcome {
+    :accepted(plane) => [plane]
+    :held(_, first, second) => [first.plane, second.plane]
+    else => panic("the line is well formed")
+  }
+
+  for side in Compass.all {
+    var notebook = Notebook { ..plain, text: "{written} [dips {side.letters}] # wet" }
+    entry = notebook.entries()[0]
+    if entry.plane() is some(plane) { expect offered.has(plane) }
+    notebook.remove_decision(entry)
+    expect notebook == plain
+  }
 }

@@ -38,6 +38,14 @@ pub fn with_decision(line: Str, side: Compass) -> Text {
   if note_part(line).is_empty() { decided } else { "{decided} # {note_part(line)}" }
 }
 
+// Takes out the decision and the blanks before it, and leaves the rest of the line as it is.
+pub fn without_decision(line: Str) -> Text {
+  up_to_note = line.cut('#').0
+  (before, some(rest)) = up_to_note.cut_text(decision_mark) else return line
+  (_, some(after)) = rest.cut(']') else return line
+  "{before.trim_end()}{after}{line[up_to_note.size..]}"
+}
+
 // Whether a number in this unit is this many degrees, to the nearest hundredth.
 spec fn is_angle(number: Number, unit: Unit, angle: Degrees) -> Bool {
   tenths_of_a_degree = if unit == :gon { 9 } else { 10 }

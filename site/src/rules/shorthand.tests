@@ -132,6 +132,14 @@ test "a decision goes before the note, and replaces an earlier one" {
   expect meaning(once, lettered) == :one(Plane(135, 60))
 }
 
+test without_decision {
+  "045/60 [dips SE] # wet"               => "045/60 # wet"
+  " N45E\t60 S[dips SE]#wet  # open\r"   => " N45E\t60 S#wet  # open\r"
+  "045/60 [dips SE]\r"                   => "045/60\r"
+  "045/60 [dips SE] # was [dips NW] too" => "045/60 # was [dips NW] too"
+  "045/60 # was [dips NW]"               => "045/60 # was [dips NW]"
+}
+
 fn quadrant_text(bearing: Azimuth) -> Text {
   if bearing <= 90 { return "N{angle_text(bearing)}E" }
   if bearing <= 180 { return "S{angle_text(180 - bearing)}E" }

@@ -36,7 +36,8 @@ pub view Guide(on.close) {
     </dl>
     <p>
       "“To the right” means that the plane dips to your right as you look along the strike. If a reading could tilt two ways, it's held until you choose one. Your choice is written into its line, as in "
-      <code>"[dips SE]"</code> "."
+      <code>"[dips SE]"</code>
+      ". It can only pick a plane that the line offers without it. If it doesn't fit the notebook's convention, the line can't be read until you remove the decision in Review, or change the convention."
     </p>
     <h3>"2. Correct north"</h3>
     <p>

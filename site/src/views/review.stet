@@ -49,6 +49,14 @@ view Item(entry: Entry) {
         <ChoiceButton entry={entry} choice={first} place={@place}/>
         <ChoiceButton entry={entry} choice={second} place={@place}/>
       }
+      if entry.outcome is :unreadable(:misfit_decision) {
+        <button
+          aria-label="Remove the decision: {@place}"
+          on.click={state.change_notebook(entry.notebook_id, it => it.remove_decision(entry))}
+        >
+          "Remove the decision"
+        </button>
+      }
       <button
         class="ghost icon"
         aria-label="Leave out {@place}"

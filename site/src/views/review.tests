@@ -73,3 +73,25 @@ test "a decision between the sides of a strike isn't applied to a dip direction"
   tab.click("Strike / dip and side")
   expect results(tab) == ["135/60"] and tab.has_text(css("#review"), "Nothing to review.")
 }
+
+test "a saved decision that doesn't fit can be removed, and one Undo brings it back" {
+  tab = open_with("045/60 [dips SE] # wet\n100/95")
+  expect tab.count(css("#review button", text: "Remove the decision")) == 1
+  tab.click("Remove the decision: Crew, line 1")
+  expect tab.value("Readings") == "045/60 # wet\n100/95"
+  expect results(tab) == ["045/60", "can't be read"]
+  expect tab.texts(css("#review code")) == ["100/95"]
+
+  tab.click("Undo")
+  expect tab.value("Readings") == "045/60 [dips SE] # wet\n100/95"
+  expect tab.texts(css("#review code")) == ["045/60 [dips SE]", "100/95"]
+}
+
+test "undoing the removal of a decision that was just typed keeps the typing" {
+  tab = open_with("")
+  tab.type("Readings", "045/60 [dips SE]")
+  tab.click("Remove the decision: Crew, line 1")
+  expect results(tab) == ["045/60"]
+  tab.click("Undo")
+  expect tab.value("Readings") == "045/60 [dips SE]" and results(tab) == ["can't be read"]
+}
