@@ -132,6 +132,9 @@ nor left unassigned.
 - A decision is written into its line, as `[dips SE]`, and is read in place of the crew's letters. So
   as a dip direction, `135/60 NE [dips N]` would be 315/60, which isn't on offer, and is unreadable.
   A line that's left out becomes a note.
+- A decision that picks neither side of a strike holds its line between both, even where the rule or
+  the letters give just one, as with `045/60 [dips NE]` under the right-hand rule. The other side's
+  button is then disabled, since choosing it would make the line unreadable.
 - Families are found by mean shift on the poles, and are numbered from the largest, so an edit can
   renumber them. Scatter is the root mean square angle from the average.
 - A tight crowd among the unassigned readings starts a family too, if it would be at least two

@@ -1,7 +1,7 @@
 // A crew's notebook, and what becomes of each of its lines.
 import json { Json }
-import ./angles { Azimuth, Compass, Dip, Turn, nearest_point, turned }
-import ./notation { Convention, Doubt, Meaning, interpret }
+import ./angles { Azimuth, Compass, Turn, nearest_point, turned }
+import ./notation { Convention, Doubt, Reading, interpret }
 import ./plane { Plane }
 import ./shorthand { LetterO, Problem, Style, Unit, note_part, read_line, reading_part }
 
@@ -20,7 +20,8 @@ pub data Notebook {
 pub Notebook is Json
 
 // One way to settle a held reading. `side` is by the notebook's north, and `plane` by true north.
-pub data Choice { side: Compass, plane: Plane }
+// A decision that picks neither side holds a line between both, even if only one `is_offered`.
+pub data Choice { side: Compass, plane: Plane, is_offered: Bool = true }
 
 pub type Outcome = accepted(Plane) | held(Doubt, Choice, Choice) | unreadable(Problem) | waiting
 
@@ -49,10 +50,12 @@ pub spec fn is_outcome_of(notebook: Notebook, line: Str, outcome: Outcome) -> Bo
       Choice {
         side: nearest_point(first),
         plane: Plane(turned(first, notebook.declination), reading.dip),
+        is_offered: reading.offers(convention, first),
       },
       Choice {
         side: nearest_point(second),
         plane: Plane(turned(second, notebook.declination), reading.dip),
+        is_offered: reading.offers(convention, second),
       },
     )
     :misfit => outcome == :unreadable(:misfit_decision)
@@ -101,26 +104,39 @@ fn Notebook.outcome_of(self, line: Str) -> Outcome {
   convention = @convention else return :waiting
   style = Style { convention, unit: @unit, letter_o: @letter_o }
   reading = read_line(line, style) catch problem { return :unreadable(problem) }
-  by_true_north(interpret(reading, convention), reading.dip, @declination)
+  by_true_north(reading, convention, @declination)
 }
 
 // North is corrected last, since a crew's letters refer to the north that their compass showed.
-fn by_true_north(meaning: Meaning, dip: Dip, declination: Turn) -> Outcome {
+fn by_true_north(reading: Reading, convention: Convention, declination: Turn) -> Outcome {
+  spec meaning = interpret(reading, convention)
   claim (result is :held(_, _, _)) == (meaning is :two(_, _, _))
   claim if meaning is :one(plane) { result == :accepted(plane.corrected(declination)) }
 
-  match meaning {
+  match interpret(reading, convention) {
     :one(plane) => :accepted(plane.corrected(declination))
-    :two(doubt, first, second) =>
-      :held(doubt, choice(first, dip, declination), choice(second, dip, declination))
+    :two(doubt, first, second) => :held(
+      doubt,
+      choice(reading, convention, first, declination),
+      choice(reading, convention, second, declination),
+    )
     :misfit => :unreadable(:misfit_decision)
   }
 }
 
-fn choice(direction: Azimuth, dip: Dip, declination: Turn) -> Choice {
-  claim result.plane == Plane(turned(direction, declination), dip)
+fn choice(
+  reading: Reading,
+  convention: Convention,
+  direction: Azimuth,
+  declination: Turn,
+) -> Choice {
+  claim result.plane == Plane(turned(direction, declination), reading.dip)
 
-  Choice { side: nearest_point(direction), plane: Plane(direction, dip).corrected(declination) }
+  Choice {
+    side: nearest_point(direction),
+    plane: Plane(direction, reading.dip).corrected(declination),
+    is_offered: reading.offers(convention, direction),
+  }
 }
 
 // Records a reviewer's decision in the entry's line.

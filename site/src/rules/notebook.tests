@@ -1,3 +1,5 @@
+import ./angles { Dip }
+
 fn crew(text: Str) -> Notebook {
   Notebook { id: 1, name: "Crew", text, convention: :lettered, declination: 3 }
 }
@@ -73,7 +75,29 @@ test "a held reading becomes the plane that was offered" (
   :held(_, first, second) = entry.outcome else return
   chosen = each(first, second)
   notebook.decide(entry, chosen.side)
-  expect notebook.entries()[0].plane() == chosen.plane
+  expect chosen.is_offered and notebook.entries()[0].plane() == chosen.plane
+}
+
+test "a line that's held by its decision has a way out, and just those choices that work" (
+  bearing: Azimuth,
+  dip: Dip,
+  letters: Compass?,
+  declination: Turn,
+) {
+  notebook = Notebook {
+    ..crew("{bearing}/{dip} {letters?.letters else ""} [dips {nearest_point(bearing).letters}]"),
+    convention: each(Convention.lettered, :right_hand, :left_hand),
+    declination,
+  }
+
+  entry = notebook.entries()[0]
+  :held(_, first, second) = entry.outcome else return
+  expect first.is_offered or second.is_offered
+  for chosen in [first, second] {
+    var decided = copy notebook
+    decided.decide(entry, chosen.side)
+    expect decided.entries()[0].plane() == if chosen.is_offered { chosen.plane } else { none }
+  }
 }
 
 fn outcome(line: Str, convention: Convention) -> Outcome {

@@ -40,7 +40,12 @@ view Item(entry: Entry) {
         <code>{entry.written}</code>
         <button class="link" on.click={state.reveal_entry(entry)}>{@place}</button>
       </div>
-      if entry.outcome is :held(doubt, _, _) { <p>{doubt_text(doubt)}</p> }
+      if entry.outcome is :held(doubt, first, second) {
+        <p>{doubt_text(doubt)}</p>
+        for i, choice in [first, second] if not choice.is_offered key i {
+          <p>"“Dips {choice.side.letters}” wouldn't fit the notebook's convention."</p>
+        }
+      }
       if entry.outcome is :unreadable(problem) { <p class="danger">{problem_text(problem)}</p> }
       if not entry.note.is_empty() { <p>"Note: {entry.note}"</p> }
     </div>
@@ -73,6 +78,7 @@ view ChoiceButton(entry: Entry, choice: Choice, place: Str) {
   <button
     class="choice"
     aria-label="Dips {choice.side.letters}, {choice.plane.label()}: {place}"
+    disabled={not choice.is_offered}
     on.click={state.change_notebook(entry.notebook_id, it => it.decide(entry, choice.side))}
   >
     // This is a map's strike and dip symbol, whose tick points down the dip.

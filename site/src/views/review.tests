@@ -95,3 +95,16 @@ test "undoing the removal of a decision that was just typed keeps the typing" {
   tab.click("Undo")
   expect tab.value("Readings") == "045/60 [dips SE]" and results(tab) == ["can't be read"]
 }
+
+test "a line that's held by its decision can't be settled on a side that it doesn't offer" {
+  tab = open_with("045/60 SE")
+  tab.click("Dips NE, 045/60: Crew, line 1")
+  tab.click("Strike / dip and side")
+  expect results(tab) == ["held for review"]
+  expect tab.is_disabled("Dips NW, 315/60: Crew, line 1")
+  expect tab.texts(css("#review .about p"))[1..]
+    == ["“Dips NW” wouldn't fit the notebook's convention."]
+
+  tab.click("Dips SE, 135/60: Crew, line 1")
+  expect results(tab) == ["135/60"] and tab.value("Readings") == "045/60 SE [dips SE]"
+}
