@@ -24,6 +24,27 @@ test "a flat family has no strike" {
     == "F1 | 3 | 000.0° | 0.0° |  | ± 0.0° |  | 0.0° |  | Nearly flat | Fair"
 }
 
+test "a set that leans both ways across the drive is upright, on its card, in its row and in the file" {
+  (first, average) = each(("148/86", "148"), ("148/88", "328"))
+  tab = open_with("{first}\n148/88\n148/90\n328/88\n328/87")
+  tab.type("Smallest family", "5")
+  tab.type("Tunnel heading, °", each("148", "328"))
+  tab.press("enter")
+  expect tab.texts(css("article .average")) == ["{average}/89.8"]
+  expect tab.texts(css("article footer small")) == ["Upright, across the tunnel"]
+  expect tab.texts(css("article .badge")) == ["Fair"]
+
+  row = table_row(tab, "families", 1)
+  expect row.starts_with("F1 | 5 | {average}.0° | 89.8° |")
+  expect row.ends_with("| 89.8° | 90.0° | Upright, across the tunnel | Fair")
+
+  tab.click("Download CSV of the families")
+  expect tab.downloads()[0]
+    .text()
+    .lines()[1]
+    .ends_with(",89.8,90,\"Upright, across the tunnel\",Fair")
+}
+
 // 57 nearly upright fractures, and eleven strays that dip less than 75°.
 const crowd_and_strays = """
   045/51 053/65 060/79 063/51 063/60 065/70 065/85 066/75 067/36 067/77
