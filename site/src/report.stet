@@ -46,6 +46,7 @@ pub fn family_row(family: Family, heading: Azimuth) -> FamilyRow {
   claim result.number == family.number and result.readings == family.members.size
   claim result.dip_direction == family.summary.average.direction
   claim result.dip == family.summary.average.dip
+  claim if result.dip >= 85 { result.rating is not :very_favorable | :favorable }
 
   average = family.summary.average
   meeting = meet(average, heading)

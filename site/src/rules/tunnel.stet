@@ -26,6 +26,20 @@ pub table Rating   | label: Str {
 pub data Meeting { angle: F64, strike_angle: Degrees?, lie: Lie, rating: Rating }
 
 pub fn meet(plane: Plane, heading: Azimuth) -> Meeting {
+  // The harm to avoid is rock that's classed as better for a lean that may be only scatter.
+  claim if plane.dip >= 85 { result.rating is not :very_favorable | :favorable }
+
+  // Such a plane is upright if it crosses the tunnel, and no other plane is.
+  spec crosses = min(gap(plane.strike(), heading), gap(opposite(plane.strike()), heading)) >= 45
+  claim (result.lie == :upright) == (plane.dip >= 85 and crosses)
+  claim if plane.dip >= 85 {
+    if crosses {
+      result.rating == :fair
+    } else {
+      result.lie == :along and result.rating == :very_unfavorable
+    }
+  }
+
   lie = lie_of(plane, heading)
   Meeting {
     angle: 90.0 - angle_between(pole_of(plane), level_line(as_float(heading))),

@@ -1,3 +1,9 @@
+import random
+import ./angles { turned }
+import ./clustering { Settings }
+import ./families { group }
+import ./notebook { Notebook }
+
 test "the angle to the axis, worked out by hand" {
   expect meet(Plane(20, 90), 20).angle.is_near(90.0, 1e-9)
   expect meet(Plane(20, 35), 20).angle.is_near(35.0, 1e-9)
@@ -41,4 +47,26 @@ test "the table's borders" {
 
 test "an upright plane is rated the same from both portals" {
   expect meet(Plane(0, 90), each(0, 180)).rating == :fair
+}
+
+// How the one family of these dip directions and dips meets the tunnel.
+fn family_meeting(lines: Str, heading: Azimuth) -> (Lie, Rating) {
+  entries = Notebook { id: 1, name: "", text: lines, convention: :direction_dip }.entries()
+  [family] = group(entries, Settings {}).families else panic("the readings are one family")
+  meeting = meet(family.summary.average, heading)
+  (meeting.lie, meeting.rating)
+}
+
+test "a vertical set across the drive is fair, however its readings happen to lean" (
+  seed: u64,
+  heading: Azimuth,
+) {
+  var rng = random.new(seed)
+  lines = List.filled_by(30, _ => {
+    direction = turned(heading, Degrees.units(rng.below(1601) - 800))
+    dip = Degrees.units(9000 - rng.below(801))
+    "{if rng.chance(0.5) { direction } else { opposite(direction) }}/{dip}"
+  })
+
+  expect family_meeting(lines.join("\n"), heading) == (:upright, :fair)
 }
