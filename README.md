@@ -20,9 +20,7 @@ It's written in Stet, whose pages are experimental. It has been tried only in Ch
    reach of its own.
 2. **Should a notebook declare its decimal mark?** Today each line is judged alone. So a bare `135,5`
    is 135/05, even among lines such as `140,5/60`, and `135,25/60,75` can't be read.
-3. **Should a nearly upright family get the cautious rating?** Across the drive, an average dip of
-   89.9° can be "Very favorable" where 90° is "Fair", even if its readings lean both ways.
-4. **Should the example stay marked once it's edited?** Today "Example data" goes when each of its
+3. **Should the example stay marked once it's edited?** Today "Example data" goes when each of its
    notebooks has been edited or removed, and the exported tables never have that mark.
 
 ## Using it
@@ -108,13 +106,21 @@ nor left unassigned.
 **Nearly vertical planes that lean opposite ways can share a family.**
 - *Only tested,* at each whole degree of the compass, since grouping uses floating-point numbers.
 
+**No family with an average dip of 85° or more is rated better than "Fair".** That's its dip as the
+table shows it, to a tenth of a degree. If it crosses the tunnel, it's "Upright, across the tunnel"
+and "Fair", from either portal.
+- *Proved* for every plane and heading: from 85°, a plane is upright and "Fair" if its strike is at
+  least 45° from the heading, and otherwise runs along the tunnel and is "Very unfavorable". No
+  other plane is upright. No row of the table has such a dip and a rating better than "Fair".
+- *Only tested:* the words on the card, in the row and in the exported table.
+
 ### Where the proofs stop
 
 - The claims about families use the code's own floating-point geometry, which is *only tested:* a
   plane's pole, the angle between two poles, the reach's cosine, averaging poles, and rounding an
   average to a tenth of a degree.
-- The scatter, Fisher's K, the angle to the tunnel's axis and the ratings are *only tested,* against
-  formulas or answers that were worked out by hand.
+- The scatter, Fisher's K, the angle to the tunnel's axis and the ratings of dips under 85° are
+  *only tested,* against formulas or answers that were worked out by hand.
 - The proofs end at the entries, the grouping and the tables' rows. That the page passes each to the
   next, that no two notebooks share an id, and all that it saves, draws or exports are *only tested.*
 - The ranges of the heading, a declination and the two sliders are *checked as the page runs,* when
@@ -151,7 +157,7 @@ nor left unassigned.
   beyond the reach of every start so far. A family whose average is still moving after 10,000 rounds
   is dropped, and its readings are shared out again. No survey that was tried has come to that.
 - The tunnel is level, and its heading is from true north. Ratings are Bieniawski's (1989), by
-  orientation alone. An upright plane across the drive gets the more cautious rating, "Fair".
+  orientation alone.
 - Counts aren't weighted for the bias of measuring along a tunnel.
 - Everything is worked out again at each key. With 3,000 readings, that took about 0.3 s. A file of
   over 100 kB is refused.

@@ -3,6 +3,9 @@ import ./angles { Azimuth, Degrees, Dip, as_float, gap, opposite }
 import ./plane { Plane }
 import ./sphere { angle_between, level_line, pole_of }
 
+// A vertical set's average leans a little one way or the other, by the chance of its readings.
+pub const upright_dip: Dip = 85
+
 // How the plane lies as the tunnel advances. It's crossed `with_dip` if it slopes down ahead of the
 // face, and `against_dip` if it slopes down toward the portal.
 pub table Lie | label: Str {
@@ -58,7 +61,7 @@ fn strike_angle(plane: Plane, heading: Azimuth) -> Degrees {
 fn lie_of(plane: Plane, heading: Azimuth) -> Lie {
   if plane.dip < 20 { return :gentle }
   if strike_angle(plane, heading) < 45 { return :along }
-  if plane.dip == 90 { return :upright }
+  if plane.dip >= upright_dip { return :upright }
   if gap(plane.direction, heading) < 90 { :with_dip } else { :against_dip }
 }
 

@@ -42,7 +42,7 @@ test "the table's borders" {
   expect rating(0, 19.9) == :fair and rating(0, 20) == :favorable
   expect rating(0, 44.9) == :favorable and rating(0, 45) == :very_favorable
   expect rating(45, 60) == :very_favorable and rating(45.1, 60) == :very_unfavorable
-  expect rating(0, 89.9) == :very_favorable and rating(0, 90) == :fair
+  expect rating(0, 84.9) == :very_favorable and rating(0, each(85, 89.9, 90)) == :fair
 }
 
 test "an upright plane is rated the same from both portals" {
@@ -55,6 +55,21 @@ fn family_meeting(lines: Str, heading: Azimuth) -> (Lie, Rating) {
   [family] = group(entries, Settings {}).families else panic("the readings are one family")
   meeting = meet(family.summary.average, heading)
   (meeting.lie, meeting.rating)
+}
+
+test "a family is upright from an average of 85.0°, as the table rounds it" {
+  lines = "148/{each("85", "84.96")}\n".repeat(5)
+  expect family_meeting(lines, each(148, 328)) == (:upright, :fair)
+}
+
+test "a family that's a tenth of a degree less steep is driven with or against its dip" {
+  lines = "148/{each("84.9", "84.94")}\n".repeat(5)
+  expect family_meeting(lines, 148) == (:with_dip, :very_favorable)
+  expect family_meeting(lines, 328) == (:against_dip, :fair)
+}
+
+test "a nearly upright family that runs along the tunnel is very unfavorable" {
+  expect family_meeting("058/88\n".repeat(5), 148) == (:along, :very_unfavorable)
 }
 
 test "a vertical set across the drive is fair, however its readings happen to lean" (

@@ -1,7 +1,9 @@
 // Explains the notations, and how each figure is worked out.
 import icons { Icon }
 import widgets/dialog
+import ../rules/angles { angle_text }
 import ../rules/notation { Convention }
+import ../rules/tunnel { upright_dip }
 import ../wording { convention_name, convention_sample }
 
 // Other ways in which the guide's one plane can be written.
@@ -55,7 +57,7 @@ pub view Guide(on.close) {
       "The angle to the axis is the true angle between the tunnel and a family's average plane: 90° cuts straight across, and 0° runs along it. “Strike to heading” is the angle that you'd measure on a map."
     </p>
     <p>
-      "Ratings follow Bieniawski's table (1989), where a strike within 45° of the heading runs along the tunnel. They go by orientation alone, and are no design for support."
+      "Ratings follow Bieniawski's table (1989), where a strike within 45° of the heading runs along the tunnel. A family that crosses it with an average dip of {angle_text(upright_dip)}° or more is upright, and is rated Fair from either portal. Ratings go by orientation alone, and are no design for support."
     </p>
     <p class="muted">"Your survey is saved in this browser, and is never sent anywhere."</p>
   </dialog.Sheet>

@@ -1,4 +1,4 @@
-import test_tabs { open_tab }
+import test_tabs { css, open_tab }
 import ../rules/notebook { Notebook }
 import ../rules/plane { Plane }
 
@@ -7,6 +7,12 @@ test "every sample in the guide is the plane that it says" {
   for text in other_samples(convention) + [Text(convention_sample(convention))] {
     expect Notebook { id: 1, name: "", text, convention }.entries()[0].plane() == Plane(135, 60)
   }
+}
+
+test "the guide gives the dip from which a family is upright" with test_tabs {
+  tab = open_tab("/")
+  tab.click("Guide")
+  expect tab.has_text(css(".guide"), "an average dip of 85° or more is upright")
 }
 
 test "the guide opens and closes" with test_tabs {
