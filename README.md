@@ -11,18 +11,6 @@ It's written in Stet, whose pages are experimental. It has been tried only in Ch
     stet prove          # proves the claims
     stet release        # writes the site to site/dist
 
-## Open questions for the owner
-
-1. **Should a small crowd in the fringe of a far larger one be a family?** Today it can stay
-   unassigned, as 10 readings do that are 30° from a set of 200 with a K of 40. Each reading goes to
-   the nearest average, so a family there would draw off the large one's readings and slide into it.
-   A reach of 10° finds that crowd three times in four. To find it at 20°, each family would need a
-   reach of its own.
-2. **Should a notebook declare its decimal mark?** Today each line is judged alone. So a bare `135,5`
-   is 135/05, even among lines such as `140,5/60`, and `135,25/60,75` can't be read.
-3. **Should the example stay marked once it's edited?** Today "Example data" goes when each of its
-   notebooks has been edited or removed, and the exported tables never have that mark.
-
 ## Using it
 
 The first visit shows a made-up survey. "Start your own survey" clears it.
@@ -100,8 +88,8 @@ angle is between their poles, before rounding, so steep planes that lean opposit
 nor left unassigned.
 - *Only tested,* on generated surveys of up to 14,000 readings, on small crowds beside large ones,
   and on crowds of just the smallest size. The proofs above would all hold of a search that found no
-  families. A small crowd in the fringe of a far larger one can be missed (question 1), and so can
-  one that's lost in a join (see below).
+  families. A small crowd in the fringe of a far larger one can be missed, and so can one that's
+  lost in a join (see below for both).
 
 **Nearly vertical planes that lean opposite ways can share a family.**
 - *Only tested,* at each whole degree of the compass, since grouping uses floating-point numbers.
@@ -161,6 +149,16 @@ and "Fair", from either portal.
 - Counts aren't weighted for the bias of measuring along a tunnel.
 - Everything is worked out again at each key. With 3,000 readings, that took about 0.3 s. A file of
   over 100 kB is refused.
+
+## Limits
+
+- A small crowd in the fringe of a far larger one may stay unassigned, as 10 readings do that are 30°
+  from a set of 200 with a K of 40. Each reading goes to the nearest average, so a family there would
+  slide into the large one. A reach of 10° finds that crowd three times in four.
+- A notebook declares no decimal mark, so each line is judged alone. A bare `135,5` is 135/05, even
+  among lines such as `140,5/60`, and `135,25/60,75` can't be read.
+- The "Example data" mark goes when each of the example's notebooks has been edited or removed, and
+  the exported tables never have it.
 
 ## The code
 
