@@ -60,8 +60,9 @@ it back puts the decision in force again.
 - *Proved* of a notebook's entries, for the numbers, letters and decision that were read: an accepted
   plane is one of those on offer. A line isn't refused for a decision that points to the plane that
   it gives anyway. A decision that picks neither side of a tilted strike leaves it held.
-- *Only tested:* what Review shows, removing a decision and undoing that, and that a change of
-  convention leaves the text alone.
+- *Only tested:* that a decision for any other plane makes its line unreadable, and isn't ignored;
+  what Review shows; removing a decision and undoing that; and that a change of convention leaves
+  the text alone.
 
 **Every accepted reading belongs to one family or the unassigned list.**
 - *Proved:* a notebook has one entry for each line with more than a note on it, and the survey has
