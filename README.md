@@ -33,6 +33,35 @@ The first visit shows a made-up survey. "Start your own survey" clears it.
 
 The page's Guide explains the plot and each figure.
 
+### Along the drive
+
+A **mark** is a line that gives the chainage of its notebook's readings, down to the next mark. It
+isn't a reading, and isn't counted.
+
+| Line | The chainage of the readings under it |
+|-|-|
+| `@ 1240`, `@ 1+240`, `@1+244,5 m # after blast` | Meters, or kilometers plus three digits. It's below 100 km, with up to two decimals after a point or a comma |
+| `@ ?` | None, as above the first mark |
+| Any other that begins with `@`, such as `@ 1.250` | None. The line is unreadable, and Review doesn't offer to leave it out |
+
+A **stretch** has a From, a To and its own heading. It has every notebook's readings from its From
+up to, but not including, its To. There may be gaps between stretches. An overlap, or a To that isn't
+beyond its From, is refused with a reason. All other readings are **Elsewhere**, which works like a
+last stretch at the survey's heading, and is shown only if it has readings.
+
+Each stretch is grouped on its own, with the survey's two sliders, so the rules about families below
+hold within each stretch. A survey with no stretches is grouped as a whole.
+
+**Families are named** stretch by stretch, up the chainage. One takes the name and color of a family
+from any earlier stretch, if its average is closer than the reach to the latest average under that
+name, between poles and before rounding. The closest pairs go first, and a name is used once in a
+stretch. A tie goes to the lower name, and then to the family that would be numbered first. The
+others take the next unused numbers, from the largest down.
+
+The **chart** shows the stretches to scale, with each family's rating in each, and each one's worst.
+The plot, the cards and the heading are those of the stretch that's chosen. Review, the count bar,
+the suggestions and both tables cover the whole survey.
+
 ## The rules that it keeps
 
 **Equivalent notations give the same plane.** Angles are exact hundredths of a degree.
@@ -63,6 +92,14 @@ it back puts the decision in force again.
 - *Only tested:* that a decision for any other plane makes its line unreadable, and isn't ignored;
   what Review shows; removing a decision and undoing that; and that a change of convention leaves
   the text alone.
+
+**A reading's chainage comes only from the nearest `@` line above it in its own notebook,** and never
+changes its plane.
+
+**Every reading is in exactly one stretch or Elsewhere.**
+
+**A stretch's families have exactly the members, figures and ratings that a survey of just its
+readings gives at its heading.** Only their names depend on other stretches.
 
 **Every accepted reading belongs to one family or the unassigned list.**
 - *Proved:* a notebook has one entry for each line with more than a note on it, and the survey has
