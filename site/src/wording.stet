@@ -40,4 +40,5 @@ pub table problem_text(problem: Problem) -> Str {
   :dip_too_steep     => "The dip is past vertical. Check the order of the numbers, and the unit."
   :unknown_o         => "O can be east or west. Choose which in the notebook's settings."
   :misfit_decision   => "Its decision doesn't fit the notebook's convention."
+  :not_a_mark        => "This isn't a mark such as @ 1240, @ 1+240.5 or @ ?, below 100 km and with up to two decimals. The readings under it have no chainage."
 }

@@ -1,6 +1,7 @@
 // A crew's notebook, and what becomes of each of its lines.
 import json { Json }
 import ./angles { Azimuth, Compass, Turn, nearest_point, turned }
+import ./chainage { Chainage, read_mark }
 import ./notation { Convention, Doubt, Reading, interpret }
 import ./plane { Plane }
 import ./shorthand { LetterO, Problem, Style, Unit, note_part, read_line, reading_part }
@@ -25,8 +26,15 @@ pub data Choice { side: Compass, plane: Plane, is_offered: Bool = true }
 
 pub type Outcome = accepted(Plane) | held(Doubt, Choice, Choice) | unreadable(Problem) | waiting
 
-// A line that isn't blank or just a note. Lines count from 1.
-pub data Entry { notebook_id: Int, line: Int, written: Text, note: Text, outcome: Outcome }
+// A line that isn't blank, just a note, or a mark that can be read. Lines count from 1.
+pub data Entry {
+  notebook_id: Int,
+  line: Int,
+  written: Text,
+  note: Text,
+  chainage: Chainage?,
+  outcome: Outcome,
+}
 
 pub fn Entry.id(self) -> Text { "{@notebook_id}:{@line}" }
 
@@ -40,6 +48,7 @@ pub fn Notebook.title(self) -> Text {
 
 // Whether this is what a line means by the notebook's own convention, unit, letter O and north.
 pub spec fn is_outcome_of(notebook: Notebook, line: Str, outcome: Outcome) -> Bool {
+  if read_mark(line) is not none { return outcome == :unreadable(:not_a_mark) }
   convention = notebook.convention else return outcome == :waiting
   style = Style { convention, unit: notebook.unit, letter_o: notebook.letter_o }
   reading = read_line(line, style) catch problem { return outcome == :unreadable(problem) }
@@ -62,27 +71,52 @@ pub spec fn is_outcome_of(notebook: Notebook, line: Str, outcome: Outcome) -> Bo
   }
 }
 
+spec fn needs_an_entry(line: Str) -> Bool {
+  not reading_part(line).is_empty() and read_mark(line) is none | some(:unreadable)
+}
+
+// What the last of these lines to begin with @ gives, whether or not it can be read.
+spec fn chainage_after(lines: [Str]) -> Chainage? {
+  last = lines.last() else return none
+  if read_mark(last) is some(mark) {
+    mark.chainage()
+  } else {
+    chainage_after(lines[..lines.size - 1])
+  }
+}
+
 // Whether an entry points at a line of this notebook, and says what that line means.
 pub spec fn is_entry_of(notebook: Notebook, entry: Entry) -> Bool {
   line = notebook.text.lines().get(entry.line - 1) else return false
   entry.notebook_id == notebook.id
     and entry.written == reading_part(line)
-    and not entry.written.is_empty()
+    and needs_an_entry(line)
     and entry.note == note_part(line)
+    and entry.chainage == chainage_after(notebook.text.lines()[..entry.line])
     and is_outcome_of(notebook, line, entry.outcome)
 }
 
 pub fn Notebook.entries(self) -> List<Entry> {
-  // No line is skipped, and nothing is read until the convention is settled.
-  claim result.size == @text.lines().count(line => not reading_part(line).is_empty())
-  claim if @convention is none { result.all(entry => entry.outcome is :waiting) }
+  // No line is skipped, and no reading is read until the convention is settled.
+  claim result.size == @text.lines().count(needs_an_entry)
+  claim if @convention is none {
+    result.all(entry => entry.outcome is :waiting | :unreadable(:not_a_mark))
+  }
 
   // Each entry is from a line of its own, which is read by this notebook's settings.
   claim every entry in result { is_entry_of(self, entry) }
   claim every at in 1..result.size { result[at - 1].line < result[at].line }
 
   var entries = List<Entry>()
+  var chainage: Chainage? = none
   for index, line in @text.lines() {
+    invariant chainage == chainage_after(@text.lines()[..index])
+
+    if read_mark(line) is some(mark) {
+      chainage = mark.chainage()
+      if mark != :unreadable { continue }
+    }
+
     written = reading_part(line)
     if written.is_empty() { continue }
     outcome = @outcome_of(line)
@@ -91,6 +125,7 @@ pub fn Notebook.entries(self) -> List<Entry> {
       line: index + 1,
       written,
       note: note_part(line),
+      chainage,
       outcome,
     })
   }
@@ -101,6 +136,7 @@ pub fn Notebook.entries(self) -> List<Entry> {
 fn Notebook.outcome_of(self, line: Str) -> Outcome {
   claim is_outcome_of(self, line, result)
 
+  if read_mark(line) is not none { return :unreadable(:not_a_mark) }
   convention = @convention else return :waiting
   style = Style { convention, unit: @unit, letter_o: @letter_o }
   reading = read_line(line, style) catch problem { return :unreadable(problem) }

@@ -152,3 +152,42 @@ test "a line is accepted only as it could be without its decision, which can be 
     expect notebook == plain
   }
 }
+
+fn chainages(notebook: Notebook) -> List<Chainage?> {
+  notebook.entries().filter(entry => entry.plane() is not none).map(entry => entry.chainage)
+}
+
+test "a reading has the chainage of the nearest mark above it, in either unit" {
+  text = """
+    100/40
+    @ 1240
+    110/40
+    @1+244,5 m # after blast
+    # Face at 1248 m
+    120/40
+    @ 1.250
+    130/40
+    @ 0
+    140/40
+    @ ?
+    150/40
+    """
+  notebook = Notebook { ..crew(text), convention: :direction_dip, unit: each(Unit.all) }
+  expect chainages(notebook) == [none, 1240, 1244.5, none, 0, none]
+  expect notebook.entries()
+      .filter(entry => entry.plane() is none)
+      .map(entry => (entry.line, entry.outcome))
+    == [(7, :unreadable(:not_a_mark))]
+}
+
+test "an @ after a reading spoils that line, and changes no chainage" {
+  notebook = crew("@ 100\n135/60 @ 1240\nN45E 60SE")
+  expect notebook.entries()[0].outcome == :unreadable(:not_a_reading)
+  expect chainages(notebook) == [100]
+}
+
+test "marks are read before the convention is settled" {
+  notebook = Notebook { id: 1, name: "Crew", text: "@ 100\n135/60\n@ 1.250\n135/60" }
+  expect notebook.entries().map(entry => (entry.chainage, entry.outcome))
+    == [(100, :waiting), (none, :unreadable(:not_a_mark)), (none, :waiting)]
+}

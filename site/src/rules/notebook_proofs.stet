@@ -1,6 +1,7 @@
 // The brief's rules about notations, for the entries that the page shows. They start from the
 // numbers and letters that were read from a line, whatever those are.
 import ./angles { Azimuth, Dip, gap, turned }
+import ./chainage { read_mark }
 import ./notation { Convention, Reading, interpret }
 import ./notebook { Entry, Notebook, is_entry_of }
 import ./plane { Plane, north_is_corrected }
@@ -17,6 +18,7 @@ pub spec fn was_read_as(
   style = Style { convention, unit: notebook.unit, letter_o: notebook.letter_o }
   is_entry_of(notebook, entry)
     and notebook.convention == convention
+    and read_mark(line) is none
     and read_line(line, style) returns found
     and found == reading
 }

@@ -23,6 +23,7 @@ pub type Problem =
   | dip_too_steep
   | unknown_o
   | misfit_decision
+  | not_a_mark
 
 const decision_mark = "[dips "
 const cell_marks = ascii_set("\t/\\;\"")

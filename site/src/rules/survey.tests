@@ -50,3 +50,10 @@ test "crews with their own conventions, units and norths all get the same plane"
   expect entries_in(survey.notebooks).map(entry => (entry.notebook_id, entry.plane()))
     == List.filled_by(crews.size, at => (at + 1, some(Plane(from_gon(direction), from_gon(dip)))))
 }
+
+test "a mark doesn't reach into the next notebook" {
+  var survey = Survey {}
+  survey.add_notebook(text: "@ 1240\n100/40")
+  survey.add_notebook(text: "110/40")
+  expect entries_in(survey.notebooks).map(entry => entry.chainage) == [1240, none]
+}

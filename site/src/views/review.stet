@@ -62,14 +62,17 @@ view Item(entry: Entry) {
           "Remove the decision"
         </button>
       }
-      <button
-        class="ghost icon"
-        aria-label="Leave out {@place}"
-        data-tip="Leave it out, and keep it as a note"
-        on.click={state.change_notebook(entry.notebook_id, it => it.leave_out(entry))}
-      >
-        <Icon name={icons.x}/>
-      </button>
+      // Leaving a mark out would give its readings the chainage of the mark before.
+      if entry.outcome != :unreadable(:not_a_mark) {
+        <button
+          class="ghost icon"
+          aria-label="Leave out {@place}"
+          data-tip="Leave it out, and keep it as a note"
+          on.click={state.change_notebook(entry.notebook_id, it => it.leave_out(entry))}
+        >
+          <Icon name={icons.x}/>
+        </button>
+      }
     </div>
   </li>
 }

@@ -108,3 +108,11 @@ test "a line that's held by its decision can't be settled on a side that it does
   tab.click("Dips SE, 135/60: Crew, line 1")
   expect results(tab) == ["135/60"] and tab.value("Readings") == "045/60 SE [dips SE]"
 }
+
+test "a mark isn't counted, and one that can't be read is explained and can't be left out" {
+  tab = open_with("@ 1240\n110/40\n@ 1.250\n130/40\n@ ?\n135/60 @ 1240")
+  expect tab.texts(css(".labels > *")) == ["4 readings", "2 unassigned", "2 unreadable"]
+  expect tab.texts(css("#review code")) == ["@ 1.250", "135/60 @ 1240"]
+  expect tab.has_text(css("#review li:first-child"), "The readings under it have no chainage.")
+  expect tab.is_visible("Leave out Crew, line 6") and not tab.is_visible("Leave out Crew, line 3")
+}
