@@ -3,10 +3,13 @@ import json { Json }
 import ./angles { Azimuth }
 import ./clustering { Settings }
 import ./notebook { Entry, Notebook, is_entry_of }
+import ./stretches { Stretches }
 
+// `heading` is for the readings that are in no stretch.
 pub data Survey {
   notebooks: List<Notebook> = [],
   heading: Azimuth = 0,
+  stretches: Stretches = Stretches(),
   settings: Settings = Settings {},
   next_id: Int = 1,
 }
