@@ -20,7 +20,7 @@ const most_seeds = 1000
 
 // Whole-degree readings can put an average exactly a cone from a pole or another average. That's
 // out of reach, whichever way the arithmetic rounds. Nor must rounding keep a center astir.
-const rounding = 1e-9
+pub const rounding = 1e-9
 
 // The cosine of the cone, which is how close a pole has to be.
 pub fn Settings.reach(self) -> F64 { reach_of(F64(@cone)) }

@@ -1,0 +1,93 @@
+// Gives a family one name along the drive, though each stretch is grouped on its own.
+import ./clustering { Settings, rounding }
+import ./sphere { Vector, angle_between, closeness }
+
+// A name, and a family that's close enough to take it. Both are positions, counting from 0.
+data Pair { name: Size, family: Size, angle: F64 }
+
+// Returns the number of each of a stretch's families, given their averages from the largest down.
+// `latest` has the latest average under each name, from F1 on, and is brought up to date.
+pub fn name_families(
+  edit latest: List<Vector>,
+  centers: [Vector],
+  settings: Settings,
+) -> List<Int> {
+  spec known = (old latest).size
+
+  // Each family gets a name of its own, and is then the latest under it. Other names are left
+  // alone.
+  claim result.size == centers.size
+  claim every later in 0..result.size {
+    every earlier in 0..later { result[earlier] != result[later] }
+  }
+
+  claim every at, number in result {
+    1 <= number <= latest.size and identical(latest[number - 1], centers[at])
+  }
+
+  claim latest.size >= known and every name in 0..known {
+    result.has(name + 1) or identical(latest[name], (old latest)[name])
+  }
+
+  // It takes an old name only from within reach, and a new one only if all of those are taken.
+  claim every at, number in result {
+    if number <= known {
+      closeness((old latest)[number - 1], centers[at]) > settings.reach()
+    } else {
+      every name in 0..known {
+        if closeness((old latest)[name], centers[at]) > settings.reach() { result.has(name + 1) }
+      }
+    }
+  }
+
+  // New names are the next unused numbers, in the families' order.
+  claim every at, number in result {
+    if number > known {
+      number == known + 1 + result[..at].count(other => other > known)
+    }
+  }
+
+  var numbers = List<Int>()
+  for at, taken in take_names(latest, centers, settings.reach()) {
+    if taken is some(name) { latest[name] = centers[at] } else { latest.push(centers[at]) }
+    numbers.push(if taken is some(name) { name + 1 } else { latest.size })
+  }
+
+  numbers
+}
+
+// The name that each family takes, if any, with the closest pairs going first.
+fn take_names(latest: [Vector], centers: [Vector], reach: F64) -> List<Size?> {
+  var taken = List<Size?>.filled(centers.size, none)
+  var pairs = pairs_within(latest, centers, reach)
+  while closest(pairs) is some(pair) {
+    taken[pair.family] = pair.name
+    pairs.retain(other => other.name != pair.name and other.family != pair.family)
+  }
+
+  taken
+}
+
+// They're listed by name and then by family, which is the order that settles a tie.
+fn pairs_within(latest: [Vector], centers: [Vector], reach: F64) -> List<Pair> {
+  var pairs = List<Pair>()
+  for name, average in latest {
+    for family, center in centers {
+      if closeness(average, center) > reach {
+        pairs.push(Pair { name, family, angle: angle_between(average, center) })
+      }
+    }
+  }
+
+  pairs
+}
+
+// Whole-degree readings give exact ties, which the rounding of floats mustn't settle.
+fn closest(pairs: [Pair]) -> Pair? {
+  var best = try pairs.first()
+  for pair in pairs {
+    if pair.angle < best.angle - rounding { best = pair }
+  }
+
+  best
+}
