@@ -27,6 +27,21 @@ pub type Refusal = not_beyond | overlaps(Stretch)
 
 pub fn Stretches.new() -> Stretches { Stretches {} }
 
+// The position of the stretch that has this chainage. Elsewhere comes after the last stretch.
+pub fn Stretches.place_of(self, chainage: Chainage?) -> Size {
+  claim result <= @all.size
+  claim every at, stretch in @all {
+    (result == at) == (chainage is some(meters) and stretch.from <= meters < stretch.to)
+  }
+
+  @all.find_where(stretch => stretch.has(chainage)) else @all.size
+}
+
+// What the tables call a place. A survey that isn't divided has no Elsewhere.
+pub fn Stretches.name_of(self, place: Size) -> Text {
+  if @all.is_empty() { "" } else { @all.get(place)?.label() else "Elsewhere" }
+}
+
 pub fn Stretches.unused_id(self) -> Int {
   claim every stretch in @all { stretch.id != result }
 
