@@ -11,6 +11,7 @@ import ./views/notebooks { Notebooks }
 import ./views/plot { Plot }
 import ./views/reading_table { ReadingTable }
 import ./views/review { Review }
+import ./views/stretch_panel { StretchPanel }
 import ./views/tally { Tally }
 
 type Shortcut = undo | redo
@@ -41,6 +42,7 @@ view Page() {
         </p>
       }
       <Tally/>
+      <StretchPanel/>
       <div class="workbench">
         <Notebooks/>
         <Plot/>

@@ -1,22 +1,64 @@
 // What the page tests share.
 import json
 import test_tabs { BrowserTab, css, open_tab }
+import ./rules/angles { Azimuth }
+import ./rules/chainage { Chainage }
 import ./rules/clustering
 import ./rules/notebook { Notebook }
+import ./rules/stretches { Stretch }
 import ./rules/survey { Survey }
 
 // One family about 100/60, an upright one that leans both ways, and a stray.
 pub const two_families = "100/50\n100/60 # wet\n100/70\n100/60\n010/88\n190/88\n010/90\n270/20"
 
+// A mark, and then each reading as many times as it says.
+pub fn face(chainage: Str, readings: [(Size, Str)]) -> Text {
+  "@ {chainage}\n" + readings.map(((count, line)) => "{line}\n".repeat(count)).join("")
+}
+
+// One family at two faces.
+pub const two_faces = face("100", [(5, "148/60")]) + face("200", [(5, "148/60")])
+
+// Four families along three stretches of 100 m.
+pub const three_faces = face("0", [(6, "148/60"), (5, "058/88")])
+  + face("100", [(7, "238/88"), (5, "300/30")])
+  + face("200", [(6, "020/45"), (5, "160/60")])
+
+pub const three_stretches: List<(Chainage, Chainage, Azimuth)> = [
+  (0, 100, 148), (100, 200, 148), (200, 300, 148),
+]
+
 // Opens the page on one notebook of dip directions, with a tunnel that heads toward 100°.
 pub fn open_with(text: Str) -> BrowserTab {
-  survey = Survey {
+  open_survey(Survey {
     notebooks: [Notebook { id: 1, name: "Crew", text, convention: :direction_dip }],
     heading: 100,
     settings: clustering.Settings { least_size: 3 },
     next_id: 2,
+  })
+}
+
+// Opens the page on one notebook of dip directions, with the default sliders. Each stretch is its
+// From, its To and its heading.
+pub fn open_drive(
+  text: Str,
+  stretches: [(Chainage, Chainage, Azimuth)],
+  heading: Azimuth = 148,
+) -> BrowserTab {
+  var survey = Survey {
+    notebooks: [Notebook { id: 1, name: "Crew", text, convention: :direction_dip }],
+    heading,
+    next_id: 2,
   }
 
+  for at, stretch in stretches {
+    survey.stretches.put(Stretch { id: at + 1, from: stretch.0, to: stretch.1, heading: stretch.2 })
+  }
+
+  open_survey(survey)
+}
+
+fn open_survey(survey: Survey) -> BrowserTab {
   tab = open_tab("/")
   tab.store(:unsent, "survey", json.encode(survey))
   tab.reload()

@@ -1,21 +1,39 @@
 // Everything that follows from the survey, and the changes that the views make to it.
 import ./rules/angles { Azimuth }
-import ./rules/families { group }
 import ./rules/notebook { Entry, Notebook }
+import ./rules/sections { Section, all_together, divide }
 import ./rules/suggestion { suggest }
 import ./rules/survey { entries_in }
 import ./saved
 
 pub live notebooks = saved.current.notebooks
 pub live settings = saved.current.settings
+pub live stretches = saved.current.stretches
+pub live is_divided = not @stretches.all.is_empty()
+
+pub live entries = entries_in(@notebooks)
+pub live sections = divide(@entries, @stretches, @settings)
+pub live whole = all_together(@sections)
+pub live family_numbers = @whole.numbers(@entries.size)
+
+type Wanted = first | stretch(id: Int) | elsewhere
+
+// The section that the plot and the cards show. If it's gone, the first one takes its place.
+var wanted = Wanted.first
+
+pub live chosen_place: Size = @sections.find_where(it => wanted_for(it) == @wanted) else 0
+pub live chosen = @sections[@chosen_place]
+
+fn wanted_for(section: Section) -> Wanted { :stretch(section.stretch?.id else return :elsewhere) }
+
+pub fn choose_section(place: Int) {
+  section = @sections.get(place) else return
+  (@wanted, @dragged_heading) = (wanted_for(section), none)
+}
 
 // While the tunnel is being dragged round the plot, the page shows that heading without saving it.
 pub var dragged_heading: Azimuth? = none
-pub live heading = @dragged_heading else saved.current.heading
-
-pub live entries = entries_in(@notebooks)
-pub live grouping = group(@entries, @settings)
-pub live family_numbers = @grouping.numbers(@entries.size)
+pub live heading = @dragged_heading else @chosen.stretch?.heading else saved.current.heading
 
 // The notebook that's open. If it's gone, the first one takes its place.
 var chosen_id = 1
@@ -24,10 +42,16 @@ pub live open_notebook: Notebook? =
   @notebooks.first_where(it => it.id == @chosen_id) else @notebooks.first()
 
 pub live suggestion = if @open_notebook is some(notebook) and notebook.convention is none {
-  suggest(notebook, @grouping.families, @settings)
+  suggest(notebook, @whole.families, @settings)
 } else {
   none
 }
+
+// The planes that confirming the suggestion would add to the plot.
+pub live preview =
+  (@suggestion?.accepted else []).filter(is_on_plot).filter_map(entry => entry.plane())
+
+pub fn is_on_plot(entry: Entry) -> Bool { @stretches.place_of(entry.chainage) == @chosen_place }
 
 pub fn choose_notebook(id: Int) { @chosen_id = id }
 
@@ -73,7 +97,13 @@ pub fn add_notebook(name: Str? = none, text: Str = "") {
 
 pub fn remove_notebook(id: Int) { saved.change(survey => survey.remove_notebook(id)) }
 
-pub fn set_heading(direction: Azimuth) { saved.change(survey => survey.heading = direction) }
+pub fn set_heading(direction: Azimuth) {
+  if @chosen.stretch?.id is some(id) {
+    saved.change(survey => survey.stretches.turn(id, direction))
+  } else {
+    saved.change(survey => survey.heading = direction)
+  }
+}
 
 pub fn drag_heading(direction: Azimuth) { @dragged_heading = direction }
 

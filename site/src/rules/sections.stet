@@ -89,3 +89,16 @@ pub fn all_together(sections: [Section]) -> Grouping {
     unassigned: sections.flat_map(section => section.grouping.unassigned),
   }
 }
+
+// How many readings each name has over all the sections. A name first appears after the lower ones,
+// so they're in order.
+pub fn readings_by_name(sections: [Section]) -> Map<Int, Int> {
+  var counts = Map<Int, Int>()
+  for section in sections {
+    for family in section.grouping.families {
+      counts.get_or_insert(family.number, 0) += family.members.size
+    }
+  }
+
+  counts
+}

@@ -86,3 +86,15 @@ pub fn Stretches.remove(edit self, id: Int) {
 
   @all.retain(stretch => stretch.id != id)
 }
+
+pub fn Stretches.turn(edit self, id: Int, heading: Azimuth) {
+  claim @all == (old @all).map(stretch => if stretch.id == id {
+    Stretch { ..stretch, heading }
+  } else {
+    stretch
+  })
+
+  for edit stretch in @all {
+    if stretch.id == id { stretch.heading = heading }
+  }
+}

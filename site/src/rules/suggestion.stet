@@ -2,17 +2,22 @@
 import ./clustering { Settings, nearest_center }
 import ./families { Family }
 import ./notation { Convention }
-import ./notebook { Notebook }
+import ./notebook { Entry, Notebook }
 import ./plane { Plane }
 import ./sphere { pole_of }
 
 pub type Evidence = has_sides | reads_most | matches_families
 
-// `count` is how many readings bear the evidence out, and `planes` is what confirming would give.
-pub data Suggestion { convention: Convention, evidence: Evidence, count: Int, planes: List<Plane> }
+// `count` is how many readings bear the evidence out, and `accepted` is what confirming would give.
+pub data Suggestion {
+  convention: Convention,
+  evidence: Evidence,
+  count: Int,
+  accepted: List<Entry>,
+}
 
-// `families` are those of the other notebooks. Bare numbers fit three conventions equally well, so
-// without any families to compare them to, there's usually nothing to suggest.
+// `families` are those of the other notebooks, in every stretch. Bare numbers fit three conventions
+// equally well, so without any families to compare them to, there's usually nothing to suggest.
 pub fn suggest(notebook: Notebook, families: [Family], settings: Settings) -> Suggestion? {
   total = notebook.entries().size
   centers = families.map(family => pole_of(family.summary.average))
@@ -59,8 +64,10 @@ fn trial(
   evidence: Evidence,
   supports: fn(Plane) -> Bool,
 ) -> Suggestion {
-  planes = Notebook { ..notebook, convention }.entries().filter_map(entry => entry.plane())
-  Suggestion { convention, evidence, count: planes.count(supports), planes }
+  accepted =
+    Notebook { ..notebook, convention }.entries().filter(entry => entry.plane() is not none)
+  count = accepted.filter_map(entry => entry.plane()).count(supports)
+  Suggestion { convention, evidence, count, accepted }
 }
 
 // A trial wins if most readings support it, and it leads by a quarter of them, and by at least two.

@@ -18,6 +18,8 @@ fn suggested(text: Str, families: [Family] = []) -> (Convention, Evidence, Int)?
   (found.convention, found.evidence, found.count)
 }
 
+fn planes_of(found: Suggestion) -> List<Plane> { found.accepted.filter_map(entry => entry.plane()) }
+
 test "bare numbers alone suggest nothing" {
   expect suggested(each("", "135/60", "135/60\n140/55\n130/62", "045/90\n050/90", "hello")) is none
 }
@@ -66,7 +68,7 @@ test "the best convention has to lead by a quarter of the readings" {
 test "a suggestion goes by the notebook's own unit and north" {
   notebook = Notebook { id: 1, name: "", text: "100/70\n110/60", unit: :gon, declination: 40 }
   found = suggest(notebook, [foliation], Settings {}) else panic("both readings fit the family")
-  expect found.convention == :direction_dip and found.planes == [Plane(130, 63), Plane(139, 54)]
+  expect found.convention == :direction_dip and planes_of(found) == [Plane(130, 63), Plane(139, 54)]
 }
 
 test "confirming a suggestion gives the planes that a crew wrote down with letters" (
@@ -94,5 +96,5 @@ test "confirming a suggestion gives the planes that a crew wrote down with lette
   })
 
   notebook = Notebook { id: 1, name: "", text: lines.join("\n") }
-  if suggest(notebook, [], Settings {}) is some(found) { expect found.planes == planes }
+  if suggest(notebook, [], Settings {}) is some(found) { expect planes_of(found) == planes }
 }

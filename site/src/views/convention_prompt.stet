@@ -1,6 +1,6 @@
 // Asks for a notebook's convention, and offers the likeliest one to confirm.
 import ../rules/notebook { Notebook }
-import ../rules/suggestion { Evidence }
+import ../rules/suggestion { Evidence, Suggestion }
 import ../state
 import ../wording { convention_name }
 
@@ -11,7 +11,7 @@ pub view ConventionPrompt(notebook: Notebook) {
     if state.suggestion is some(found) {
       <p>
         "This looks like " <strong>{convention_name(found.convention)}</strong> ". "
-        "{reason(found.evidence, "{found.count} of {@total}")} The rings on the plot show where they'd fall."
+        "{reason(found.evidence, "{found.count} of {@total}")} {about_rings(found)}"
       </p>
       <button
         class="primary"
@@ -25,6 +25,18 @@ pub view ConventionPrompt(notebook: Notebook) {
       <p>"The readings alone don't show which convention this is. Choose it below."</p>
     }
   </div>
+}
+
+fn about_rings(found: Suggestion) -> Text {
+  if state.preview.size == found.accepted.size {
+    return "The rings on the plot show where they'd fall."
+  }
+
+  if state.preview.is_empty() {
+    return "Choose their stretch to see where they'd fall on the plot."
+  }
+
+  "The rings on the plot show where those in its stretch would fall."
 }
 
 table reason(evidence: Evidence, share: Str) -> Text {

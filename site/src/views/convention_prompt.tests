@@ -1,5 +1,5 @@
 import test_tabs { css }
-import ../helpers { open_with, results, two_families }
+import ../helpers { open_drive, open_with, three_faces, three_stretches, results, two_families }
 
 with test_tabs
 
@@ -28,4 +28,14 @@ test "with nothing to go on, the page says so" {
   tab.paste("Readings", "190/58\n192/61")
   expect tab.has_text(css(".prompt"), "don't show which convention")
     and not tab.is_visible("Confirm")
+}
+
+test "a suggestion goes by every stretch's families, and its rings are in their own stretch" {
+  tab = open_drive(three_faces, three_stretches)
+  tab.click("New notebook")
+  tab.paste("Readings", "@ 150\n210/30\n212/31\n@ 250\n290/45")
+  expect tab.has_text(css(".prompt"), "to the right. Read that way, 3 of 3 readings join")
+  expect tab.count(css(".preview")) == 0 and tab.has_text(css(".prompt"), "Choose their stretch")
+  tab.type("Chosen stretch", "100–200 m")
+  expect tab.count(css(".preview")) == 2 and tab.has_text(css(".prompt"), "those in its stretch")
 }

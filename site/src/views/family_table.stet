@@ -10,7 +10,7 @@ import ./figures { Angle, Bearing }
 import ./rating_badge { RatingBadge }
 
 pub view FamilyTable() {
-  live rows = state.grouping.families.map(family => family_row(family, state.heading))
+  live rows = state.chosen.grouping.families.map(family => family_row(family, state.heading))
   live unsettled = state.entries.count(entry => entry.plane() is none)
 
   live columns = [

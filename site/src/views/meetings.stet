@@ -6,6 +6,7 @@ import ../rules/families { Family }
 import ../rules/plane { Plane }
 import ../rules/tunnel { meet }
 import ../state
+import ./chosen_name { ChosenName }
 import ./colors { color_of }
 import ./family_tag { FamilyTag }
 import ./rating_badge { RatingBadge }
@@ -17,16 +18,16 @@ const edges: List<Text> = cutaway.edges().map(edge => points_text(edge))
 pub view Meetings() {
   <section class="panel" id="meetings" aria-labelledby="meetings-title">
     <header>
-      <h2 id="meetings-title">"How each family meets the tunnel"</h2>
+      <h2 id="meetings-title">"How each family meets the tunnel" <ChosenName/></h2>
       <span class="muted">"Driving toward {azimuth_text(state.heading)}°"</span>
     </header>
-    if state.grouping.families.is_empty() {
+    if state.chosen.grouping.families.is_empty() {
       <p class="muted">
         "There are no families yet. One takes {state.settings.least_size} readings within {state.settings.cone}° of their average."
       </p>
     }
     <div class="cards">
-      for family in state.grouping.families { <Card family={family}/> }
+      for family in state.chosen.grouping.families { <Card family={family}/> }
     </div>
   </section>
 }

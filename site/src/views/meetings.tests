@@ -1,5 +1,5 @@
 import test_tabs { css }
-import ../helpers { open_with, two_families }
+import ../helpers { open_drive, open_with, three_faces, three_stretches, two_faces, two_families }
 
 with test_tabs
 
@@ -36,4 +36,25 @@ test "pointing at a card picks its family out on the plot" {
 test "with no families, the page says what one takes" {
   expect open_with("100/60")
     .is_visible("There are no families yet. One takes 3 readings within 20° of their average.")
+}
+
+test "the cards and the plot show the chosen stretch at its own heading, and say which it is" {
+  tab = open_drive(two_faces, [(100, 200, 148), (200, 300, 238)])
+  expect tab.texts(css(".chosen-name")) == ["100–200 m", "100–200 m"]
+  expect tab.texts(css("article h3 > *")) == ["F1", "148/60", "± 0.0° · 5 readings"]
+  expect tab.texts(css("article strong, article .badge")) == ["60.0°", "Very favorable"]
+
+  tab.type("Chosen stretch", "200–300 m")
+  expect tab.texts(css(".chosen-name")) == ["200–300 m", "200–300 m"]
+    and tab.count(css(".pole")) == 5
+  expect tab.texts(css("article h3 > *")) == ["F1", "148/60", "± 0.0° · 5 readings"]
+  expect tab.texts(css("article strong, article .badge")) == ["0.0°", "Very unfavorable"]
+}
+
+test "a card has its name's color, and picks it out, whatever its number" {
+  tab = open_drive(three_faces, three_stretches)
+  tab.type("Chosen stretch", "200–300 m")
+  expect tab.texts(css("article .tag")) == ["F4", "F1"]
+  tab.hover(css("article.color-4"))
+  expect tab.count(css(".dimmed.color-1 .pole")) == 5 and tab.count(css(".dimmed.color-4")) == 0
 }

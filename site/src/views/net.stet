@@ -19,13 +19,13 @@ pub view Net() {
   >
     <circle class="paper" r={radius}/>
     for i, line in grid key i { <polyline class="grid" points={line}/> }
-    for family in state.grouping.families { <Backdrop family={family}/> }
+    for family in state.chosen.grouping.families { <Backdrop family={family}/> }
     <Rim/>
     <Tunnel/>
     <g class="unassigned">
-      <Poles positions={state.grouping.unassigned}/>
+      <Poles positions={state.chosen.grouping.unassigned}/>
     </g>
-    for family in state.grouping.families {
+    for family in state.chosen.grouping.families {
       <g
         class="family color-{color_of(family.number)}"
         class.dimmed={is_dimmed(family)}
@@ -36,14 +36,14 @@ pub view Net() {
     }
     <Held/>
     <Preview/>
-    for family in state.grouping.families { <Average family={family}/> }
+    for family in state.chosen.grouping.families { <Average family={family}/> }
   </svg>
 }
 
 fn is_dimmed(family: Family) -> Bool {
   state.spotlit is some(number)
     and number != family.number
-    and number <= state.grouping.families.size
+    and state.chosen.grouping.families.any(other => other.number == number)
 }
 
 view Rim() {
@@ -110,7 +110,9 @@ fn tip(entry: Entry, plane: Plane) -> Text { "{plane.label()} · {state.place_of
 
 // A held reading is marked at both of the places where it might belong.
 view Held() {
-  for entry in state.entries if entry.outcome is :held(_, _, _) key entry.id() {
+  for entry in state.entries
+      if entry.outcome is :held(_, _, _) and state.is_on_plot(entry)
+      key entry.id() {
     :held(_, first, second) = entry.outcome else continue
     for i, at in [pole_point(first.plane), pole_point(second.plane)] key i {
       <g
@@ -128,9 +130,7 @@ view Held() {
 
 // Where the open notebook's poles would fall, if its suggested convention were confirmed.
 view Preview() {
-  suggestion = state.suggestion else return
-
-  for i, plane in suggestion.planes key i {
+  for i, plane in state.preview key i {
     <circle class="preview" cx={pole_point(plane).x} cy={pole_point(plane).y} r="4.2"/>
   }
 }

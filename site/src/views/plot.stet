@@ -1,6 +1,7 @@
 // The circular plot's panel, with its key and the settings that shape the families.
 import ../saved
 import ../state
+import ./chosen_name { ChosenName }
 import ./heading_dial { HeadingDial }
 import ./net { Net }
 
@@ -10,10 +11,15 @@ pub view Plot() {
 
   <section class="panel plot" aria-labelledby="plot">
     <header>
-      <h2 id="plot">"Plot"</h2>
+      <h2 id="plot">"Plot" <ChosenName/></h2>
       <label class="heading">
         "Tunnel heading, °"
-        <input inputmode="decimal" value={state.heading} on.change={state.set_heading(value)}/>
+        <input
+          key={state.chosen.stretch?.id}
+          inputmode="decimal"
+          value={state.heading}
+          on.change={state.set_heading(value)}
+        />
       </label>
     </header>
     <HeadingDial><Net/></HeadingDial>

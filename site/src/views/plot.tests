@@ -1,5 +1,5 @@
 import test_tabs { BrowserTab, css, wait }
-import ../helpers { open_with, two_families }
+import ../helpers { face, open_drive, open_with, two_faces, two_families }
 
 with test_tabs
 
@@ -80,4 +80,34 @@ test "the arrow sits on the rim, at the heading" {
   east = arrow.x + arrow.width / 2.0 - net.x - net.width / 2.0
   north = net.y + net.height / 2.0 - arrow.y - arrow.height / 2.0
   expect east.atan2(north).to_degrees().is_near(100.0, 0.5)
+}
+
+// Chooses each stretch in turn, which leaves the last one chosen.
+fn headings(tab: BrowserTab) -> List<Text> {
+  ["100–200 m", "200–300 m", "Elsewhere"].map(name => {
+    tab.type("Chosen stretch", name)
+    tab.attribute(css(".tunnel"), "transform") else ""
+  })
+}
+
+test "typing or dragging the heading turns just the chosen stretch" {
+  tab = open_drive(
+    two_faces + face("?", [(1, "100/40")]),
+    [(100, 200, 148), (200, 300, 238)],
+    heading: 328,
+  )
+  tab.type("Chosen stretch", "200–300 m")
+  pull_tunnel(tab)
+  tab.pointer_up()
+  expect headings(tab) == ["rotate(148)", "rotate(225)", "rotate(328)"]
+
+  tab.type("Chosen stretch", "100–200 m")
+  tab.type(heading, "10")
+  tab.press("enter")
+  expect headings(tab) == ["rotate(10)", "rotate(225)", "rotate(328)"]
+  expect tab.value(heading) == "328.00"
+
+  tab.type(heading, "20")
+  tab.press("enter")
+  expect headings(tab) == ["rotate(10)", "rotate(225)", "rotate(20)"]
 }

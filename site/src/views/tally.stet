@@ -1,5 +1,6 @@
 // A bar that accounts for every reading. Each of its labels leads to those readings.
 import ../rules/families { family_name }
+import ../rules/sections { readings_by_name }
 import ../state
 import ./colors { color_of }
 import ./reading_table { show_readings }
@@ -10,9 +11,9 @@ data Share { key place: Place, count: Int }
 
 live shares: List<Share> = {
   families =
-    state.grouping.families.map(it => Share { place: :family(it.number), count: it.members.size })
+    readings_by_name(state.sections).map((number, count) => Share { place: :family(number), count })
   others = [
-    Share { place: :unassigned, count: state.grouping.unassigned.size },
+    Share { place: :unassigned, count: state.whole.unassigned.size },
     Share { place: :held, count: state.entries.count(it => it.outcome is :held(_, _, _)) },
     Share { place: :unreadable, count: state.entries.count(it => it.outcome is :unreadable(_)) },
     Share { place: :waiting, count: state.entries.count(it => it.outcome is :waiting) },

@@ -1,5 +1,5 @@
 import test_tabs { css, open_tab }
-import ../helpers { open_with, two_families }
+import ../helpers { open_drive, open_with, three_faces, three_stretches, two_families }
 
 with test_tabs
 
@@ -44,4 +44,13 @@ test "the bar's parts are as long as their shares" {
     open_with(two_families).bounding_boxes(css(".bar span")) else panic("there are three parts")
   expect (four.width / one.width).is_near(4.0, 0.05)
     and (three.width / one.width).is_near(3.0, 0.05)
+}
+
+test "the bar adds up each name over the stretches" {
+  tab = open_drive(three_faces + "100/10\n@ ?\n100/10", three_stretches)
+  expect tab.texts(css(".labels > *"))
+    == ["36 readings", "11 in F1", "12 in F2", "5 in F3", "6 in F4", "2 unassigned"]
+  tab.click("11 in F1")
+  expect tab.texts(css("#table .written"))
+    == List.filled(6, Text("148/60")) + List.filled(5, Text("160/60"))
 }
