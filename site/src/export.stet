@@ -1,14 +1,15 @@
 // The two tables as text for a spreadsheet: a CSV file, or with tabs for the clipboard.
 import csv
 import ./report { FamilyRow, ReadingRow }
-import ./rules/angles { Azimuth, Degrees, angle_text }
+import ./rules/angles { Degrees, angle_text }
+import ./rules/chainage { chainage_text }
 import ./rules/families { family_name }
 
-pub fn families_text(rows: [FamilyRow], heading: Azimuth, separator: csv.Separator) -> Text {
+pub fn families_text(rows: [FamilyRow], separator: csv.Separator) -> Text {
   var out = csv.Writer.for_people(separator)
   out.write_row([
     "Family", "Count", "Dip direction", "Dip", "Strike (right-hand rule)", "Scatter", "Fisher K",
-    "Tunnel heading", "Angle to axis", "Strike to heading", "How it lies", "Rating",
+    "Tunnel heading", "Angle to axis", "Strike to heading", "How it lies", "Rating", "Stretch",
   ])
 
   for row in rows {
@@ -20,11 +21,12 @@ pub fn families_text(rows: [FamilyRow], heading: Azimuth, separator: csv.Separat
       cell(row.strike),
       cell(row.scatter),
       row.fisher_k.map(k => "{k}") else "",
-      cell(heading),
+      cell(row.heading),
       cell(row.angle_to_axis),
       cell(row.strike_to_heading),
       row.lie,
       row.rating.label,
+      row.stretch,
     ])
   }
 
@@ -36,7 +38,7 @@ pub fn readings_text(rows: [ReadingRow], separator: csv.Separator) -> Text {
   var out = csv.Writer.for_people(separator, [:words, :general, :codes])
   out.write_row([
     "Notebook", "Line", "As written", "Read as", "Declination", "Dip direction", "Dip",
-    "Strike (right-hand rule)", "Family", "Note",
+    "Strike (right-hand rule)", "Family", "Note", "Chainage", "Stretch",
   ])
 
   for row in rows {
@@ -51,6 +53,8 @@ pub fn readings_text(rows: [ReadingRow], separator: csv.Separator) -> Text {
       cell(row.strike),
       row.place,
       row.note,
+      row.chainage.map(chainage_text) else "",
+      row.stretch,
     ])
   }
 

@@ -1,14 +1,21 @@
 // The two tables that the page puts out, in which every notebook is written the same way.
 import fields
 import ./rules/angles { Azimuth, Degrees, to_tenth }
+import ./rules/chainage { Chainage }
 import ./rules/families { Family, family_name }
 import ./rules/notebook { Entry, Notebook, Outcome }
 import ./rules/plane { Plane }
+import ./rules/sections { Section }
+import ./rules/stretches { Stretches }
 import ./rules/tunnel { Rating, meet }
 import ./wording { convention_name }
 
+// `order` is its stretch's place along the drive, to sort by.
 pub data FamilyRow {
   number: Int,
+  stretch: Text,
+  order: Int,
+  heading: Azimuth,
   readings: Int,
   dip_direction: Degrees,
   dip: Degrees,
@@ -29,6 +36,8 @@ pub data ReadingRow {
   position: Int,
   notebook: Text,
   line: Int,
+  chainage: Chainage?,
+  stretch: Text,
   written: Text,
   convention: Text,
   declination: Degrees,
@@ -42,7 +51,28 @@ pub data ReadingRow {
 
 pub ReadingRow is fields.Fields
 
-pub fn family_row(family: Family, heading: Azimuth) -> FamilyRow {
+// A row for each family in each section. `headings` has an item for each of the sections.
+pub fn family_rows(sections: [Section], headings: [Azimuth]) -> List<FamilyRow> {
+  claim result.size == sections.sum(section => section.grouping.families.size)
+  claim every at in 1..result.size { result[at - 1].order <= result[at].order }
+  claim every row in result {
+    0 <= row.order < sections.size and any family in sections[row.order].grouping.families {
+      row == family_row(family, sections[row.order].name, row.order, headings[row.order])
+    }
+  }
+
+  var rows = List<FamilyRow>()
+  for order, section in sections {
+    for family in section.grouping.families {
+      rows.push(family_row(family, section.name, order, headings[order]))
+    }
+  }
+
+  rows
+}
+
+fn family_row(family: Family, stretch: Str, order: Int, heading: Azimuth) -> FamilyRow {
+  claim result.heading == heading and result.rating == meet(family.summary.average, heading).rating
   claim result.number == family.number and result.readings == family.members.size
   claim result.dip_direction == family.summary.average.direction
   claim result.dip == family.summary.average.dip
@@ -52,6 +82,9 @@ pub fn family_row(family: Family, heading: Azimuth) -> FamilyRow {
   meeting = meet(average, heading)
   FamilyRow {
     number: family.number,
+    stretch,
+    order,
+    heading,
     readings: family.members.size,
     dip_direction: average.direction,
     dip: average.dip,
@@ -70,13 +103,16 @@ pub fn reading_rows(
   notebooks: [Notebook],
   entries: [Entry],
   family_numbers: [Int?],
+  stretches: Stretches,
 ) -> List<ReadingRow> {
-  // Each entry has one row, with its own plane, family and declination.
+  // Each entry has one row, with its own plane, chainage, stretch, family and declination.
   claim result.size == entries.size
   claim every position, row in result {
     entry = entries[position]
     row.line == entry.line
       and row.written == entry.written
+      and row.chainage == entry.chainage
+      and row.stretch == stretches.name_of(stretches.place_of(entry.chainage))
       and row.family == family_numbers[position]
       and match entry.outcome {
         :accepted(plane) => row.dip_direction == some(plane.direction)
@@ -95,6 +131,7 @@ pub fn reading_rows(
     }
   }
 
+  names = List.filled_by(stretches.all.size + 1, place => stretches.name_of(place))
   List.filled_by(entries.size, position => {
     entry = entries[position]
     notebook =
@@ -103,6 +140,8 @@ pub fn reading_rows(
       position,
       notebook: notebook.title(),
       line: entry.line,
+      chainage: entry.chainage,
+      stretch: names[stretches.place_of(entry.chainage)],
       written: entry.written,
       convention: convention_text(notebook),
       declination: notebook.declination,

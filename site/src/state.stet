@@ -1,7 +1,7 @@
 // Everything that follows from the survey, and the changes that the views make to it.
 import ./rules/angles { Azimuth }
 import ./rules/notebook { Entry, Notebook }
-import ./rules/sections { Section, all_together, divide }
+import ./rules/sections { Section, all_together, divide, headings_of }
 import ./rules/suggestion { suggest }
 import ./rules/survey { entries_in }
 import ./saved
@@ -33,7 +33,14 @@ pub fn choose_section(place: Int) {
 
 // While the tunnel is being dragged round the plot, the page shows that heading without saving it.
 pub var dragged_heading: Azimuth? = none
-pub live heading = @dragged_heading else @chosen.stretch?.heading else saved.current.heading
+
+pub live headings = {
+  var all = headings_of(@sections, saved.current.heading)
+  if @dragged_heading is some(dragged) { all[@chosen_place] = dragged }
+  all
+}
+
+pub live heading = @headings[@chosen_place]
 
 // The notebook that's open. If it's gone, the first one takes its place.
 var chosen_id = 1

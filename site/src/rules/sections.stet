@@ -1,4 +1,5 @@
 // Shares the readings out among the stretches, and groups each stretch on its own.
+import ./angles { Azimuth }
 import ./clustering { Settings }
 import ./families { Family, Grouping, group }
 import ./naming { name_families }
@@ -10,6 +11,11 @@ import ./stretches { Stretch, Stretches }
 // isn't divided. Its families have their names along the drive, and are still in order of size.
 // `positions` and the grouping's members are among all of the survey's entries.
 pub data Section { stretch: Stretch?, name: Text, positions: List<Size>, grouping: Grouping }
+
+// The heading that each section is rated at, where `elsewhere` is the survey's own.
+pub fn headings_of(sections: [Section], elsewhere: Azimuth) -> List<Azimuth> {
+  sections.map(section => section.stretch?.heading else elsewhere)
+}
 
 // Whether a section has the members and figures of `alone`, which is a grouping of just its
 // entries.

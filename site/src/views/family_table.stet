@@ -1,7 +1,7 @@
 // The table of families.
 import extra/data_table { column }
 import ../export { families_text }
-import ../report { family_row }
+import ../report { family_rows }
 import ../rules/angles { azimuth_text }
 import ../state
 import ./export_buttons { ExportButtons }
@@ -10,11 +10,17 @@ import ./figures { Angle, Bearing }
 import ./rating_badge { RatingBadge }
 
 pub view FamilyTable() {
-  live rows = state.chosen.grouping.families.map(family => family_row(family, state.heading))
+  live rows = family_rows(state.sections, state.headings)
   live unsettled = state.entries.count(entry => entry.plane() is none)
+  live course = if state.is_divided {
+    "has its own heading in each stretch"
+  } else {
+    "heads toward {azimuth_text(state.heading)}°"
+  }
 
   live columns = [
     column("number", "Family"),
+    column("order", "Stretch"),
     column("readings", "Count"),
     column("dip_direction", "Dip direction"),
     column("dip", "Dip"),
@@ -27,7 +33,12 @@ pub view FamilyTable() {
     column("rating", "Rating"),
   ]
 
-  live table = data_table.table(@rows, row => "{row.number}", @columns, default_sort: "number")
+  live table = data_table.table(
+    @rows,
+    row => "{row.order} {row.number}",
+    @columns,
+    default_sort: if state.is_divided { "order" } else { "number" },
+  )
 
   <section class="panel" id="families" aria-labelledby="families-title">
     <header>
@@ -35,11 +46,8 @@ pub view FamilyTable() {
       <ExportButtons
         what="the families"
         is_empty={@rows.is_empty()}
-        on.copy_table={export_buttons.copy_text(families_text(@rows, state.heading, '\t'))}
-        on.download={export_buttons.download(
-          "fracture-families.csv",
-          families_text(@rows, state.heading, ','),
-        )}
+        on.copy_table={export_buttons.copy_text(families_text(@rows, '\t'))}
+        on.download={export_buttons.download("fracture-families.csv", families_text(@rows, ','))}
       />
     </header>
     if @unsettled > 0 {
@@ -51,6 +59,7 @@ pub view FamilyTable() {
       view cell(row, field) {
         match field {
           "number" => <FamilyTag number={row.number}/>
+          "order" => "{row.stretch}"
           "dip_direction" => <Bearing degrees={row.dip_direction}/>
           "dip" => <Angle degrees={row.dip}/>
           "strike" => <Bearing degrees={row.strike}/>
@@ -64,7 +73,7 @@ pub view FamilyTable() {
     </data_table.Table>
     if @table.page_count > 1 { <data_table.Footer table={@table}/> }
     <p class="footnote">
-      "Bearings are from true north, strikes follow the right-hand rule, and the tunnel is level and heads toward {azimuth_text(state.heading)}°. "
+      "Bearings are from true north, strikes follow the right-hand rule, and the tunnel is level and {@course}. "
       "Ratings are Bieniawski's (1989), and go by orientation alone."
     </p>
   </section>

@@ -1,5 +1,7 @@
 import test_tabs { css }
-import ../helpers { open_with, table_row, two_families }
+import ../helpers {
+  face, open_drive, open_with, table_row, three_faces, three_stretches, two_faces, two_families,
+}
 
 with test_tabs
 
@@ -8,11 +10,11 @@ test "each family's average, scatter and angle to the tunnel" {
   tab.type("Tunnel heading, °", "70")
   tab.press("enter")
   expect table_row(tab, "families", 1)
-    == "F1 | 4 | 100.0° | 60.0° | 010.0° | ± 7.1° | 99 | 48.6° | 60.0° | Driven with the dip | Very favorable"
+    == "F1 |  | 4 | 100.0° | 60.0° | 010.0° | ± 7.1° | 99 | 48.6° | 60.0° | Driven with the dip | Very favorable"
 
   // K is 2 / (2 - 2 cos 2°).
   expect table_row(tab, "families", 2)
-    == "F2 | 3 | 010.0° | 90.0° | 280.0° | ± 1.6° | 1642 | 30.0° | 30.0° | Runs along the tunnel | Very unfavorable"
+    == "F2 |  | 3 | 010.0° | 90.0° | 280.0° | ± 1.6° | 1642 | 30.0° | 30.0° | Runs along the tunnel | Very unfavorable"
 }
 
 test "the table says when it's empty" {
@@ -21,7 +23,7 @@ test "the table says when it's empty" {
 
 test "a flat family has no strike" {
   expect table_row(open_with("010/0\n100/0\n250/0"), "families", 1)
-    == "F1 | 3 | 000.0° | 0.0° |  | ± 0.0° |  | 0.0° |  | Nearly flat | Fair"
+    == "F1 |  | 3 | 000.0° | 0.0° |  | ± 0.0° |  | 0.0° |  | Nearly flat | Fair"
 }
 
 test "a set that leans both ways across the drive is upright, on its card, in its row and in the file" {
@@ -35,14 +37,14 @@ test "a set that leans both ways across the drive is upright, on its card, in it
   expect tab.texts(css("article .badge")) == ["Fair"]
 
   row = table_row(tab, "families", 1)
-  expect row.starts_with("F1 | 5 | {average}.0° | 89.8° |")
+  expect row.starts_with("F1 |  | 5 | {average}.0° | 89.8° |")
   expect row.ends_with("| 89.8° | 90.0° | Upright, across the tunnel | Fair")
 
   tab.click("Download CSV of the families")
   expect tab.downloads()[0]
     .text()
     .lines()[1]
-    .ends_with(",89.8,90,\"Upright, across the tunnel\",Fair")
+    .ends_with(",89.8,90,\"Upright, across the tunnel\",Fair,")
 }
 
 // 57 nearly upright fractures, and eleven strays that dip less than 75°.
@@ -64,11 +66,32 @@ test "strays beside a crowd don't cut it in two, in either order" {
   tab.type("Tunnel heading, °", "148")
   tab.press("enter")
   expect table_row(tab, "families", 1)
-    == "F1 | 57 | 073.6° | 89.2° | 343.6° | ± 9.9° | 66 | 15.6° | 15.6° | Runs along the tunnel | Very unfavorable"
+    == "F1 |  | 57 | 073.6° | 89.2° | 343.6° | ± 9.9° | 66 | 15.6° | 15.6° | Runs along the tunnel | Very unfavorable"
   expect tab.texts(css(".results .tag")).map(tag => tag == "F1")
     == readings.map(reading => reading[4..] >= "75")
 
   // Five of the strays are a family of their own, 52° away.
-  expect table_row(tab, "families", 2).starts_with("F2 | 5 | 089.2° | 38.4° |")
+  expect table_row(tab, "families", 2).starts_with("F2 |  | 5 | 089.2° | 38.4° |")
   expect tab.texts(css(".labels > *")) == ["68 readings", "57 in F1", "5 in F2", "6 unassigned"]
+}
+
+test "each stretch's families have a row, at that stretch's heading, whichever is chosen" {
+  tab = open_drive(
+    two_faces + face("300", [(5, "148/60")]),
+    [(100, 200, 148), (200, 300, 238)],
+    heading: 328,
+  )
+  tab.type("Chosen stretch", each("100–200 m", "Elsewhere"))
+  figures = "5 | 148.0° | 60.0° | 058.0° | ± 0.0° | "
+  expect [1, 2, 3].map(row => table_row(tab, "families", row)) == [
+    "F1 | 100–200 m | {figures} | 60.0° | 90.0° | Driven with the dip | Very favorable",
+    "F1 | 200–300 m | {figures} | 0.0° | 0.0° | Runs along the tunnel | Very unfavorable",
+    "F1 | Elsewhere | {figures} | 60.0° | 90.0° | Driven against the dip | Fair",
+  ]
+  expect tab.has_text(css("#families .footnote"), "has its own heading in each stretch")
+}
+
+test "the rows are in order of chainage" {
+  tab = open_drive(three_faces, three_stretches.reversed())
+  expect tab.texts(css("#families .tag")) == ["F1", "F2", "F2", "F3", "F4", "F1"]
 }

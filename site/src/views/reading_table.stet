@@ -2,6 +2,7 @@
 import extra/data_table { DataTable, Query, column }
 import ../export { readings_text }
 import ../report { reading_rows }
+import ../rules/chainage { chainage_text }
 import ../state
 import ./export_buttons { ExportButtons }
 import ./family_tag { FamilyTag }
@@ -16,7 +17,7 @@ pub fn show_readings(place: Str) {
 }
 
 pub view ReadingTable() {
-  live rows = reading_rows(state.notebooks, state.entries, state.family_numbers)
+  live rows = reading_rows(state.notebooks, state.entries, state.family_numbers, state.stretches)
 
   live columns = [
     column("notebook", "Notebook", filter: true),
@@ -27,6 +28,8 @@ pub view ReadingTable() {
     column("dip_direction", "Dip direction"),
     column("dip", "Dip"),
     column("strike", "Strike"),
+    column("chainage", "Chainage"),
+    column("stretch", "Stretch", filter: state.is_divided),
     column("place", "Family", filter: true),
     column("note", "Note", cell_class: "wrap"),
   ]
@@ -57,6 +60,7 @@ pub view ReadingTable() {
           "dip_direction" => <Bearing degrees={row.dip_direction}/>
           "dip" => <Angle degrees={row.dip}/>
           "strike" => <Bearing degrees={row.strike}/>
+          "chainage" => if row.chainage is some(chainage) { "{chainage_text(chainage)} m" }
           "place" if row.family is not none => <FamilyTag number={row.family}/>
           else => "{@table.cell_text(row, field)}"
         }
