@@ -2,6 +2,7 @@
 import ./rules/angles { Azimuth }
 import ./rules/notebook { Entry, Notebook }
 import ./rules/sections { Section, all_together, divide, headings_of }
+import ./rules/stretches { Stretch }
 import ./rules/suggestion { suggest }
 import ./rules/survey { entries_in }
 import ./saved
@@ -103,6 +104,13 @@ pub fn add_notebook(name: Str? = none, text: Str = "") {
 }
 
 pub fn remove_notebook(id: Int) { saved.change(survey => survey.remove_notebook(id)) }
+
+pub fn put_stretch(stretch: Stretch) {
+  saved.change(survey => survey.stretches.put(stretch))
+  @wanted = :stretch(stretch.id)
+}
+
+pub fn remove_stretch(id: Int) { saved.change(survey => survey.stretches.remove(id)) }
 
 pub fn set_heading(direction: Azimuth) {
   if @chosen.stretch?.id is some(id) {

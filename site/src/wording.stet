@@ -1,6 +1,7 @@
 // The words for conventions, doubts and mistakes, which the page and its files share.
 import ./rules/notation { Convention, Doubt }
 import ./rules/shorthand { Problem }
+import ./rules/stretches { Refusal }
 
 pub table convention_name(convention: Convention) -> Str {
   :direction_dip => "Dip direction / dip"
@@ -41,4 +42,15 @@ pub table problem_text(problem: Problem) -> Str {
   :unknown_o         => "O can be east or west. Choose which in the notebook's settings."
   :misfit_decision   => "Its decision doesn't fit the notebook's convention."
   :not_a_mark        => "This isn't a mark such as @ 1240, @ 1+240.5 or @ ?, below 100 km and with up to two decimals. The readings under it have no chainage."
+}
+
+pub fn refusal_text(refusal: Refusal) -> Text {
+  match refusal {
+    :not_beyond => "To has to be beyond From."
+    :overlaps(other) => "That would overlap the stretch {other.label()}."
+  }
+}
+
+pub fn not_a_chainage(field: Str) -> Text {
+  "{field} isn't a chainage such as 1240 or 1+240.5, below 100 km and with up to two decimals."
 }
