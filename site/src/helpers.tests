@@ -1,8 +1,9 @@
 // What the page tests share.
 import json
+import random
 import test_tabs { BrowserTab, css, open_tab }
-import ./rules/angles { Azimuth }
-import ./rules/chainage { Chainage }
+import ./rules/angles { Azimuth, Degrees }
+import ./rules/chainage { Chainage, Meters }
 import ./rules/clustering
 import ./rules/notebook { Notebook }
 import ./rules/stretches { Stretch }
@@ -27,6 +28,27 @@ pub const three_faces = face("0", [(6, "148/60"), (5, "058/88")])
 pub const three_stretches: List<(Chainage, Chainage, Azimuth)> = [
   (0, 100, 148), (100, 200, 148), (200, 300, 148),
 ]
+
+// 3,000 readings in 30 stretches of 20 to 300 m. Each stretch has three of seven sets.
+pub fn long_drive() -> (Text, List<(Chainage, Chainage, Azimuth)>) {
+  sets = [(148, 60), (58, 80), (300, 30), (20, 45), (230, 50), (100, 25), (350, 75)]
+  var rng = random.new(1), text = "", stretches = List<(Chainage, Chainage, Azimuth)>(), from = 1000
+  for at in 0..30 {
+    to = from + [20, 300, 140, 60, 220, 20, 180][at % 7]
+    stretches.push(
+      (Meters.units(100 * from), Meters.units(100 * to), Degrees.units(100 * (100 + 5 * at)))
+    )
+    text.add("@ {from}\n")
+    for reading in 0..100 {
+      (direction, dip) = sets[(at / 3 + reading % 3) % 7]
+      text.add("{(direction + 350 + rng.below(21)) % 360}/{dip - 8 + rng.below(17)}\n")
+    }
+
+    from = to
+  }
+
+  (text, stretches)
+}
 
 // Opens the page on one notebook of dip directions, with a tunnel that heads toward 100°.
 pub fn open_with(text: Str) -> BrowserTab {

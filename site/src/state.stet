@@ -1,4 +1,5 @@
 // Everything that follows from the survey, and the changes that the views make to it.
+import ./report
 import ./rules/angles { Azimuth }
 import ./rules/notebook { Entry, Notebook }
 import ./rules/sections { Section, all_together, divide, headings_of }
@@ -42,6 +43,7 @@ pub live headings = {
 }
 
 pub live heading = @headings[@chosen_place]
+pub live family_rows = report.family_rows(@sections, @headings)
 
 // The notebook that's open. If it's gone, the first one takes its place.
 var chosen_id = 1

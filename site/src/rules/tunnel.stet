@@ -24,6 +24,22 @@ pub table Rating   | label: Str {
   very_unfavorable | "Very unfavorable"
 }
 
+// The table above goes from the best to the worst.
+pub fn worst_of(ratings: [Rating]) -> Rating? {
+  claim (result is none) == ratings.is_empty()
+  claim if result is some(worst) {
+    ratings.has(worst) and ratings.all(rating => Int(rating) <= Int(worst))
+  }
+
+  // The harm to avoid is a stretch that looks better than one of its families.
+  claim if ratings.has(:very_unfavorable) { result == some(:very_unfavorable) }
+  claim if result is some(:very_favorable | :favorable) {
+    ratings.all(rating => rating is :very_favorable | :favorable)
+  }
+
+  ratings.max_by(rating => Int(rating))
+}
+
 // `angle` is between the tunnel's axis and the plane itself, and `strike_angle` is between the two
 // on a map. Both go from 0 to 90 degrees, and a flat plane has no strike.
 pub data Meeting { angle: F64, strike_angle: Degrees?, lie: Lie, rating: Rating }

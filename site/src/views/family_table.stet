@@ -1,7 +1,6 @@
 // The table of families.
 import extra/data_table { column }
 import ../export { families_text }
-import ../report { family_rows }
 import ../rules/angles { azimuth_text }
 import ../state
 import ./export_buttons { ExportButtons }
@@ -10,7 +9,7 @@ import ./figures { Angle, Bearing }
 import ./rating_badge { RatingBadge }
 
 pub view FamilyTable() {
-  live rows = family_rows(state.sections, state.headings)
+  live rows = state.family_rows
   live unsettled = state.entries.count(entry => entry.plane() is none)
   live course = if state.is_divided {
     "has its own heading in each stretch"

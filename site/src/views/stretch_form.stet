@@ -5,6 +5,7 @@ import ../rules/chainage { chainage_text, read_chainage }
 import ../rules/stretches { Stretch }
 import ../state
 import ../wording { not_a_chainage, refusal_text }
+import ./drive_chart
 
 // With no `stretch`, it adds one, which starts out where the last one ends.
 pub view StretchForm(stretch: Stretch?, on.close) {
@@ -23,6 +24,7 @@ pub view StretchForm(stretch: Stretch?, on.close) {
 
     if state.stretches.refusal(entered) is some(reason) { return refuse(refusal_text(reason)) }
     state.put_stretch(entered)
+    drive_chart.show_chosen()
     on.close()
   }
 

@@ -3,6 +3,7 @@ import icons { Icon }
 import widgets/toasts
 import ../rules/stretches { Stretch }
 import ../state
+import ./drive_chart { DriveChart }
 import ./stretch_form { StretchForm }
 
 type Form = closed | adding | changing(Stretch)
@@ -18,7 +19,7 @@ pub view StretchPanel() {
           <select
             aria-label="Chosen stretch"
             value={state.chosen_place}
-            on.change={state.choose_section(value)}
+            on.change={drive_chart.choose(value)}
           >
             for place, section in state.sections key place {
               <option value="{place}">{section.name}</option>
@@ -48,7 +49,9 @@ pub view StretchPanel() {
         <Icon name={icons.plus}/>"Add a stretch"
       </button>
     </header>
-    if not state.is_divided {
+    if state.is_divided {
+      <DriveChart/>
+    } else {
       <p class="muted">
         "If the drive curves or its rock changes, divide it into stretches, each with its own heading and families. A line such as "
         <code>"@ 1240"</code>
