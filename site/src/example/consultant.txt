@@ -1,4 +1,4 @@
-# By true north
+@ 1244 # by true north
 163, 90
 228, 37
 170, 84
@@ -12,6 +12,7 @@
 072, 71
 074, 59
 333, 89
+@ 1280
 244, 39
 144, 34
 348, 81 # calcite fill

@@ -1,4 +1,4 @@
-# Face at 1240 m
+@ 1240
 069/84
 158/55
 159/66 # foliation
@@ -17,7 +17,7 @@
 156/79
 163/50
 170/62
-# Face at 1244 m
+@ 1262.5 # after the bend
 316/30
 159/54
 272/72

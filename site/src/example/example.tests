@@ -1,5 +1,8 @@
+import json
+import test_tabs { css, open_tab }
 import ../rules/families { group }
 import ../rules/plane { Plane }
+import ../rules/sections { divide }
 import ../rules/sphere { angle_between, pole_of }
 import ../rules/survey { entries_in }
 
@@ -18,10 +21,40 @@ test "the four families that the example was drawn from are found again" {
   expect entries.count(entry => entry.outcome is :unreadable(_)) == 0
 }
 
-test "the table that a first visit shows" {
+test "the families of all its readings together" {
   survey = example_survey()
   grouping = group(entries_in(survey.notebooks), survey.settings)
   expect grouping.families.map(family => (family.members.size, family.summary.average.label()))
     == [(35, "161.3/62.5"), (19, "324.6/34.7"), (17, "073.2/88.9"), (12, "228.7/39.5")]
   expect grouping.unassigned.size == 5
+}
+
+test "every reading is in one of two stretches, which have the same four families" {
+  survey = example_survey()
+  sections = divide(entries_in(survey.notebooks), survey.stretches, survey.settings)
+  expect sections.map(section => (section.name, section.stretch?.heading))
+    == [("1230–1260 m", 148), ("1260–1300 m", 118)]
+  expect sections.all(
+    section => section.grouping.families.map(it => it.number).sorted() == [1, 2, 3, 4]
+  )
+}
+
+// The old example, as the page saved it before there were stretches.
+const old_save: Str = embed "saved_before_marks.json"
+
+test "an old save opens with no stretches, the same families, and the example's mark"
+    with test_tabs {
+  tab = open_tab("/")
+  tab.store(:unsent, "survey", old_save)
+  tab.reload()
+  expect tab.is_visible("Example data") and tab.count(css(".column, main > .alert")) == 0
+  expect tab.texts(css("article .average"))
+    == ["161.3/62.5", "324.6/34.7", "073.2/88.9", "228.7/39.5"]
+  expect tab.texts(css("article strong")) == ["59.7°", "34.6°", "15.2°", "5.9°"]
+  expect tab.texts(css(".labels > *"))[..6]
+    == ["107 readings", "35 in F1", "19 in F2", "17 in F3", "12 in F4", "5 unassigned"]
+}
+
+test "each of the old example's notebooks is still known to be made up" {
+  expect json.decode<Survey>(old_save).notebooks.all(is_made_up)
 }

@@ -1,4 +1,4 @@
-# Cover is missing
+@ 1252 # cover is missing
 160-86
 163-84
 248-70

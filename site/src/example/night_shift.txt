@@ -1,4 +1,4 @@
-# Front à 1248 m
+@ 1+248
 N43E 65SE
 N65E 33NO
 N69E 55S
@@ -16,6 +16,7 @@ N81E 73S # blast damage?
 N42E 26NO
 N15O 82O
 N56E 47NO
+@ 1+275,5 m # après le tir
 N48E 36NO
 N54O 45SO # clay, 5 mm
 N57E 68SE

@@ -1,4 +1,4 @@
-import test_tabs { css }
+import test_tabs { css, open_tab }
 import ../helpers {
   face, open_drive, open_with, table_row, three_faces, three_stretches, two_faces, two_families,
 }
@@ -89,6 +89,14 @@ test "each stretch's families have a row, at that stretch's heading, whichever i
     "F1 | Elsewhere | {figures} | 60.0° | 90.0° | Driven against the dip | Fair",
   ]
   expect tab.has_text(css("#families .footnote"), "has its own heading in each stretch")
+}
+
+test "the ratings aren't cut off on a laptop" {
+  tab = open_tab("/")
+  tab.resize(1280, 768)
+  panel = tab.bounding_box(css("#families"))
+  expect tab.bounding_boxes(css("#families .badge"))
+    .all(badge => badge.x + badge.width < panel.x + panel.width - 20.0)
 }
 
 test "the rows are in order of chainage" {

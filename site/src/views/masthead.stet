@@ -1,7 +1,7 @@
 // The page's title, and the buttons that act on the whole survey.
 import icons { Icon }
 import widgets/dialog
-import ../example/example { example_survey, is_made_up }
+import ../example/example { example_stretches, example_survey, is_made_up }
 import ../rules/survey { Survey, blank_survey }
 import ../saved
 import ../state
@@ -59,12 +59,14 @@ pub view Masthead() {
 action start_over(fresh: Survey) {
   skip if running
 
-  has_own_work =
-    state.notebooks.any(notebook => not notebook.text.is_blank() and not is_made_up(notebook))
+  made_up = example_stretches().all.map(stretch => stretch.label())
+  has_own_work = state.notebooks.any(
+    notebook => not notebook.text.is_blank() and not is_made_up(notebook)
+  ) or state.stretches.all.any(stretch => not made_up.has(stretch.label()))
   if has_own_work {
     detail = "Undo can bring them back until you close or reload this page."
     is_sure = await dialog.confirm(
-      "Replace all the notebooks?",
+      "Replace all the notebooks{if state.is_divided { " and stretches" } else { "" }}?",
       detail: detail,
       accept: "Replace",
       is_destructive: true,
@@ -74,4 +76,5 @@ action start_over(fresh: Survey) {
 
   saved.change(survey => survey = copy fresh)
   state.choose_notebook(1)
+  state.choose_section(0)
 }

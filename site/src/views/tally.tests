@@ -35,8 +35,10 @@ test "the example is settled from start to finish" {
   tab.click("Dips S, 161.5/58: Équipe de nuit, line 5")
   tab.click("Dips NW, 317.5/35: Équipe de nuit, line 13")
   tab.click("Leave out Consultant, line 8")
-  expect tab.texts(css(".labels strong")) == ["106 readings"] and tab.count(css(".pole")) == 106
+  expect tab.texts(css(".labels strong")) == ["106 readings"] and tab.count(css(".pole")) == 63
   expect tab.count(css("article")) == 4 and tab.count(css("#families .caution")) == 0
+  tab.type("Chosen stretch", "1260–1300 m")
+  expect tab.count(css(".pole")) == 106 - 63 and tab.count(css("article")) == 4
 }
 
 test "the bar's parts are as long as their shares" {
