@@ -6,3 +6,4 @@ p { margin: 0.5rem 0; }
 dl { display: grid; grid-template-columns: auto 1fr; align-items: center; gap: 0.35rem 1rem; margin: 0.75rem 0; }
 dd { display: flex; flex-wrap: wrap; align-items: start; gap: 0.25rem; margin: 0; }
 code { font-family: var(--font-numbers); white-space: nowrap; }
+.samples { display: flex; flex-wrap: wrap; gap: 0.25rem; }

@@ -15,6 +15,8 @@ table other_samples(convention: Convention) -> List<Text> {
   :lettered      => ["045/60SE", "N225 60S"]
 }
 
+const mark_samples: List<Text> = ["@ 1244.5", "@ 1+244.5", "@ 1+244,5 m # after blast"]
+
 pub view Guide(on.close) {
   <dialog.Sheet side={:right} class="guide" aria-labelledby="guide" on.close={on.close()}>
     <header>
@@ -58,6 +60,27 @@ pub view Guide(on.close) {
     </p>
     <p>
       "Ratings follow Bieniawski's table (1989), where a strike within 45° of the heading runs along the tunnel. A family that crosses it with an average dip of {angle_text(upright_dip)}° or more is upright, and is rated Fair from either portal. Ratings go by orientation alone, and are no design for support."
+    </p>
+    <h3>"5. Follow the drive"</h3>
+    <p>
+      "A mark is a line that gives the chainage of its notebook's readings, down to the next mark. Write it in meters, or as kilometers plus three digits, below 100 km and with up to two decimals. An m and a note may follow."
+    </p>
+    <p class="samples">
+      for sample in mark_samples { <code>{sample}</code> }
+    </p>
+    <p>
+      "Readings have no chainage above the first mark, under "
+      <code>"@ ?"</code>
+      ", or under any other line that begins with @, which goes to Review until you mend it."
+    </p>
+    <p>
+      "A stretch has its own heading, and every notebook's readings from its From up to, but not including, its To. There may be gaps between stretches, but no overlaps. All other readings are Elsewhere, which works like a last stretch, at the survey's heading. Each stretch is grouped on its own, with the same two sliders."
+    </p>
+    <p>
+      "Families are named up the chainage. One takes the name and color of a family from an earlier stretch if its average is closer than the reach to the latest average under that name, so a name can drift with the rock. The closest pairs go first, a name is used once in a stretch, and the other families get new numbers, from the largest down."
+    </p>
+    <p>
+      "The chart shows the stretches to scale, with each family's rating and the worst of them. Choose a stretch there, by a click or the arrow keys, or from the list above it. The plot, the cards and the heading are then that stretch's. Review, the count bar, the suggestions and both tables always cover the whole survey."
     </p>
     <p class="muted">"Your survey is saved in this browser, and is never sent anywhere."</p>
   </dialog.Sheet>

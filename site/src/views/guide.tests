@@ -1,4 +1,5 @@
 import test_tabs { css, open_tab }
+import ../rules/chainage { read_mark }
 import ../rules/notebook { Notebook }
 import ../rules/plane { Plane }
 
@@ -7,6 +8,10 @@ test "every sample in the guide is the plane that it says" {
   for text in other_samples(convention) + [Text(convention_sample(convention))] {
     expect Notebook { id: 1, name: "", text, convention }.entries()[0].plane() == Plane(135, 60)
   }
+}
+
+test "every mark in the guide is one chainage" {
+  expect read_mark(each(mark_samples)) == some(:at(1244.5))
 }
 
 test "the guide gives the dip from which a family is upright" with test_tabs {
