@@ -36,7 +36,9 @@
   background: repeating-linear-gradient(90deg, var(--muted-foreground) 0 2px, transparent 2px 6px) 0 1.5rem / 100% 1px no-repeat;
 }
 
+/* Drawing the sticky words of columns that are out of view would slow every key in a notebook. */
 .column {
+  content-visibility: auto;
   position: absolute;
   gap: 0;
   overflow: clip;
