@@ -39,7 +39,7 @@ pub proof fn order_is_ignored(entries: [Entry], shuffled: [Entry], settings: Set
 }
 
 // What the count of an entry's listings says about which lists have it.
-proof fn listings(grouping: Grouping, position: Size) {
+pub proof fn listings(grouping: Grouping, position: Size) {
   spec times = times_listed(grouping, position)
   spec is_in_a_family = any family in grouping.families { family.members.has(position) }
 

@@ -47,8 +47,28 @@ pub fn name_families(
     }
   }
 
+  names = take_names(latest, centers, settings.reach())
   var numbers = List<Int>()
-  for at, taken in take_names(latest, centers, settings.reach()) {
+  for at, taken in names {
+    invariant numbers.size == at and latest.size == known + numbers.count(other => other > known)
+    invariant every i, number in numbers {
+      1 <= number <= latest.size
+        and identical(latest[number - 1], centers[i])
+        and if names[i] is some(name) {
+          number == name + 1
+        } else {
+          number == known + 1 + numbers[..i].count(other => other > known)
+        }
+    }
+
+    invariant every later in 0..at {
+      every earlier in 0..later { numbers[earlier] != numbers[later] }
+    }
+
+    invariant every name in 0..known {
+      numbers.has(name + 1) or identical(latest[name], (old latest)[name])
+    }
+
     if taken is some(name) { latest[name] = centers[at] } else { latest.push(centers[at]) }
     numbers.push(if taken is some(name) { name + 1 } else { latest.size })
   }
@@ -56,11 +76,53 @@ pub fn name_families(
   numbers
 }
 
+spec fn is_within(pair: Pair, latest: [Vector], centers: [Vector], reach: F64) -> Bool {
+  pair.name < latest.size
+    and pair.family < centers.size
+    and closeness(latest[pair.name], centers[pair.family]) > reach
+}
+
+// Whether each name that's taken is within reach of its family, and is taken only once.
+spec fn are_fit(taken: [Size?], latest: [Vector], centers: [Vector], reach: F64) -> Bool {
+  every family, found in taken {
+    if found is some(name) {
+      name < latest.size
+        and family < centers.size
+        and closeness(latest[name], centers[family]) > reach
+        and every earlier in 0..family { taken[earlier] != found }
+    }
+  }
+}
+
 // The name that each family takes, if any, with the closest pairs going first.
 fn take_names(latest: [Vector], centers: [Vector], reach: F64) -> List<Size?> {
+  claim result.size == centers.size and are_fit(result, latest, centers, reach)
+  claim every family, found in result {
+    every name in 0..latest.size {
+      if found is none and closeness(latest[name], centers[family]) > reach {
+        result.has(some(name))
+      }
+    }
+  }
+
   var taken = List<Size?>.filled(centers.size, none)
   var pairs = pairs_within(latest, centers, reach)
   while closest(pairs) is some(pair) {
+    invariant taken.size == centers.size and are_fit(taken, latest, centers, reach)
+    invariant every other in pairs {
+      is_within(other, latest, centers, reach)
+        and taken[other.family] is none
+        and not taken.has(some(other.name))
+    }
+
+    invariant every family, found in taken {
+      every name in 0..latest.size {
+        if found is none and closeness(latest[name], centers[family]) > reach {
+          taken.has(some(name)) or pairs.any(other => other.name == name and other.family == family)
+        }
+      }
+    }
+
     taken[pair.family] = pair.name
     pairs.retain(other => other.name != pair.name and other.family != pair.family)
   }
@@ -70,6 +132,15 @@ fn take_names(latest: [Vector], centers: [Vector], reach: F64) -> List<Size?> {
 
 // They're listed by name and then by family, which is the order that settles a tie.
 fn pairs_within(latest: [Vector], centers: [Vector], reach: F64) -> List<Pair> {
+  claim every pair in result { is_within(pair, latest, centers, reach) }
+  claim every name in 0..latest.size {
+    every family in 0..centers.size {
+      if closeness(latest[name], centers[family]) > reach {
+        result.any(pair => pair.name == name and pair.family == family)
+      }
+    }
+  }
+
   var pairs = List<Pair>()
   for name, average in latest {
     for family, center in centers {
@@ -84,6 +155,12 @@ fn pairs_within(latest: [Vector], centers: [Vector], reach: F64) -> List<Pair> {
 
 // Whole-degree readings give exact ties, which the rounding of floats mustn't settle.
 fn closest(pairs: [Pair]) -> Pair? {
+  claim if result is some(pair) {
+    pairs.any(it => it.name == pair.name and it.family == pair.family)
+  } else {
+    pairs.is_empty()
+  }
+
   var best = try pairs.first()
   for pair in pairs {
     if pair.angle < best.angle - rounding { best = pair }

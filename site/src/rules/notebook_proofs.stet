@@ -96,6 +96,18 @@ pub proof fn a_decision_gives_no_new_plane(
     }
   }
 
+  prove if interpret(reading, convention) is :one(plane) {
+    entry.plane() == plane.corrected(notebook.declination)
+  } else {
+    entry.plane() is none
+  }
+
+  prove if interpret(Reading { ..reading, decision: none }, convention) is :one(plane) {
+    plain_entry.outcome == :accepted(plane.corrected(notebook.declination))
+  } else {
+    plain_entry.outcome is not :accepted(_)
+  }
+
   if interpret(Reading { ..reading, decision: none }, convention) is :two(_, first, second) {
     north_is_corrected(first, reading.dip, notebook.declination)
     north_is_corrected(second, reading.dip, notebook.declination)

@@ -1,11 +1,13 @@
 // Shares the readings out among the stretches, and groups each stretch on its own.
 import ./angles { Azimuth }
 import ./clustering { Settings }
-import ./families { Family, Grouping, group }
+import ./families { Family, Grouping, group, times_listed }
 import ./naming { name_families }
 import ./notebook { Entry }
 import ./sphere { Vector }
 import ./stretches { Stretch, Stretches }
+
+part sections_lemmas
 
 // A stretch and what's in it. With no `stretch`, it's Elsewhere, or else the whole of a survey that
 // isn't divided. Its families have their names along the drive, and are still in order of size.
@@ -17,15 +19,29 @@ pub fn headings_of(sections: [Section], elsewhere: Azimuth) -> List<Azimuth> {
   sections.map(section => section.stretch?.heading else elsewhere)
 }
 
-// Whether a section has the members and figures of `alone`, which is a grouping of just its
-// entries.
-pub spec fn is_grouped_as(section: Section, alone: Grouping) -> Bool {
-  section.grouping.unassigned == alone.unassigned.map(at => section.positions[at])
-    and section.grouping.families.size == alone.families.size
-    and every i, family in section.grouping.families {
-      family.members == alone.families[i].members.map(at => section.positions[at])
+// Whether `grouping` has the members and figures of `alone`, which is of just these positions.
+pub spec fn is_same_but_for_names(grouping: Grouping, alone: Grouping, positions: [Size]) -> Bool {
+  grouping.unassigned == alone.unassigned.map(at => positions[at])
+    and grouping.families.size == alone.families.size
+    and every i, family in grouping.families {
+      family.members == alone.families[i].members.map(at => positions[at])
         and identical(family.summary, alone.families[i].summary)
     }
+}
+
+// Whether a section is grouped as a survey of just its own entries is.
+pub spec fn is_grouped_alone(section: Section, entries: [Entry], settings: Settings) -> Bool {
+  section.positions.all(at => at < entries.size)
+    and if group(section.positions.map(at => entries[at]), settings) returns alone {
+      is_same_but_for_names(section.grouping, alone, section.positions)
+    }
+}
+
+pub spec fn lists_its_own(section: Section, entries: [Entry]) -> Bool {
+  every position, entry in entries {
+    times_listed(section.grouping, position)
+      == if section.positions.has(position) and entry.outcome is :accepted(_) { 1 } else { 0 }
+  }
 }
 
 pub fn divide(entries: [Entry], stretches: Stretches, settings: Settings) -> List<Section> {
@@ -40,13 +56,22 @@ pub fn divide(entries: [Entry], stretches: Stretches, settings: Settings) -> Lis
         .filter(at => stretches.place_of(entries[at].chainage) == place)
   }
 
-  // Nothing but a family's name depends on the other stretches, and no name is used twice in one.
-  claim every section in result {
-    if group(section.positions.map(at => entries[at]), settings) returns alone {
-      is_grouped_as(section, alone)
+  claim every position, entry in entries {
+    stretches.place_of(entry.chainage) < result.size and every place, section in result {
+      section.positions.has(position) == (place == stretches.place_of(entry.chainage))
     }
   }
 
+  // An accepted reading is listed once in its own section. No other is listed there.
+  claim every section in result { lists_its_own(section, entries) }
+  claim every section in result {
+    every family in section.grouping.families {
+      family.members.all(member => member < entries.size)
+    }
+  }
+
+  // Nothing but a family's name depends on the other stretches, and no name is used twice in one.
+  claim every section in result { is_grouped_alone(section, entries, settings) }
   claim every section in result {
     every later, family in section.grouping.families {
       every other in section.grouping.families[..later] { other.number != family.number }
@@ -55,20 +80,35 @@ pub fn divide(entries: [Entry], stretches: Stretches, settings: Settings) -> Lis
 
   places = entries.map(entry => stretches.place_of(entry.chainage))
   var sections = List<Section>(), latest = List<Vector>()
-  for place in 0..=stretches.all.size {
+  last = stretches.all.size
+  for place in 0..if last == 0 or places.has(last) { last + 1 } else { last } {
+    invariant sections.size == place
+
     positions = positions_in(place, places)
     stretch = stretches.all.get(place)
-    if place > 0 and stretch is none and positions.is_empty() { break }
     alone = group(positions.map(at => entries[at]), settings)
     numbers = name_families(edit latest, alone.families.map(it => it.summary.center), settings)
     grouping = in_survey(alone, numbers, positions)
-    sections.push(Section { stretch, name: stretches.name_of(place), positions, grouping })
+    section = Section { stretch, name: stretches.name_of(place), positions, grouping }
+    prove is_grouped_alone(section, entries, settings)
+    prove every position, entry in entries {
+      times_listed(section.grouping, position)
+        == if section.positions.has(position) and entry.outcome is :accepted(_) { 1 } else { 0 }
+    } by {
+      moving_keeps_listings(section.grouping, alone, section.positions, position)
+    }
+
+    sections.push(section)
   }
 
   sections
 }
 
 fn positions_in(place: Size, places: [Size]) -> List<Size> {
+  claim result == range_list(0, places.size).filter(at => places[at] == place)
+  claim has_no_repeats(result)
+  claim every at, own in places { result.has(at) == (own == place) }
+
   var positions = List<Size>()
   for at, own in places {
     if own == place { positions.push(at) }
@@ -79,6 +119,9 @@ fn positions_in(place: Size, places: [Size]) -> List<Size> {
 
 // Gives a stretch's families their names, and its readings their positions in the whole survey.
 fn in_survey(alone: Grouping, numbers: [Int], positions: [Size]) -> Grouping {
+  claim is_same_but_for_names(result, alone, positions)
+  claim every i, family in result.families { family.number == numbers[i] }
+
   families = List.filled_by(alone.families.size, i => Family {
     number: numbers[i],
     members: alone.families[i].members.map(at => positions[at]),
@@ -90,6 +133,18 @@ fn in_survey(alone: Grouping, numbers: [Int], positions: [Size]) -> Grouping {
 
 // The families and the unassigned readings of every section, so a name may be there several times.
 pub fn all_together(sections: [Section]) -> Grouping {
+  claim every section in sections {
+    every family in section.grouping.families {
+      any other in result.families { identical(other, family) }
+    }
+  }
+
+  claim every other in result.families {
+    any section in sections {
+      any family in section.grouping.families { identical(other, family) }
+    }
+  }
+
   Grouping {
     families: sections.flat_map(section => section.grouping.families),
     unassigned: sections.flat_map(section => section.grouping.unassigned),

@@ -1,0 +1,68 @@
+// The rules about stretches, for the calls that the page makes.
+import ./clustering { Settings }
+import ./families_proofs { listings }
+import ./notebook { Entry }
+import ./sections { all_together, divide }
+import ./stretches { Stretches }
+
+// A reading is in the one stretch that its chainage is in, or else in Elsewhere, and nowhere else.
+pub proof fn each_reading_is_in_one_section(
+  entries: [Entry],
+  stretches: Stretches,
+  settings: Settings,
+  position: Size,
+) {
+  require position < entries.size
+
+  spec chainage = entries[position].chainage
+  claim if divide(entries, stretches, settings) returns sections {
+    (any section in sections { section.positions.has(position) })
+      and every section in sections {
+        section.positions.has(position) == match section.stretch {
+          some(stretch) => chainage is some(meters) and stretch.from <= meters < stretch.to
+          none => not stretches.all.any(stretch => stretch.has(chainage))
+        }
+      }
+      and every later, section in sections {
+        every other in sections[..later] {
+          not (section.positions.has(position) and other.positions.has(position))
+        }
+      }
+  }
+
+  if divide(entries, stretches, settings) returns sections {
+    prove sections[stretches.place_of(chainage)].positions.has(position)
+  }
+}
+
+// The name beside a reading is that of the family that lists it, in whichever stretch.
+pub proof fn each_reading_shows_its_name(
+  entries: [Entry],
+  stretches: Stretches,
+  settings: Settings,
+  position: Size,
+) {
+  require position < entries.size
+
+  claim if divide(entries, stretches, settings) returns sections
+      and all_together(sections) returns whole
+      and whole.numbers(entries.size) returns numbers {
+    own = sections[stretches.place_of(entries[position].chainage)].grouping
+    is_accepted = entries[position].outcome is :accepted(_)
+    (every family in own.families {
+      family.members.has(position) == (numbers[position] == family.number)
+    })
+      and own.unassigned.has(position) == (is_accepted and numbers[position] is none)
+      and (is_accepted or numbers[position] is none)
+  }
+
+  if divide(entries, stretches, settings) returns sections {
+    spec place = stretches.place_of(entries[position].chainage)
+    listings(sections[place].grouping, position)
+    prove every at, section in sections {
+      every family in section.grouping.families { at == place or not family.members.has(position) }
+    } by {
+      listings(section.grouping, position)
+    }
+  }
+}
