@@ -61,14 +61,6 @@ pub fn name_families(
         }
     }
 
-    invariant every later in 0..at {
-      every earlier in 0..later { numbers[earlier] != numbers[later] }
-    }
-
-    invariant every name in 0..known {
-      numbers.has(name + 1) or identical(latest[name], (old latest)[name])
-    }
-
     if taken is some(name) { latest[name] = centers[at] } else { latest.push(centers[at]) }
     numbers.push(if taken is some(name) { name + 1 } else { latest.size })
   }
@@ -108,7 +100,6 @@ fn take_names(latest: [Vector], centers: [Vector], reach: F64) -> List<Size?> {
   var taken = List<Size?>.filled(centers.size, none)
   var pairs = pairs_within(latest, centers, reach)
   while closest(pairs) is some(pair) {
-    invariant taken.size == centers.size and are_fit(taken, latest, centers, reach)
     invariant every other in pairs {
       is_within(other, latest, centers, reach)
         and taken[other.family] is none

@@ -1,20 +1,10 @@
-// A stretch is grouped by its own positions, which are then turned into the survey's. These lemmas
-// show that this loses and repeats no reading.
+// A stretch is grouped by its own positions, which are then turned into the survey's. This lemma
+// shows that this loses and repeats no reading.
 part of sections
 
 spec fn has_no_repeats(positions: [Size]) -> Bool {
   every later in 0..positions.size {
     every earlier in 0..later { positions[earlier] < positions[later] }
-  }
-}
-
-proof fn moving_keeps_counts(members: [Size], positions: [Size], own: Size) {
-  require has_no_repeats(positions), own < positions.size, members.all(at => at < positions.size)
-  claim members.map(at => positions[at]).count(member => member == positions[own])
-    == members.count(member => member == own)
-
-  if members.size > 0 {
-    moving_keeps_counts(members[..members.size - 1], positions, own)
   }
 }
 
@@ -31,12 +21,9 @@ proof fn moving_keeps_listings(
     == if positions.find(position) is some(own) { times_listed(alone, own) } else { 0 }
 
   if positions.find(position) is some(own) {
-    moving_keeps_counts(alone.unassigned, positions, own)
     prove every i, family in grouping.families {
       family.members.count(member => member == position)
         == alone.families[i].members.count(member => member == own)
-    } by {
-      moving_keeps_counts(alone.families[i].members, positions, own)
     }
   }
 }
