@@ -78,11 +78,15 @@ pub fn divide(entries: [Entry], stretches: Stretches, settings: Settings) -> Lis
     }
   }
 
+  // The first section's families are numbered from the largest, as are those of an undivided
+  // survey.
+  claim every i, family in result[0].grouping.families { family.number == i + 1 }
+
   places = entries.map(entry => stretches.place_of(entry.chainage))
   var sections = List<Section>(), latest = List<Vector>()
   last = stretches.all.size
   for place in 0..if last == 0 or places.has(last) { last + 1 } else { last } {
-    invariant sections.size == place
+    invariant sections.size == place and (place > 0 or latest.is_empty())
 
     positions = positions_in(place, places)
     stretch = stretches.all.get(place)

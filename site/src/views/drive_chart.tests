@@ -68,11 +68,15 @@ test "each of 30 stretches can be read and chosen, on a laptop and on a phone" {
     expect not tab.overflows_horizontally(css("#column-0"))
   }
 
-  for place, name in tab.texts(css(".column .head b")) {
+  for place, (from, to, _) in stretches {
     tab.click(css("#column-{place}"))
-    expect tab.texts(css(".plot .chosen-name")) == [name]
+    expect tab.texts(css(".plot .chosen-name")) == ["{from.units / 100}–{to.units / 100} m"]
   }
 
+  // The keys lead all the way back, through columns that are out of view.
+  tab.resize(1366, 768)
+  for _ in 1..30 { tab.press("left") }
+  expect tab.texts(css(".plot .chosen-name")) == ["1000–1020 m"]
   expect tab.count(css(".pole")) == 100 and tab.count(css(".worst .rated")) == 30
   tab.click("Fit the whole drive")
   expect not tab.overflows_horizontally(css(".chart"))

@@ -40,6 +40,8 @@ test "with no families, the page says what one takes" {
 
 test "the cards and the plot show the chosen stretch at its own heading, and say which it is" {
   tab = open_drive(two_faces, [(100, 200, 148), (200, 300, 238)])
+  expect tab.texts(css(".labels > *")) == ["10 readings", "10 in F1"]
+    and tab.count(css(".column")) == 2
   expect tab.texts(css(".chosen-name")) == ["100–200 m", "100–200 m"]
   expect tab.texts(css("article h3 > *")) == ["F1", "148/60", "± 0.0° · 5 readings"]
   expect tab.texts(css("article strong, article .badge")) == ["60.0°", "Very favorable"]
