@@ -2,7 +2,8 @@
 
 A web page that turns tunnel crews' compass readings, in whichever notation each crew uses, into one
 table of planes. It groups them into fracture families on a circular plot, and shows how each family
-meets the tunnel. It has no server, and the survey is saved in the browser.
+meets the tunnel, in each stretch of the drive. It has no server, and the survey is saved in the
+browser.
 
 It's written in Stet, whose pages are experimental. It has been tried only in Chromium.
 
@@ -20,8 +21,10 @@ The first visit shows a made-up survey. "Start your own survey" clears it.
 2. **Declare its convention,** or confirm the one that's suggested. Set its magnetic declination,
    and whether it's in degrees or gon.
 3. **Review** the readings that could tilt two ways, and the lines that can't be read.
-4. **Set the tunnel's heading,** by typing it or by dragging the arrow on the plot.
-5. **Copy or download** the table of families, and the table of all the readings.
+4. **Add stretches,** if the drive curves or its rock changes (see below).
+5. **Set the tunnel's heading,** or the chosen stretch's, by typing it or by dragging the arrow on the
+   plot.
+6. **Copy or download** the table of families, and the table of all the readings.
 
 | Convention | One plane, as it's written |
 |-|-|
@@ -59,8 +62,10 @@ stretch. A tie goes to the lower name, and then to the family that would be numb
 others take the next unused numbers, from the largest down.
 
 The **chart** shows the stretches to scale, with each family's rating in each, and each one's worst.
-The plot, the cards and the heading are those of the stretch that's chosen. Review, the count bar,
-the suggestions and both tables cover the whole survey.
+Choose a stretch there, by a click or the arrow keys, or from the list above it. The buttons beside
+that list change or remove it, and Undo covers both. The plot, the cards and the heading are those
+of the stretch that's chosen. Review, the count bar, the suggestions and both tables cover the whole
+survey.
 
 ## The rules that it keeps
 
@@ -95,30 +100,54 @@ it back puts the decision in force again.
 
 **A reading's chainage comes only from the nearest `@` line above it in its own notebook,** and never
 changes its plane.
+- *Proved:* an entry's chainage is what the nearest such line gives, and is none if there's no such
+  line, or it's `@ ?` or unreadable. Its plane depends on no other line.
+- *Only tested:* which lines are marks, what number a mark has, and what Review shows for a bad one.
 
 **Every reading is in exactly one stretch or Elsewhere.**
+- *Proved:* stretches are in order, and none is empty or overlaps another. Adding or changing one is
+  refused exactly when it would break that, and then changes nothing. Turning or removing one leaves
+  the others alone.
+- *Proved:* each entry is in the one stretch that has its chainage, or else in Elsewhere, and
+  Elsewhere is left out only if it's empty. A reading's row has its chainage and its stretch.
+- *Only tested:* the form and its reasons, Undo, saving, and that the page turns the chosen stretch.
 
 **A stretch's families have exactly the members, figures and ratings that a survey of just its
 readings gives at its heading.** Only their names depend on other stretches.
+- *Proved:* its families' members, averages, scatter and K, and its unassigned list, are those that
+  grouping its entries alone gives. Each row of the families' table is one of a stretch's families,
+  rated at the heading that's given for that stretch. The worst of some ratings is one of them, and
+  none is worse.
+- *Only tested:* that each stretch is given its own heading, the chart, and the count bar's sums.
+
+**A family keeps one name along the drive.**
+- *Proved:* no name is used twice in a stretch, and the first stretch's families are F1, F2 and so on.
+- *Proved* of naming one stretch: a family takes an old name only if it's within reach of the latest
+  average under that name, and a new one only if all such names are taken. New names are the next
+  unused numbers, in order.
+- *Only tested,* against a model in whole degrees: that the closest pairs go first, and the ties. That
+  each stretch is named from the ones before it is tested on examples.
 
 **Every accepted reading belongs to one family or the unassigned list.**
-- *Proved:* a notebook has one entry for each line with more than a note on it, and the survey has
-  all of its notebooks' entries. Each accepted reading is listed exactly once, and one that's held,
-  unreadable or waiting is in no list. The family's number that a reading is given is that of the
-  family that lists it. Its row in the table of readings has that number, and its own plane.
-- *Proved:* a reading is in the nearest family that reaches it, and is unassigned only if none does.
-  The same planes in any order give the very same averages.
+- *Proved:* a notebook has one entry for each line with more than a note or a good mark on it, and the
+  survey has all of its notebooks' entries. Each accepted reading is listed exactly once, in its own
+  stretch, and one that's held, unreadable or waiting is in no list. The family's number that a
+  reading is given is that of the family that lists it. Its row in the table of readings has that
+  number, and its own plane.
+- *Proved:* a reading is in the nearest of its stretch's families that reaches it, and is unassigned
+  only if none does. The same planes in any order give the very same averages.
 
 **A family has at least the smallest size, and its average is that of its own readings.**
 - *Checked on every call:* the search goes on until both hold, and drops a family for which they
   don't.
 - *Proved:* no family gets past that check, so each one in the grouping is large enough, and has its
-  members' average to within a billionth of a degree, before rounding. Families are numbered from
+  members' average to within a billionth of a degree, before rounding. Families are listed from
   the largest, and a family's row has its count and its average. The search always ends, and never
   panics.
 
-**No two families' averages are closer to each other than the family's reach,** at any setting. The
-angle is between their poles, before rounding, so steep planes that lean opposite ways count as close.
+**No two families' averages are closer to each other than the family's reach,** within a stretch and
+at any setting. The angle is between their poles, before rounding, so steep planes that lean
+opposite ways count as close.
 - *Checked on every call:* any two that are closer are joined.
 - *Proved:* the grouping's families are at least that far apart, to within a billionth of a degree.
 
@@ -147,8 +176,9 @@ and "Fair", from either portal.
   average to a tenth of a degree.
 - The scatter, Fisher's K, the angle to the tunnel's axis and the ratings of dips under 85° are
   *only tested,* against formulas or answers that were worked out by hand.
-- The proofs end at the entries, the grouping and the tables' rows. That the page passes each to the
-  next, that no two notebooks share an id, and all that it saves, draws or exports are *only tested.*
+- The proofs end at the entries, the stretches' groupings and the tables' rows. That the page passes
+  each to the next, that no two notebooks share an id, and all that it saves, draws or exports are
+  *only tested.*
 - The ranges of the heading, a declination and the two sliders are *checked as the page runs,* when
   they're entered or loaded.
 
@@ -167,8 +197,18 @@ and "Fair", from either portal.
 - A decision that picks neither side of a strike holds its line between both, even where the rule or
   the letters give just one, as with `045/60 [dips NE]` under the right-hand rule. The other side's
   button is then disabled, since choosing it would make the line unreadable.
+- A line that begins with `@` is judged even before its notebook has a convention. One that can't be
+  read is counted as unreadable, and has a row in the table, with no chainage. Any line that's
+  counted is enough to show Elsewhere, even if it's held, unreadable or waiting.
+- A suggestion goes by the families of every stretch, whatever its own readings' chainages. Its rings
+  and the held readings are plotted in their own stretch.
+- A family that's exactly the reach from a name's latest average doesn't take it. Angles within a
+  billionth of a degree are a tie. Within a stretch, cards and rows go from the largest family down.
+- Which stretch is chosen isn't saved. The exported tables have their Chainage and Stretch last.
+- The chart is wide enough for its shortest stretch to be read, and scrolls. "Fit the whole drive"
+  shows all of it at once. A narrow stretch has signs from `++` to `−−` in place of words.
 - Families are found by mean shift on the poles, and are numbered from the largest, so an edit can
-  renumber them. Scatter is the root mean square angle from the average.
+  renumber them, in later stretches too. Scatter is the root mean square angle from the average.
 - A tight crowd among the unassigned readings starts a family too, if it would be at least two
   thirds of that family.
 - Two families that settle closer than the reach are joined, and the readings are shared out again.
@@ -185,8 +225,8 @@ and "Fair", from either portal.
 - The tunnel is level, and its heading is from true north. Ratings are Bieniawski's (1989), by
   orientation alone.
 - Counts aren't weighted for the bias of measuring along a tunnel.
-- Everything is worked out again at each key. With 3,000 readings, that took about 0.3 s. A file of
-  over 100 kB is refused.
+- Everything is worked out again at each key. With 3,000 readings, that took about 0.15 s, in 30
+  stretches or in none. A file of over 100 kB is refused.
 
 ## Limits
 
@@ -195,6 +235,9 @@ and "Fair", from either portal.
   slide into the large one. A reach of 10° finds that crowd three times in four.
 - A notebook declares no decimal mark, so each line is judged alone. A bare `135,5` is 135/05, even
   among lines such as `140,5/60`, and `135,25/60,75` can't be read.
+- There are eight colors, so F9 has F1's.
+- The chart stops growing at about 64,000 pixels. If a stretch is under a thousandth of the drive, it
+  may be too narrow to read there, but it can still be chosen from the list or by the keys.
 - The "Example data" mark goes when each of the example's notebooks has been edited or removed, and
   the exported tables never have it.
 
@@ -208,5 +251,8 @@ proofs/, at the top, to save itself a long search.
 It uses Stet's look, data_table, code_view, undo, uploads, icons, dialog, toasts, tabs, tooltips and
 shortcuts. These parts might have fitted, and were left:
 - extra/zoomable, since the whole net has to be seen at once, and dragging on it turns the tunnel.
+  The chart has to grow along the chainage alone, and keep its words the same size.
+- widgets/tabs for the chart, since its columns are placed to scale, with gaps. They're radio buttons.
+  Nor is it a data_table, whose columns are fields and are at least 48 pixels wide.
 - extra/panes, since the page scrolls past a plot that stays in view, and panes fill a fixed frame.
 - widgets/menus, since there are few enough buttons to show them all, and the selects are plain text.
