@@ -96,6 +96,7 @@ test "typing or dragging the heading turns just the chosen stretch" {
     [(100, 200, 148), (200, 300, 238)],
     heading: 328,
   )
+  tab.resize(1366, 1100)
   tab.type("Chosen stretch", "200–300 m")
   pull_tunnel(tab)
   tab.pointer_up()
