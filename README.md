@@ -12,6 +12,13 @@ It's written in Stet, whose pages are experimental. It has been tried only in Ch
     stet prove          # proves the claims
     stet release        # writes the site to site/dist
 
+## Open question
+
+**Is "Smallest share" a share of each stretch, or of the whole survey?** Its ticket says "the accepted
+readings", and doesn't mention stretches. It's of each stretch's own, since a stretch has to have the
+families that a survey of just its readings gives. With a share of the whole survey, measuring more
+in one stretch could wipe out the families of another.
+
 ## Using it
 
 The first visit shows a made-up survey. "Start your own survey" clears it.
@@ -36,6 +43,20 @@ The first visit shows a made-up survey. "Start your own survey" clears it.
 
 The page's Guide explains the plot and each figure.
 
+### The smallest family
+
+As readings pile up, a few strays are enough to pass for a family. So beside "Smallest family", which
+is a count, there's **"Smallest share"**, in whole percents from 0 to 25. It's a share of the accepted
+readings, from every notebook and with the unassigned ones. Held, unreadable and waiting lines don't
+count. A family takes that many readings, rounded up, or the "Smallest family", whichever is more, and
+the page says what that comes to under the sliders.
+
+**A high share can hide a real family that was seldom measured,** such as one that runs along the
+tunnel. Its readings are then unassigned, or go to a family that reaches them, and it has no rating.
+
+The share is saved, and Undo covers it. It's 0% in a new survey, in the example, and in a survey that
+was saved before there was a share.
+
 ### Along the drive
 
 A **mark** is a line that gives the chainage of its notebook's readings, down to the next mark. It
@@ -52,8 +73,9 @@ up to, but not including, its To. There may be gaps between stretches. An overla
 beyond its From, is refused with a reason. All other readings are **Elsewhere**, which works like a
 last stretch at the survey's heading, and is shown only if it has readings.
 
-Each stretch is grouped on its own, with the survey's two sliders, so the rules about families below
-hold within each stretch. A survey with no stretches is grouped as a whole.
+Each stretch is grouped on its own, with the survey's three sliders, so the rules about families below
+hold within each stretch. The share is of that stretch's accepted readings, and the number under the
+sliders is the chosen stretch's. A survey with no stretches is grouped as a whole.
 
 **Families are named** stretch by stretch, up the chainage. One takes the name and color of a family
 from any earlier stretch, if its average is closer than the reach to the latest average under that
