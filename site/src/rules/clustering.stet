@@ -5,9 +5,25 @@ import ./sphere { Vector, angle_between, closeness, pole_of, resultant }
 
 pub type Cone = Int where 5 <= it <= 40
 pub type FamilySize = Int where it >= 2
+pub type LeastPercent = Int where 0 <= it <= 25
 
-// A family has at least `least_size` poles, each within `cone` degrees of their average.
-pub data Settings { cone: Cone = 20, least_size: FamilySize = 5 }
+// A family has at least `least_size` poles, and at least `least_percent` of all that are grouped,
+// each within `cone` degrees of their average.
+pub data Settings { cone: Cone = 20, least_size: FamilySize = 5, least_percent: LeastPercent = 0 }
+
+// How many readings a family takes, where this many are accepted.
+pub fn Settings.least_among(self, accepted: Size) -> FamilySize {
+  // It's enough for both sliders, and one fewer wouldn't be.
+  claim result >= @least_size and 100 * result >= @least_percent * accepted
+  claim result == @least_size or 100 * (result - 1) < @least_percent * accepted
+
+  max(@least_size, (@least_percent * accepted).ceil_div(100))
+}
+
+// The same settings with the percentage turned into a count, which is all that the search goes by.
+pub fn Settings.counted(self, accepted: Size) -> Settings {
+  Settings { ..self, least_size: @least_among(accepted), least_percent: 0 }
+}
 
 // A climb only finds where a center starts, so no harm comes of cutting it short.
 const most_climbs = 200
@@ -61,6 +77,8 @@ pub fn sorted_poles(planes: [Plane]) -> List<Vector> { in_order(planes).map(pole
 
 // The average poles of the families, from the largest family to the smallest.
 pub fn find_centers(poles: [Vector], settings: Settings) -> List<Vector> {
+  proved require settings.least_percent == 0
+
   // No two are closer than the reach, give or take a billionth of a degree.
   claim every later in 0..result.size {
     every earlier in 0..later {

@@ -34,3 +34,12 @@ test "the reach ends at the same angle everywhere on the plot" (
   )
   expect (nearest_center(pole_of(other), [pole_of(center)], settings) is not none) == is_inside
 }
+
+test "a share is rounded up unless it's whole, and the larger slider wins" {
+  // In floating point, 7% of 100 is just over 7.
+  expect Settings { least_percent: 7 }.least_among(100) == 7
+  expect [0, 100, 101, 400].map(count => Settings { least_percent: 5 }.least_among(count))
+    == [5, 5, 6, 20]
+  expect Settings { least_size: 30, least_percent: 5 }.least_among(400) == 30
+  expect Settings {}.least_among(14_000) == 5
+}

@@ -72,6 +72,10 @@ spec fn has_own_average(family: Family, entries: [Entry]) -> Bool {
     and angle_between(center, average(sorted_poles(planes), center)) <= 1e-9
 }
 
+pub fn count_accepted(entries: [Entry]) -> Size {
+  entries.count(entry => entry.outcome is :accepted(_))
+}
+
 pub fn group(entries: [Entry], settings: Settings) -> Grouping {
   // An accepted reading is listed exactly once. One that's held, unreadable or waiting never is.
   claim every position in 0..entries.size {
@@ -90,6 +94,7 @@ pub fn group(entries: [Entry], settings: Settings) -> Grouping {
   claim every at, family in result.families {
     family.number == at + 1
       and family.members.size >= settings.least_size
+      and 100 * family.members.size >= settings.least_percent * count_accepted(entries)
       and (at == 0 or family.members.size <= result.families[at - 1].members.size)
       and has_own_average(family, entries)
   }
@@ -102,15 +107,19 @@ pub fn group(entries: [Entry], settings: Settings) -> Grouping {
   }
 
   // The averages depend on nothing but the accepted planes and the settings.
-  claim identical(result.centers(), find_centers(accepted_poles(entries), settings))
+  claim identical(
+    result.centers(),
+    find_centers(accepted_poles(entries), settings.counted(count_accepted(entries))),
+  )
 
   // The prover can't see that an arctangent gives a dip of 90° at most.
   claim never panics except [plane_of]
   claim terminates
 
   poles = accepted_poles(entries)
-  centers = find_centers(poles, settings)
-  places = entries.map(entry => place_of(entry, centers, settings))
+  counted = settings.counted(count_accepted(entries))
+  centers = find_centers(poles, counted)
+  places = entries.map(entry => place_of(entry, centers, counted))
 
   var families = List<Family>()
   for at, center in centers {
@@ -133,14 +142,14 @@ pub fn group(entries: [Entry], settings: Settings) -> Grouping {
   }
 
   prove every at, family in families {
-    share = clustering.share_of(at, centers, poles, settings)
+    share = clustering.share_of(at, centers, poles, counted)
     share.size == family.members.size
       and identical(
         share,
         sorted_poles(family.members.filter_map(member => entries.get(member)?.plane())),
       )
   } by {
-    family_is_the_share(entries, places, centers, settings, at, family.members)
+    family_is_the_share(entries, places, centers, counted, at, family.members)
   }
 
   Grouping { families, unassigned: positions_of(:unassigned, places) }

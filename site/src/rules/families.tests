@@ -153,6 +153,39 @@ test "the three sets of a survey with strays are its three largest families" {
   }
 }
 
+test "with a share of 5%, strays don't pass for families" {
+  var rng = random.new(each(0..10))
+  entries = entries_of(field_survey(three_sets, each(400, 800), 60.0, edit rng))
+  expect group(entries, Settings {}).families.size > 3
+  families = group(entries, Settings { least_percent: 5 }).families
+  expect families.size == 3
+  for set in three_sets {
+    expect families.any(
+      family => angle_between(pole_of(family.summary.average), pole_of(set)) < 4.0
+    )
+  }
+}
+
+test "a share groups exactly as the smallest family that it comes to" (
+  seed: u64,
+  cone: clustering.Cone,
+  least_percent: clustering.LeastPercent,
+) {
+  var rng = random.new(seed)
+  sets = List.filled_by(1 + rng.below(6), _ => plane_of(any_pole(edit rng)))
+  planes = field_survey(sets, rng.below(200), 20.0 + 180.0 * rng.float(), edit rng)
+  lines = planes.map(plane => plane.label())
+    + List.filled(rng.below(40), Text("wet"))
+    + List.filled(rng.below(40), Text("135/60NW"))
+  entries =
+    Notebook { id: 1, name: "", text: lines.join("\n"), convention: :direction_dip }.entries()
+
+  settings = Settings { cone, least_size: 2 + rng.below(10), least_percent }
+  var needed = Int(settings.least_size)
+  while 100 * needed < least_percent * planes.size { needed += 1 }
+  expect group(entries, settings) == group(entries, Settings { cone, least_size: needed })
+}
+
 fn expect_promises_kept(planes: [Plane], settings: Settings) {
   grouping = group(entries_of(planes), settings)
 

@@ -80,6 +80,18 @@ test "a name is passed on from its latest average" {
   ]
 }
 
+test "a share is of a stretch's own readings, however many the others have" {
+  notebook = crew(
+    "@ 0\n{times(45, "135/60")}{times(5, "300/30")}"
+      + "@ 100\n{times(each(46, 400), "135/60")}{times(5, "300/30")}"
+  )
+
+  stretches = stretches_of([(0, 100), (100, 200)])
+  sections = divide(notebook.entries(), stretches, Settings { least_percent: 10 })
+  expect sections.map(section => section.grouping.families.size) == [2, 1]
+  expect sections.map(section => section.grouping.unassigned.size) == [0, 5]
+}
+
 test "each stretch has the families of a survey that was typed with just its readings" (seed: u64) {
   var rng = random.new(seed)
   spans: List<(Chainage, Chainage)> = [(0, 20), (20, 30), (40, 60)]
@@ -104,7 +116,7 @@ test "each stretch has the families of a survey that was typed with just its rea
     }
   }
 
-  settings = Settings { least_size: 3 }
+  settings = Settings { least_size: 3, least_percent: each(0, 15) }
   entries = entries_in([crew(whole[0]), crew(whole[1], id: 2)])
   sections = divide(entries, stretches_of(spans), settings)
   expect sections.size == if own[3].is_empty() { 3 } else { 4 }
