@@ -12,9 +12,14 @@ import ./rules/survey { Survey }
 // One family about 100/60, an upright one that leans both ways, and a stray.
 pub const two_families = "100/50\n100/60 # wet\n100/70\n100/60\n010/88\n190/88\n010/90\n270/20"
 
-// A mark, and then each reading as many times as it says.
+// Each reading, as many times as it says.
+pub fn repeated(readings: [(Size, Str)]) -> Text {
+  readings.map(((count, line)) => "{line}\n".repeat(count)).join("")
+}
+
+// A mark, and then its readings.
 pub fn face(chainage: Str, readings: [(Size, Str)]) -> Text {
-  "@ {chainage}\n" + readings.map(((count, line)) => "{line}\n".repeat(count)).join("")
+  "@ {chainage}\n" + repeated(readings)
 }
 
 // One family at two faces.
@@ -80,7 +85,7 @@ pub fn open_drive(
   open_survey(survey)
 }
 
-fn open_survey(survey: Survey) -> BrowserTab {
+pub fn open_survey(survey: Survey) -> BrowserTab {
   tab = open_tab("/")
   tab.store(:unsent, "survey", json.encode(survey))
   tab.reload()

@@ -1,7 +1,7 @@
 // Shares the readings out among the stretches, and groups each stretch on its own.
 import ./angles { Azimuth }
-import ./clustering { Settings }
-import ./families { Family, Grouping, group, times_listed }
+import ./clustering { FamilySize, Settings }
+import ./families { Family, Grouping, count_accepted, group, times_listed }
 import ./naming { name_families }
 import ./notebook { Entry }
 import ./sphere { Vector }
@@ -12,7 +12,14 @@ part sections_lemmas
 // A stretch and what's in it. With no `stretch`, it's Elsewhere, or else the whole of a survey that
 // isn't divided. Its families have their names along the drive, and are still in order of size.
 // `positions` and the grouping's members are among all of the survey's entries.
-pub data Section { stretch: Stretch?, name: Text, positions: List<Size>, grouping: Grouping }
+// `least_size` is how many readings a family takes here.
+pub data Section {
+  stretch: Stretch?,
+  name: Text,
+  positions: List<Size>,
+  least_size: FamilySize,
+  grouping: Grouping,
+}
 
 // The heading that each section is rated at, where `elsewhere` is the survey's own.
 pub fn headings_of(sections: [Section], elsewhere: Azimuth) -> List<Azimuth> {
@@ -78,6 +85,13 @@ pub fn divide(entries: [Entry], stretches: Stretches, settings: Settings) -> Lis
     }
   }
 
+  // What a family takes goes by its own section's accepted readings, and no family has fewer.
+  claim every section in result {
+    section.least_size
+        == settings.least_among(count_accepted(section.positions.map(at => entries[at])))
+      and section.grouping.families.all(family => family.members.size >= section.least_size)
+  }
+
   // The first section's families are numbered from the largest, as are those of an undivided
   // survey.
   claim every i, family in result[0].grouping.families { family.number == i + 1 }
@@ -90,10 +104,12 @@ pub fn divide(entries: [Entry], stretches: Stretches, settings: Settings) -> Lis
 
     positions = positions_in(place, places)
     stretch = stretches.all.get(place)
-    alone = group(positions.map(at => entries[at]), settings)
+    own = positions.map(at => entries[at])
+    least_size = settings.least_among(count_accepted(own))
+    alone = group(own, settings)
     numbers = name_families(edit latest, alone.families.map(it => it.summary.center), settings)
     grouping = in_survey(alone, numbers, positions)
-    section = Section { stretch, name: stretches.name_of(place), positions, grouping }
+    section = Section { stretch, name: stretches.name_of(place), positions, least_size, grouping }
     prove is_grouped_alone(section, entries, settings)
     prove every position, entry in entries {
       times_listed(section.grouping, position)

@@ -81,13 +81,15 @@ test "a name is passed on from its latest average" {
 }
 
 test "a share is of a stretch's own readings, however many the others have" {
+  (count, least_size) = each((46, 6), (400, 41))
   notebook = crew(
     "@ 0\n{times(45, "135/60")}{times(5, "300/30")}"
-      + "@ 100\n{times(each(46, 400), "135/60")}{times(5, "300/30")}"
+      + "@ 100\n{times(count, "135/60")}{times(5, "300/30")}"
   )
 
   stretches = stretches_of([(0, 100), (100, 200)])
   sections = divide(notebook.entries(), stretches, Settings { least_percent: 10 })
+  expect sections.map(section => section.least_size) == [5, least_size]
   expect sections.map(section => section.grouping.families.size) == [2, 1]
   expect sections.map(section => section.grouping.unassigned.size) == [0, 5]
 }

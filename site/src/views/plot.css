@@ -26,3 +26,4 @@
 
 .sliders span { display: flex; justify-content: space-between; }
 .sliders input { width: 100%; }
+.sliders p { align-self: center; margin: 0; color: var(--muted-foreground); font-size: 0.85rem; }

@@ -47,6 +47,21 @@ pub view Plot() {
           on.input={saved.change(survey => survey.settings.least_size = value, field: "size")}
         />
       </label>
+      <label>
+        <span>"Smallest share " <strong>"{state.settings.least_percent}%"</strong></span>
+        <input
+          type="range"
+          aria-label="Smallest share"
+          min="0"
+          max="25"
+          value={state.settings.least_percent}
+          on.input={saved.change(survey => survey.settings.least_percent = value, field: "share")}
+        />
+      </label>
+      <p role="status">
+        "A family takes at least {state.chosen.least_size} readings"
+        if state.is_divided { " in this stretch" }
+      </p>
     </div>
   </section>
 }
