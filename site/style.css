@@ -49,8 +49,14 @@ main { display: grid; grid-template-columns: minmax(0, 1fr); gap: 1rem; }
   .workbench > .plot { grid-area: 1 / 2 / span 3; }
 }
 
+/* The net shrinks in a low window, so that the sliders stay in view with it. */
 @media screen and (min-width: 68rem) and (min-height: 42rem) {
-  .workbench > .plot { position: sticky; top: 0.75rem; }
+  .workbench > .plot { position: sticky; top: 0.75rem; --net-room: calc(100vh - 24.5rem); }
+}
+
+/* From here the sliders are two to a row. */
+@media screen and (min-width: 75rem) and (min-height: 42rem) {
+  .workbench > .plot { --net-room: calc(100vh - 17rem); }
 }
 
 @media (max-width: 42rem) {

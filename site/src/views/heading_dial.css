@@ -1,4 +1,4 @@
-.dial { position: relative; max-width: 36rem; margin: 0 auto; }
+.dial { position: relative; max-width: min(36rem, var(--net-room, 100%)); margin: 0 auto; }
 
 .handle {
   position: absolute;
