@@ -65,6 +65,7 @@ pub view FamilyTable() {
           "scatter" => { "± " <Angle degrees={row.scatter}/> }
           "angle_to_axis" => <Angle degrees={row.angle_to_axis}/>
           "strike_to_heading" => <Angle degrees={row.strike_to_heading}/>
+          "lie" => <span class="lie">{row.lie}</span>
           "rating" => <RatingBadge rating={row.rating}/>
           else => "{@table.cell_text(row, field)}"
         }

@@ -93,8 +93,11 @@ test "each stretch's families have a row, at that stretch's heading, whichever i
 
 test "the ratings aren't cut off on a laptop" {
   tab = open_tab("/")
-  tab.resize(1280, 768)
+
+  // 1,009 pixels are what a scroll bar leaves of 1,024.
+  tab.resize(each(1009, 1024, 1200, 1280), 768)
   panel = tab.bounding_box(css("#families"))
+  expect tab.count(css("#families .badge")) == 8
   expect tab.bounding_boxes(css("#families .badge"))
     .all(badge => badge.x + badge.width < panel.x + panel.width - 20.0)
 }
