@@ -54,6 +54,9 @@ pub view Guide(on.close) {
     <p>
       "A family is a crowd of poles that are all within its reach of their average, and no two families' averages are closer than that. A family that's nearly upright shows on both sides of the rim. Scatter is the root mean square of the poles' angles from the average, and Fisher's K is larger for a tighter family. Poles beyond the reach aren't counted, so a narrow reach makes a family look tighter. A small crowd close to a much larger one may stay unassigned, so if you see a knot of unassigned dots, try a narrower reach."
     </p>
+    <p>
+      "As readings pile up, a few strays are enough to pass for a family. “Smallest share” is a share of the accepted readings, from every notebook and with the unassigned ones. Held, unreadable and waiting lines don't count. A family takes that many readings, rounded up, or the “Smallest family”, whichever is more. A high share can hide a real family that was seldom measured, so lower it if you see a knot of unassigned dots."
+    </p>
     <h3>"4. Meet the tunnel"</h3>
     <p>
       "The angle to the axis is the true angle between the tunnel and a family's average plane: 90° cuts straight across, and 0° runs along it. “Strike to heading” is the angle that you'd measure on a map."
@@ -74,7 +77,7 @@ pub view Guide(on.close) {
       ", or under any other line that begins with @, which goes to Review until you mend it."
     </p>
     <p>
-      "A stretch has its own heading, and every notebook's readings from its From up to, but not including, its To. There may be gaps between stretches, but no overlaps. All other readings are Elsewhere, which works like a last stretch, at the survey's heading. Each stretch is grouped on its own, with the same two sliders."
+      "A stretch has its own heading, and every notebook's readings from its From up to, but not including, its To. There may be gaps between stretches, but no overlaps. All other readings are Elsewhere, which works like a last stretch, at the survey's heading. Each stretch is grouped on its own, with the same three sliders, and the smallest share is of its own accepted readings."
     </p>
     <p>
       "Families are named up the chainage. One takes the name and color of a family from an earlier stretch if its average is closer than the reach to the latest average under that name, so a name can drift with the rock. The closest pairs go first, a name is used once in a stretch, and the other families get new numbers, from the largest down."

@@ -20,6 +20,12 @@ test "the guide gives the dip from which a family is upright" with test_tabs {
   expect tab.has_text(css(".guide"), "an average dip of 85° or more is upright")
 }
 
+test "the guide warns of a high share" with test_tabs {
+  tab = open_tab("/")
+  tab.click("Guide")
+  expect tab.has_text(css(".guide"), "A high share can hide a real family that was seldom measured")
+}
+
 test "the guide opens and closes" with test_tabs {
   tab = open_tab("/")
   tab.click("Guide")
