@@ -73,10 +73,24 @@ spec fn has_own_average(family: Family, entries: [Entry]) -> Bool {
 }
 
 pub fn count_accepted(entries: [Entry]) -> Size {
+  claim result == entries.filter_map(entry => entry.plane()).size
+
   entries.count(entry => entry.outcome is :accepted(_))
 }
 
 pub fn group(entries: [Entry], settings: Settings) -> Grouping {
+  // No family has fewer readings than either slider asks for.
+  claim every family in result.families {
+    family.members.size >= settings.least_size
+      and 100 * family.members.size >= settings.least_percent * count_accepted(entries)
+  }
+
+  group_by_count(entries, settings.counted(count_accepted(entries)))
+}
+
+fn group_by_count(entries: [Entry], settings: Settings) -> Grouping {
+  proved require settings.least_percent == 0
+
   // An accepted reading is listed exactly once. One that's held, unreadable or waiting never is.
   claim every position in 0..entries.size {
     times_listed(result, position) == if entries[position].outcome is :accepted(_) { 1 } else { 0 }
@@ -94,7 +108,6 @@ pub fn group(entries: [Entry], settings: Settings) -> Grouping {
   claim every at, family in result.families {
     family.number == at + 1
       and family.members.size >= settings.least_size
-      and 100 * family.members.size >= settings.least_percent * count_accepted(entries)
       and (at == 0 or family.members.size <= result.families[at - 1].members.size)
       and has_own_average(family, entries)
   }
@@ -107,19 +120,15 @@ pub fn group(entries: [Entry], settings: Settings) -> Grouping {
   }
 
   // The averages depend on nothing but the accepted planes and the settings.
-  claim identical(
-    result.centers(),
-    find_centers(accepted_poles(entries), settings.counted(count_accepted(entries))),
-  )
+  claim identical(result.centers(), find_centers(accepted_poles(entries), settings))
 
   // The prover can't see that an arctangent gives a dip of 90° at most.
   claim never panics except [plane_of]
   claim terminates
 
   poles = accepted_poles(entries)
-  counted = settings.counted(count_accepted(entries))
-  centers = find_centers(poles, counted)
-  places = entries.map(entry => place_of(entry, centers, counted))
+  centers = find_centers(poles, settings)
+  places = entries.map(entry => place_of(entry, centers, settings))
 
   var families = List<Family>()
   for at, center in centers {
@@ -142,17 +151,27 @@ pub fn group(entries: [Entry], settings: Settings) -> Grouping {
   }
 
   prove every at, family in families {
-    share = clustering.share_of(at, centers, poles, counted)
+    share = clustering.share_of(at, centers, poles, settings)
     share.size == family.members.size
       and identical(
         share,
         sorted_poles(family.members.filter_map(member => entries.get(member)?.plane())),
       )
   } by {
-    family_is_the_share(entries, places, centers, counted, at, family.members)
+    family_is_the_share(entries, places, centers, settings, at, family.members)
   }
 
-  Grouping { families, unassigned: positions_of(:unassigned, places) }
+  grouping = Grouping { families, unassigned: positions_of(:unassigned, places) }
+  prove identical(grouping.centers(), centers)
+  prove every position, place in places {
+    grouping.unassigned.has(position) == (place == :unassigned)
+  }
+
+  prove every at, family in grouping.families {
+    every position, place in places { family.members.has(position) == (place == :family(at)) }
+  }
+
+  grouping
 }
 
 pub fn accepted_poles(entries: [Entry]) -> List<Vector> {

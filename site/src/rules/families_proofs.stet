@@ -1,6 +1,6 @@
 // The brief's rules about families, for the calls that the page makes.
 import ./clustering { Settings, in_order }
-import ./families { Grouping, accepted_poles, group, times_listed }
+import ./families { Grouping, accepted_poles, count_accepted, group, times_listed }
 import ./notebook { Entry }
 
 // The number beside a reading is that of the family that lists it, and of no other. An accepted
@@ -36,6 +36,21 @@ pub proof fn order_is_ignored(entries: [Entry], shuffled: [Entry], settings: Set
     in_order(others),
     (a, b) => (a.direction, a.dip) < (b.direction, b.dip),
   )
+}
+
+// A share groups exactly as the smallest family that it comes to. At 0%, that's the slider's own.
+pub proof fn a_share_is_a_smallest_family(entries: [Entry], settings: Settings) {
+  spec least_size = settings.least_among(count_accepted(entries))
+
+  claim settings.least_percent > 0 or least_size == settings.least_size
+  claim if group(entries, settings) returns by_share
+      and group(entries, Settings {
+        cone: settings.cone,
+        least_size,
+        least_percent: 0,
+      }) returns by_count {
+    identical(by_share, by_count)
+  }
 }
 
 // What the count of an entry's listings says about which lists have it.
