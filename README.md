@@ -167,6 +167,14 @@ readings gives at its heading.** Only their names depend on other stretches.
   the largest, and a family's row has its count and its average. The search always ends, and never
   panics.
 
+**No family has fewer readings than either slider asks for,** and the share never changes a plane.
+- *Proved:* the number that a family takes in a stretch is the smallest that's enough for both
+  sliders, going by that stretch's accepted readings. The grouping is exactly the one that a "Smallest
+  family" of that number gives with no share, so the rule above holds for that size. At 0%, the number
+  is the "Smallest family".
+- *Only tested:* the slider, that it leaves the planes alone, the number on the page, Undo, saving,
+  older saves, and that 5% leaves just the three real families of made-up surveys with 15% strays.
+
 **No two families' averages are closer to each other than the family's reach,** within a stretch and
 at any setting. The angle is between their poles, before rounding, so steep planes that lean
 opposite ways count as close.
@@ -201,7 +209,7 @@ and "Fair", from either portal.
 - The proofs end at the entries, the stretches' groupings and the tables' rows. That the page passes
   each to the next, that no two notebooks share an id, and all that it saves, draws or exports are
   *only tested.*
-- The ranges of the heading, a declination and the two sliders are *checked as the page runs,* when
+- The ranges of the heading, a declination and the three sliders are *checked as the page runs,* when
   they're entered or loaded.
 
 ## What it decides where the brief is silent
@@ -255,8 +263,11 @@ and "Fair", from either portal.
 - A small crowd in the fringe of a far larger one may stay unassigned, as 10 readings do that are 30°
   from a set of 200 with a K of 40. Each reading goes to the nearest average, so a family there would
   slide into the large one. A reach of 10° finds that crowd three times in four.
+- The search is slower when large crowds are too small to be families. With five sets in one stretch
+  and a share of 25%, which hides them all, a change took 0.5 s at 3,000 readings and 2.5 s at 14,000.
 - A notebook declares no decimal mark, so each line is judged alone. A bare `135,5` is 135/05, even
   among lines such as `140,5/60`, and `135,25/60,75` can't be read.
+- In a window from about 770 to 980 pixels wide, the example's families table scrolls sideways.
 - There are eight colors, so F9 has F1's.
 - The chart stops growing at about 64,000 pixels. If a stretch is under a thousandth of the drive, it
   may be too narrow to read there, but it can still be chosen from the list or by the keys.
