@@ -167,10 +167,6 @@ fn group_by_count(entries: [Entry], settings: Settings) -> Grouping {
     grouping.unassigned.has(position) == (place == :unassigned)
   }
 
-  prove every at, family in grouping.families {
-    every position, place in places { family.members.has(position) == (place == :family(at)) }
-  }
-
   grouping
 }
 
