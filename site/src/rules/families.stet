@@ -85,6 +85,20 @@ pub fn group(entries: [Entry], settings: Settings) -> Grouping {
       and 100 * family.members.size >= settings.least_percent * count_accepted(entries)
   }
 
+  // All that's claimed of group_by_count holds here too, for these entries and at this reach.
+  spec least_size = settings.least_among(count_accepted(entries))
+  claim if group_by_count(entries, Settings {
+    cone: settings.cone,
+    least_size,
+    least_percent: 0,
+  }) returns by_count {
+    identical(result, by_count)
+  }
+
+  // The prover can't see that an arctangent gives a dip of 90° at most.
+  claim never panics except [plane_of]
+  claim terminates
+
   group_by_count(entries, settings.counted(count_accepted(entries)))
 }
 
