@@ -91,21 +91,24 @@ survey.
 
 ## The rules that it keeps
 
+*Proved* means that the compiler has shown it for every input. *Only tested* means that it held in the
+cases that were tried. Some gaps are shared by several rules, and are under "Where the proofs stop".
+The largest is that **nothing proves that a real family is found.**
+
 **Equivalent notations give the same plane.** Angles are exact hundredths of a degree.
-- *Proved:* each entry comes from a line of its own, and is read by its own notebook's convention,
+- *Proved:* each reading comes from a line of its own, and is read by its own notebook's convention,
   unit, letter O and declination. If a line can be read, its two numbers are taken in the
   convention's order, gon become degrees, and a quadrant bearing turns the right way. From there,
   crews who measure one fracture get the very same plane by true north, in all five conventions and
   at any declination. An upright plane is the same from both sides.
-- *Only tested:* splitting a line into its numbers, words and note, which includes decimal commas;
-  which compass point a side's letters name; and which lines are refused as unreadable.
+- *Only tested:* which lines are refused as unreadable.
 
 **A reading with two possible tilt directions is held for review.**
-- *Proved* of a notebook's entries, for the numbers and letters that were read: a tilted strike that
-  has no rule is held exactly when no letters pick one of its sides, and both are offered, by true
-  north. Until someone decides otherwise, a tilted reading is never accepted against its letters or
-  its notebook's rule. On a line that has no decision yet, either choice gives the plane that dips
-  that way. No line is accepted until its notebook has a convention.
+- *Proved* of a line that has no decision yet: under "Strike / dip and side", a plane that's neither
+  flat nor upright is held exactly when no letters pick one of its sides. Both are then offered, by
+  true north. In any convention, such a plane is never accepted against its letters or its notebook's
+  rule, and either choice for a held one gives the plane that dips that way.
+- *Proved:* no line is accepted until its notebook has a convention.
 - *Only tested:* writing a decision into its line and reading it back, and the suggestions.
 
 **A decision never gives a plane that its line doesn't offer without it,** under the notebook's
@@ -113,16 +116,16 @@ present settings. That's either of the two that it would be held with, or the on
 accepted as. Where it would give any other, the line is unreadable, and Review has a button that
 removes the decision and keeps the rest. Changing the convention never rewrites a line, so changing
 it back puts the decision in force again.
-- *Proved* of a notebook's entries, for the numbers, letters and decision that were read: an accepted
-  plane is one of those on offer. A line isn't refused for a decision that points to the plane that
-  it gives anyway. A decision that picks neither side of a tilted strike leaves it held.
+- *Proved:* an accepted plane is one of those on offer. A line isn't refused for a decision that points
+  to the plane that it gives anyway. A decision that picks neither side of a tilted strike leaves it
+  held.
 - *Only tested:* that a decision for any other plane makes its line unreadable, and isn't ignored;
   what Review shows; removing a decision and undoing that; and that a change of convention leaves
   the text alone.
 
 **A reading's chainage comes only from the nearest `@` line above it in its own notebook,** and never
 changes its plane.
-- *Proved:* an entry's chainage is what the nearest such line gives, and is none if there's no such
+- *Proved:* a reading's chainage is what the nearest such line gives, and is none if there's no such
   line, or it's `@ ?` or unreadable. Its plane depends on no other line.
 - *Only tested:* which lines are marks, what number a mark has, and what Review shows for a bad one.
 
@@ -130,17 +133,17 @@ changes its plane.
 - *Proved:* stretches are in order, and none is empty or overlaps another. Adding or changing one is
   refused exactly when it would break that, and then changes nothing. Turning or removing one leaves
   the others alone.
-- *Proved:* each entry is in the one stretch that has its chainage, or else in Elsewhere, and
+- *Proved:* each reading is in the one stretch that has its chainage, or else in Elsewhere, and
   Elsewhere is left out only if it's empty. A reading's row has its chainage and its stretch.
 - *Only tested:* the form and its reasons, Undo, saving, and that the page turns the chosen stretch.
 
 **A stretch's families have exactly the members, figures and ratings that a survey of just its
 readings gives at its heading.** Only their names depend on other stretches.
 - *Proved:* its families' members, averages, scatter and K, and its unassigned list, are those that
-  grouping its entries alone gives. Each row of the families' table is one of a stretch's families,
-  rated at the heading that's given for that stretch. The worst of some ratings is one of them, and
-  none is worse.
-- *Only tested:* that each stretch is given its own heading, the chart, and the count bar's sums.
+  its readings give alone. Each row of the families' table is one of a stretch's families, rated at
+  the heading that's given for that stretch. "Worst" is the worst of the ratings that it's given.
+- *Only tested:* that each stretch is given its own heading and its own ratings, that no family is
+  missing from the table, the chart, and the count bar's sums.
 
 **A family keeps one name along the drive.**
 - *Proved:* no name is used twice in a stretch, and the first stretch's families are F1, F2 and so on.
@@ -151,27 +154,27 @@ readings gives at its heading.** Only their names depend on other stretches.
   each stretch is named from the ones before it is tested on examples.
 
 **Every accepted reading belongs to one family or the unassigned list.**
-- *Proved:* a notebook has one entry for each line with more than a note or a good mark on it, and the
-  survey has all of its notebooks' entries. Each accepted reading is listed exactly once, in its own
-  stretch, and one that's held, unreadable or waiting is in no list. The family's number that a
-  reading is given is that of the family that lists it. Its row in the table of readings has that
-  number, and its own plane.
+- *Proved:* every line of every notebook is counted once, unless it's blank, a note or a good mark.
+  Each accepted reading is listed exactly once, in its own stretch, and one that's held, unreadable or
+  waiting is in no list. Its row in the table of readings has its own dip direction and dip, and the
+  name of the family that lists it.
 - *Proved:* a reading is in the nearest of its stretch's families that reaches it, and is unassigned
   only if none does. The same planes in any order give the very same averages.
 
 **A family has at least the smallest size, and its average is that of its own readings.**
 - *Checked on every call:* the search goes on until both hold, and drops a family for which they
   don't.
-- *Proved:* no family gets past that check, so each one in the grouping is large enough, and has its
-  members' average to within a billionth of a degree, before rounding. Families are listed from
-  the largest, and a family's row has its count and its average. The search always ends, and never
-  panics.
+- *Proved:* every family that's left is large enough, and has its members' average to within a
+  billionth of a degree, before rounding. Families are listed from the largest, and a family's row
+  has its count and its average. The search always ends, and never crashes.
 
 **No family has fewer readings than either slider asks for,** and the share never changes a plane.
 - *Proved:* the number that a family takes in a stretch is the smallest that's enough for both
   sliders, going by that stretch's accepted readings. The grouping is exactly the one that a "Smallest
-  family" of that number gives with no share, so the rule above holds for that size. At 0%, the number
-  is the "Smallest family".
+  family" of that number gives with no share, and no family has fewer. At 0%, the number is the
+  "Smallest family".
+- *Not proved, and not always so:* that a family with enough readings stays when either slider is
+  raised. Two families of 25 have become one of 35 when a family took 13 (REVIEWS.md, bug 2).
 - *Only tested:* the slider, that it leaves the planes alone, the number on the page, Undo, saving,
   older saves, and that 5% leaves just the three real families of made-up surveys with 15% strays.
 
@@ -179,14 +182,15 @@ readings gives at its heading.** Only their names depend on other stretches.
 at any setting. The angle is between their poles, before rounding, so steep planes that lean
 opposite ways count as close.
 - *Checked on every call:* any two that are closer are joined.
-- *Proved:* the grouping's families are at least that far apart, to within a billionth of a degree.
+- *Proved:* the families that are left are at least that far apart, to within a billionth of a degree.
 
 **A crowd that stands clear of the others comes out as one whole family,** and is neither cut in two
 nor left unassigned.
 - *Only tested,* on generated surveys of up to 14,000 readings, on small crowds beside large ones,
-  and on crowds of just the smallest size. The proofs above would all hold of a search that found no
-  families. A small crowd in the fringe of a far larger one can be missed, and so can one that's
-  lost in a join (see below for both).
+  and on crowds of just the smallest size.
+- *Known to fail* for neighbors. Two sets about 30° apart often come out as one family at a reach of
+  20°, even if they're alike in size (REVIEWS.md, bug 1). A small crowd in the fringe of a far larger
+  one can be missed too, and so can one that's lost in a join (see below for both).
 
 **Nearly vertical planes that lean opposite ways can share a family.**
 - *Only tested,* at each whole degree of the compass, since grouping uses floating-point numbers.
@@ -201,14 +205,19 @@ and "Fair", from either portal.
 
 ### Where the proofs stop
 
-- The claims about families use the code's own floating-point geometry, which is *only tested:* a
+- The proofs are about the families that were found, and would all hold if none were. A set that's
+  missed has no rating, so a stretch's "Worst" can look better than its rock. If you see a knot of
+  unassigned dots, try a narrower reach and a lower share.
+- The proofs start from a line's numbers, letters and decision. Finding those in its text is *only
+  tested,* which includes decimal commas, notes, and which compass point a side's letters name.
+- The proofs about families use the code's own floating-point geometry, which is *only tested:* a
   plane's pole, the angle between two poles, the reach's cosine, averaging poles, and rounding an
   average to a tenth of a degree.
-- The scatter, Fisher's K, the angle to the tunnel's axis and the ratings of dips under 85° are
-  *only tested,* against formulas or answers that were worked out by hand.
-- The proofs end at the entries, the stretches' groupings and the tables' rows. That the page passes
-  each to the next, that no two notebooks share an id, and all that it saves, draws or exports are
-  *only tested.*
+- The tables' strikes, the scatter, Fisher's K, the angles to the tunnel and the ratings of dips under
+  85° are *only tested,* against formulas or answers that were worked out by hand.
+- Reading the notebooks, grouping the readings and making the tables' rows are proved one by one. That
+  the page hands each result to the next step, that no two notebooks share an id, and all that it
+  saves, draws or exports are *only tested.*
 - The ranges of the heading, a declination and the three sliders are *checked as the page runs,* when
   they're entered or loaded.
 
