@@ -17,6 +17,11 @@ pub fn repeated(readings: [(Size, Str)]) -> Text {
   readings.map(((count, line)) => "{line}\n".repeat(count)).join("")
 }
 
+// Each of the dips with each of the directions.
+pub fn grid(directions: [Int], dips: [Int]) -> Text {
+  directions.flat_map(direction => dips.map(dip => "{direction}/{dip}\n")).join("")
+}
+
 // A mark, and then its readings.
 pub fn face(chainage: Str, readings: [(Size, Str)]) -> Text {
   "@ {chainage}\n" + repeated(readings)

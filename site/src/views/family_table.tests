@@ -1,6 +1,7 @@
-import test_tabs { css, open_tab }
+import test_tabs { BrowserTab, css, open_tab }
 import ../helpers {
-  face, open_drive, open_with, table_row, three_faces, three_stretches, two_faces, two_families,
+  face, grid, open_drive, open_with, table_row, three_faces, three_stretches, two_faces,
+  two_families,
 }
 
 with test_tabs
@@ -105,4 +106,20 @@ test "the ratings aren't cut off on a laptop" {
 test "the rows are in order of chainage" {
   tab = open_drive(three_faces, three_stretches.reversed())
   expect tab.texts(css("#families .tag")) == ["F1", "F2", "F2", "F3", "F4", "F1"]
+}
+
+// Each family's count, dip direction, dip and rating, whatever its name.
+fn figures(tab: BrowserTab) -> List<Text> {
+  List
+    .filled_by(tab.count(css("#families tbody tr:has(td + td)")), at => {
+      cells = table_row(tab, "families", at + 1).split_text(" | ").list()
+      "{cells[2]} at {cells[3]} {cells[4]}, {cells[11]}"
+    })
+    .sorted()
+}
+
+test "two neighboring sets each have a row, and so the worse rating shows" {
+  readings = grid([125, 130, 135, 140, 145, 155, 160, 165, 170, 175], [60, 65, 70, 75, 80])
+  expect figures(open_drive(readings, [], heading: 105))
+    == ["25 at 135.0° 69.9°, Very favorable", "25 at 165.0° 69.9°, Very unfavorable"]
 }
