@@ -398,3 +398,64 @@ test "a survey of 14,000 readings has its three sets, and keeps its promises" {
     expect largest.any(family => angle_between(pole_of(family.summary.average), pole_of(set)) < 1.0)
   }
 }
+
+fn numbers(from: Size, to: Size) -> List<Size> { List.filled_by(to - from, at => from + at) }
+
+// A made-up set as a crew would measure it, with no strays.
+fn fisher_set(set: Plane, count: Size, fisher_k: F64, edit rng: random.Rng) -> List<Plane> {
+  List.filled_by(
+    count,
+    _ => to_whole_degrees(plane_of(drawn_about(pole_of(set), fisher_k, edit rng))),
+  )
+}
+
+fn has_family_at(grouping: Grouping, set: Plane) -> Bool {
+  grouping.families.any(family => angle_between(family.summary.center, pole_of(set)) < 5.0)
+}
+
+// The members of each family, in the order of the readings.
+fn memberships(grouping: Grouping) -> List<List<Size>> {
+  grouping.families.map(family => family.members).sorted()
+}
+
+test "well-measured crowds with a gap between them are two families, at any reach" (
+  seed: u64,
+  cone: clustering.Cone,
+) {
+  var rng = random.new(seed)
+  reach = F64(cone)
+  middle = pole_of(plane_of(any_pole(edit rng)))
+  beside = away_from(middle, (1.25 + 0.75 * rng.float()) * reach, edit rng)
+  first = crowd_within(middle, 0.5 * reach, 40 + rng.below(80), edit rng)
+  second = crowd_within(beside, 0.5 * reach, 40 + rng.below(80), edit rng)
+  expect memberships(group(entries_of(first + second), Settings { cone }))
+    == [numbers(0, first.size), numbers(first.size, first.size + second.size)]
+}
+
+test "sets that are 30° apart, and whose fringes meet, each have a family" {
+  sets: List<(Plane, Size)> = each(
+    [(Plane(135, 50), 200), (Plane(135, 80), 100)],
+    [(Plane(135, 75), 200), (Plane(315, 75), 100)],
+    [(Plane(135, 20), 100), (Plane(135, 50), 150), (Plane(135, 80), 100)],
+    [(Plane(135, 50), 100), (Plane(135, 80), 100), (Plane(164, 68), 100)],
+  )
+  found = numbers(0, 100).count(seed => {
+    var rng = random.new(seed)
+    planes = sets.flat_map(((set, count)) => fisher_set(set, count, 60.0, edit rng))
+    grouping = group(entries_of(planes), Settings {})
+    sets.all(((set, _)) => has_family_at(grouping, set))
+  })
+
+  expect found >= 80
+}
+
+test "one loose set is seldom cut in two" {
+  count = each(20, 50, 200)
+  cut = numbers(0, 100).count(seed => {
+    var rng = random.new(seed)
+    grouping = group(entries_of(fisher_set(Plane(135, 50), count, 30.0, edit rng)), Settings {})
+    grouping.families.count(family => 5 * family.members.size > count) >= 2
+  })
+
+  expect cut <= 5
+}
