@@ -2,6 +2,7 @@
 // matter, so the same planes always give the same families.
 import ./plane { Plane }
 import ./sphere { Vector, angle_between, closeness, pole_of, resultant }
+import ./two_crowds { are_two_crowds, long_axis, well_measured }
 
 pub type Cone = Int where 5 <= it <= 40
 pub type FamilySize = Int where it >= 2
@@ -30,6 +31,9 @@ const most_climbs = 200
 
 // Centers usually settle in a few rounds, but take hundreds among many poles that have no crowds.
 const most_rounds = 10_000
+
+// Each pass can part every family in two, so a row of crowds needs only a few.
+const most_partings = 10
 
 // Ranking poles by their crowds is slow, so a larger survey ranks an even sample of this many.
 const most_seeds = 1000
@@ -91,13 +95,63 @@ pub fn find_centers(poles: [Vector], settings: Settings) -> List<Vector> {
   claim never panics
 
   peaks = find_peaks(poles, settings.reach(), settings.least_size)
-  centers = settle_apart(peaks, poles, settings)
+  var centers = settle_apart(peaks, poles, settings)
   overlooked = overlooked_peaks(centers, poles, settings)
-  if overlooked.is_empty() { return centers }
+  if with_more(centers + overlooked, centers, poles, settings) is some(more) { centers = more }
+  for _ in 0..most_partings {
+    centers = with_more(parted(centers, poles, settings), centers, poles, settings) else break
+  }
 
-  // If those only slide into their neighbors, the families stay as they were.
-  more = settle_apart(centers + overlooked, poles, settings)
-  if more.size > centers.size { more } else { centers }
+  centers
+}
+
+// The centers that these starts settle to, if that's more than there are now. So if the new starts
+// only slide into their neighbors, the families stay as they were.
+fn with_more(
+  starts: [Vector],
+  centers: [Vector],
+  poles: [Vector],
+  settings: Settings,
+) -> List<Vector>? {
+  if starts.size <= centers.size { return none }
+  more = settle_apart(starts, poles, settings)
+  if more.size > centers.size { more } else { none }
+}
+
+// Two crowds that are less than twice the cone apart often have just one peak, since a cone on one
+// takes in the edge of the other. This puts two centers in place of each that has two such crowds.
+fn parted(centers: [Vector], poles: [Vector], settings: Settings) -> List<Vector> {
+  var starts = List<Vector>()
+  for at, group in gather(centers, poles, settings) {
+    pair = two_crowds_at(centers[at], group, poles, settings) else [centers[at]]
+
+    // A crowd that's within reach of another center already has its family.
+    is_new = pair.all(center => (nearest_center(center, centers, settings) else at) == at)
+    starts += if is_new { pair } else { [centers[at]] }
+  }
+
+  starts
+}
+
+// Starts a second center at either end of a family's group, and lets the two settle.
+fn two_crowds_at(
+  center: Vector,
+  group: [Vector],
+  poles: [Vector],
+  settings: Settings,
+) -> List<Vector>? {
+  if group.size < well_measured { return none }
+
+  // Other families' poles are left in, or the fringe that they don't reach would pass for a crowd.
+  nearby = within(reach_of(min(3.0 * F64(settings.cone), 90.0)), center, poles)
+  step = long_axis(group, center) * F64(settings.cone).to_radians().tan()
+  for end in [center + step, center - step] {
+    pair = settle([center, end.normalize() else center], nearby, settings)
+    [first, second] = gather(pair, nearby, settings) else continue
+    if close_pair(pair, settings) is none and are_two_crowds(first, second) { return pair }
+  }
+
+  none
 }
 
 // A climb from a small crowd slides up to any larger one whose fringe is in its cone. So this looks
@@ -180,8 +234,7 @@ fn find_peaks(poles: [Vector], reach: F64, least_size: FamilySize) -> List<Vecto
     // A crowd can be twice the cone across, so a climb from its edge may stop short of its middle.
     if crowd(peak, poles, reach) < least_size {
       twice_reach = 2.0 * reach * reach - 1.0
-      around = poles.filter(pole => closeness(pole, seed) > twice_reach)
-      peak = climb(average(around, seed), poles, reach)
+      peak = climb(average(within(twice_reach, seed, poles), seed), poles, reach)
     }
 
     is_new = peaks.all(other => closeness(peak, other) <= reach)
@@ -204,11 +257,15 @@ fn crowd(center: Vector, poles: [Vector], reach: F64) -> Int {
   poles.count(pole => closeness(pole, center) > reach)
 }
 
+fn within(reach: F64, center: Vector, poles: [Vector]) -> List<Vector> {
+  poles.filter(pole => closeness(pole, center) > reach)
+}
+
 // Moves a cone to the average of the poles inside it, until it stays put. This is "mean shift".
 fn climb(start: Vector, poles: [Vector], reach: F64) -> Vector {
   var center = start
   for _ in 0..most_climbs {
-    next = average(poles.filter(pole => closeness(pole, center) > reach), center)
+    next = average(within(reach, center, poles), center)
     if next == center { break }
     center = next
   }

@@ -4,6 +4,7 @@ import widgets/dialog
 import ../rules/angles { angle_text }
 import ../rules/notation { Convention }
 import ../rules/tunnel { upright_dip }
+import ../rules/two_crowds { well_measured }
 import ../wording { convention_name, convention_sample }
 
 // Other ways in which the guide's one plane can be written.
@@ -52,7 +53,10 @@ pub view Guide(on.close) {
       "Each dot is a pole, which is the line at right angles to a fracture, on an equal-area net of the lower hemisphere. Flat fractures plot in the middle, and steep ones near the rim, opposite the way that they dip."
     </p>
     <p>
-      "A family is a crowd of poles that are all within its reach of their average, and no two families' averages are closer than that. A family that's nearly upright shows on both sides of the rim. Scatter is the root mean square of the poles' angles from the average, and Fisher's K is larger for a tighter family. Poles beyond the reach aren't counted, so a narrow reach makes a family look tighter. A small crowd close to a much larger one may stay unassigned, so if you see a knot of unassigned dots, try a narrower reach."
+      "A family is a crowd of poles that are all within its reach of their average, and no two families' averages are closer than that. A family that's nearly upright shows on both sides of the rim. Scatter is the root mean square of the poles' angles from the average, and Fisher's K is larger for a tighter family. Poles beyond the reach aren't counted, so a narrow reach makes a family look tighter."
+    </p>
+    <p>
+      "Two neighboring crowds are two families if their averages are at least the reach apart, each has {well_measured} readings or more, and the band between them is thin. No search can always tell two crowds from one. Neighbors that are loose, seldom measured or very unequal may come out as one family, and the other set then has no rating. One loose set may come out as two. So look at the plot, and if you see two knots in a family, or a knot of unassigned dots, try a narrower reach."
     </p>
     <p>
       "As readings pile up, a few strays are enough to pass for a family. “Smallest share” is a share of the accepted readings, from every notebook and with the unassigned ones. Held, unreadable and waiting lines don't count. A family takes that many readings, rounded up, or the “Smallest family”, whichever is more. A high share can hide a real family that was seldom measured, so lower it if you see a knot of unassigned dots."

@@ -26,6 +26,15 @@ test "the guide warns of a high share" with test_tabs {
   expect tab.has_text(css(".guide"), "A high share can hide a real family that was seldom measured")
 }
 
+test "the guide warns that neighbors may be taken for one family" with test_tabs {
+  tab = open_tab("/")
+  tab.click("Guide")
+  expect tab.has_text(
+    css(".guide"),
+    "may come out as one family, and the other set then has no rating",
+  )
+}
+
 test "the guide opens and closes" with test_tabs {
   tab = open_tab("/")
   tab.click("Guide")
