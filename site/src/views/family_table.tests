@@ -123,3 +123,8 @@ test "two neighboring sets each have a row, and so the worse rating shows" {
   expect figures(open_drive(readings, [], heading: 105))
     == ["25 at 135.0° 69.9°, Very favorable", "25 at 165.0° 69.9°, Very unfavorable"]
 }
+
+test "a crowd with no neighbor keeps its steepest readings, and so its rating" {
+  readings = grid([130, 135, 140], [28, 32, 36, 40, 44, 48, 52, 56, 60, 64])
+  expect figures(open_drive(readings, [], heading: 45)) == ["30 at 135.0° 45.9°, Very unfavorable"]
+}
