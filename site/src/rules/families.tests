@@ -459,3 +459,49 @@ test "one loose set is seldom cut in two" {
 
   expect cut <= 5
 }
+
+fn fits_the_reach(planes: [Plane], reach: F64) -> Bool {
+  poles = planes.map(pole_of)
+  own_average = resultant(poles, poles[0])
+  poles.all(pole => angle_between(pole, own_average) < reach - 1e-6)
+}
+
+// A crowd that's as loose as it can be while it's all within reach of its average.
+fn fitting_crowd(count: Size, reach: F64, edit rng: random.Rng) -> List<Plane> {
+  middle = pole_of(plane_of(any_pole(edit rng)))
+  var planes = [plane_of(middle)] + crowd_within(middle, 0.4 * reach, 1, edit rng)
+  while planes.size < count {
+    planes.push(plane_of(away_from(middle, 1.1 * reach * rng.float().sqrt(), edit rng)))
+    if not fits_the_reach(planes, reach) { _ = planes.pop() }
+  }
+
+  planes
+}
+
+test "a crowd that fits the reach and stands alone is never one family that lacks some of it" (
+  seed: u64,
+  cone: clustering.Cone,
+) {
+  var rng = random.new(seed)
+  reach = F64(cone)
+  crowd = fitting_crowd(2 + rng.below(40), reach, edit rng)
+  others = survey_from(rng.next()).filter(other => {
+    crowd.all(own => angle_between(pole_of(own), pole_of(other)) > 2.0 * reach)
+  })
+
+  grouping =
+    group(entries_of(crowd + others), Settings { cone, least_size: 2 + rng.below(crowd.size - 1) })
+  own = memberships(grouping).filter(members => members[0] < crowd.size)
+  expect own.size > 1 or own == [numbers(0, crowd.size)]
+}
+
+test "no made-up set of 12 that fits the reach is one family of fewer" {
+  var rng = random.new(1), tried = 0
+  while tried < 200 {
+    planes = fisher_set(Plane(135, 50), 12, 30.0, edit rng)
+    if not fits_the_reach(planes, 20.0) { continue }
+    tried += 1
+    families = memberships(group(entries_of(planes), Settings {}))
+    expect families.size > 1 or families == [numbers(0, 12)]
+  }
+}
