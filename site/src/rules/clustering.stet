@@ -47,6 +47,9 @@ pub fn Settings.reach(self) -> F64 { reach_of(F64(@cone)) }
 
 fn reach_of(degrees: F64) -> F64 { (degrees - rounding).to_radians().cos() }
 
+// The cosine of twice the angle.
+fn twice(reach: F64) -> F64 { 2.0 * reach * reach - 1.0 }
+
 // Whether `found` is the center that's nearest to a pole and within reach of it, or else is none
 // and there's no such center.
 pub spec fn is_nearest(found: Size?, pole: Vector, centers: [Vector], reach: F64) -> Bool {
@@ -95,7 +98,7 @@ pub fn find_centers(poles: [Vector], settings: Settings) -> List<Vector> {
   claim never panics
 
   peaks = find_peaks(poles, settings.reach(), settings.least_size)
-  var centers = settle_apart(peaks, poles, settings)
+  var centers = settle_whole(peaks, poles, settings)
   overlooked = overlooked_peaks(centers, poles, settings)
   if with_more(centers + overlooked, centers, poles, settings) is some(more) { centers = more }
   for _ in 0..most_partings {
@@ -114,7 +117,7 @@ fn with_more(
   settings: Settings,
 ) -> List<Vector>? {
   if starts.size <= centers.size { return none }
-  more = settle_apart(starts, poles, settings)
+  more = settle_whole(starts, poles, settings)
   if more.size > centers.size { more } else { none }
 }
 
@@ -171,6 +174,39 @@ fn overlooked_peaks(centers: [Vector], poles: [Vector], settings: Settings) -> L
 
     3 * crowd(peak, strays, half_reach) >= 2 * drawn
   })
+}
+
+// A center can come to rest off a crowd's middle, held there by the loss of the far edge. So once
+// they've settled, each is tried from the middle too.
+fn settle_whole(starts: [Vector], poles: [Vector], settings: Settings) -> List<Vector> {
+  centers = settle_apart(starts, poles, settings)
+  var better = List<Vector>()
+  for at, group in gather(centers, poles, settings) {
+    better.push(center_with_more(at, group, centers, poles, settings.reach()) else centers[at])
+  }
+
+  if better == centers { centers } else { settle_apart(better, poles, settings) }
+}
+
+// Another resting place for a center, where it keeps its group and gains only unassigned poles.
+fn center_with_more(
+  at: Size,
+  group: [Vector],
+  centers: [Vector],
+  poles: [Vector],
+  reach: F64,
+) -> Vector? {
+  // A crowd that fits in a cone is all within twice the cone of any of its own poles. If it stands
+  // alone, nothing else is, so the climb starts at the crowd's own average and stays there.
+  member = try group.first()
+  around = within(twice(reach), member, poles)
+  middle = climb(average(around, member), around, reach)
+
+  reached = within(reach, middle, poles)
+  is_at_rest = reached.size == crowd(middle, around, reach)
+  has_more = reached.size > group.size and crowd(middle, group, reach) == group.size
+  takes_none = reached.all(pole => (nearest_within(pole, centers, reach) else at) == at)
+  if is_at_rest and has_more and takes_none { middle } else { none }
 }
 
 fn settle_apart(starts: [Vector], poles: [Vector], settings: Settings) -> List<Vector> {
@@ -233,8 +269,7 @@ fn find_peaks(poles: [Vector], reach: F64, least_size: FamilySize) -> List<Vecto
 
     // A crowd can be twice the cone across, so a climb from its edge may stop short of its middle.
     if crowd(peak, poles, reach) < least_size {
-      twice_reach = 2.0 * reach * reach - 1.0
-      peak = climb(average(within(twice_reach, seed, poles), seed), poles, reach)
+      peak = climb(average(within(twice(reach), seed, poles), seed), poles, reach)
     }
 
     is_new = peaks.all(other => closeness(peak, other) <= reach)

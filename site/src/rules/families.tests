@@ -331,7 +331,7 @@ test "a loose crowd isn't lost when its halves are joined" {
     312/47 316/44 324/64 330/46 338/69 340/83 345/61 347/85 350/58 350/63 351/42
     """
   expect sizes_and_averages(grouped(lines, least_size: 5))
-    == ["8 at 011.1/87", "8 at 351.1/67.3", "7 at 301.2/38.9"]
+    == ["8 at 011.1/87", "8 at 351.1/67.3", "8 at 305.2/39.4"]
 }
 
 // 160/19 ends up exactly halfway between two averages, so it goes to whichever comes first.
