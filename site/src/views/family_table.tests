@@ -128,3 +128,16 @@ test "a crowd with no neighbor keeps its steepest readings, and so its rating" {
   readings = grid([130, 135, 140], [28, 32, 36, 40, 44, 48, 52, 56, 60, 64])
   expect figures(open_drive(readings, [], heading: 45)) == ["30 at 135.0° 45.9°, Very unfavorable"]
 }
+
+test "two families of 25 stay when a slider is raised to less than that" {
+  tab = open_drive(grid([125, 130, 135, 140, 145], [40, 45, 50, 55, 60, 68, 73, 78, 83, 88]), [])
+  both: List<Text> = ["25 at 135.0° 49.8°, Very favorable", "25 at 135.0° 77.9°, Very favorable"]
+  for size in 2..=25 {
+    tab.type("Smallest family", "{size}")
+    expect figures(tab) == both
+  }
+
+  tab.type("Smallest family", "5")
+  tab.type("Smallest share", "25")
+  expect tab.is_visible("A family takes at least 13 readings") and figures(tab) == both
+}
