@@ -505,3 +505,44 @@ test "no made-up set of 12 that fits the reach is one family of fewer" {
     expect families.size > 1 or families == [numbers(0, 12)]
   }
 }
+
+// Two to five sets that may run into each other, and some strays.
+fn crowded_survey(edit rng: random.Rng) -> List<Plane> {
+  middle = pole_of(plane_of(any_pole(edit rng)))
+  sets = crowd_within(middle, 45.0, 2 + rng.below(4), edit rng)
+  field_survey(sets, 20 + rng.below(180), 20.0 + 100.0 * rng.float(), edit rng)
+}
+
+test "raising the smallest family changes nothing until a family has too few" (
+  seed: u64,
+  cone: clustering.Cone,
+) {
+  var rng = random.new(seed)
+  entries = entries_of(crowded_survey(edit rng))
+  before = group(entries, Settings { cone, least_size: 2 + rng.below(20) })
+  if before.families.last() is some(smallest) {
+    expect group(entries, Settings { cone, least_size: smallest.members.size }) == before
+  }
+}
+
+// Whether each family that has enough readings has one of its own afterward, with most of them.
+fn large_families_stay(before: Grouping, after: Grouping, least_size: Size) -> Bool {
+  large = before.families.filter(family => family.members.size >= least_size)
+  heirs = large.filter_map(family => after.families.find_where(heir => {
+    2 * heir.members.count(member => family.members.has(member)) > family.members.size
+  }))
+
+  Set.of(heirs).size == large.size
+}
+
+// README.md gives a rare exception, so these surveys are the same on each run.
+test "raising the smallest family takes away only the families that have too few" {
+  var rng = random.new(each(0..100))
+  cone = each(10, 20, 30)
+  entries = entries_of(crowded_survey(edit rng))
+  sizes: List<clustering.FamilySize> = [2, 5, 8, 12, 20, 30]
+  groupings = sizes.map(least_size => group(entries, Settings { cone, least_size }))
+  for at, least_size in sizes {
+    expect groupings[..at].all(before => large_families_stay(before, groupings[at], least_size))
+  }
+}
