@@ -35,6 +35,9 @@ const most_rounds = 10_000
 // Each pass can part every family in two, so a row of crowds needs only a few.
 const most_partings = 10
 
+// This many poles often lie close together in a fringe, by chance.
+const chance_knot = 4
+
 // Ranking poles by their crowds is slow, so a larger survey ranks an even sample of this many.
 const most_seeds = 1000
 
@@ -75,6 +78,12 @@ pub spec fn is_settled(centers: [Vector], poles: [Vector], settings: Settings) -
   }
 }
 
+spec fn are_all_apart(centers: [Vector], settings: Settings) -> Bool {
+  every later in 0..centers.size {
+    every earlier in 0..later { are_apart(centers[earlier], centers[later], settings) }
+  }
+}
+
 // Sums of floats depend on their order, so the search is always given the poles in this one.
 pub fn in_order(planes: [Plane]) -> List<Plane> {
   planes.sorted_by(plane => (plane.direction, plane.dip))
@@ -97,8 +106,54 @@ pub fn find_centers(poles: [Vector], settings: Settings) -> List<Vector> {
   claim terminates
   claim never panics
 
+  // The search doesn't know the smallest size, which only says when to stop taking families away.
+  // So a larger one goes on from the very families that a smaller one gives.
+  any_size = Settings { ..settings, least_size: 2 }
+  var centers = search(poles, any_size)
+  loop {
+    invariant are_all_apart(centers, any_size) and is_settled(centers, poles, any_size)
+    decreases centers.size
+
+    groups = gather(centers, poles, any_size)
+    if groups.all(group => group.size >= settings.least_size) {
+      prove every at in 0..centers.size {
+        identical(share_of(at, centers, poles, settings), share_of(at, centers, poles, any_size))
+      }
+
+      return centers
+    }
+
+    centers = settle_whole(without_smallest(centers, groups, settings.reach()), poles, any_size)
+  }
+}
+
+// Leaves out the last center, which is the smallest. To save time, others as small go too, unless
+// they're near enough to one that's going to take in its poles.
+fn without_smallest(centers: [Vector], groups: [List<Vector>], reach: F64) -> List<Vector> {
+  proved require groups.size == centers.size > 0
+  claim result.size < centers.size
+
+  var kept = List<Vector>(), gone = List<Vector>()
+  for at, center in reverse centers {
+    invariant kept.size + gone.size == centers.size - at
+    invariant kept.is_empty() or not gone.is_empty()
+
+    is_smallest = groups[at].size == groups[centers.size - 1].size
+    if is_smallest and crowd(center, gone, twice(reach)) == 0 {
+      gone.push(center)
+    } else {
+      kept.push(center)
+    }
+  }
+
+  kept.reversed()
+}
+
+fn search(poles: [Vector], settings: Settings) -> List<Vector> {
+  claim are_all_apart(result, settings) and is_settled(result, poles, settings)
+
   peaks = find_peaks(poles, settings.reach(), settings.least_size)
-  var centers = settle_whole(peaks, poles, settings)
+  var centers = settle_whole(one_for_each_peak(peaks, poles, settings), poles, settings)
   overlooked = overlooked_peaks(centers, poles, settings)
   if with_more(centers + overlooked, centers, poles, settings) is some(more) { centers = more }
   for _ in 0..most_partings {
@@ -106,6 +161,24 @@ pub fn find_centers(poles: [Vector], settings: Settings) -> List<Vector> {
   }
 
   centers
+}
+
+// A peak of a few strays can slide into a loose crowd as it settles, and cut it in two. So of the
+// centers that end up nearest to one peak, this keeps just the largest.
+fn one_for_each_peak(peaks: [Vector], poles: [Vector], settings: Settings) -> List<Vector> {
+  var centers = settle_apart(peaks, poles, settings)
+  loop {
+    decreases centers.size
+
+    nearest = centers.map(center => nearest_center(center, peaks, settings))
+    var kept = List<Vector>()
+    for at, center in centers {
+      if nearest[at] is none or not nearest[..at].has(nearest[at]) { kept.push(center) }
+    }
+
+    if kept.size == centers.size { return centers }
+    centers = settle_apart(kept, poles, settings)
+  }
 }
 
 // The centers that these starts settle to, if that's more than there are now. So if the new starts
@@ -165,20 +238,24 @@ fn overlooked_peaks(centers: [Vector], poles: [Vector], settings: Settings) -> L
   strays = poles.filter(pole => nearest_within(pole, centers, reach) is none)
 
   // A fringe has peaks too, by chance. But a center there would draw on the poles all round it,
-  // whereas a crowd makes up at least two thirds of its own family.
+  // whereas a crowd makes up at least two thirds of its own family, and a tiny one all of it.
   find_peaks(strays, half_reach, settings.least_size).filter(peak => {
     drawn = poles.count(pole => {
       pull = closeness(pole, peak)
       pull > reach and nearest_within(pole, centers, pull) is none
     })
 
-    3 * crowd(peak, strays, half_reach) >= 2 * drawn
+    own = crowd(peak, strays, half_reach)
+    if own <= chance_knot { own >= drawn } else { 3 * own >= 2 * drawn }
   })
 }
 
 // A center can come to rest off a crowd's middle, held there by the loss of the far edge. So once
 // they've settled, each is tried from the middle too.
 fn settle_whole(starts: [Vector], poles: [Vector], settings: Settings) -> List<Vector> {
+  claim are_all_apart(result, settings) and is_settled(result, poles, settings)
+  claim result.size <= starts.size
+
   centers = settle_apart(starts, poles, settings)
   var better = List<Vector>()
   for at, group in gather(centers, poles, settings) {
@@ -210,11 +287,8 @@ fn center_with_more(
 }
 
 fn settle_apart(starts: [Vector], poles: [Vector], settings: Settings) -> List<Vector> {
-  claim every later in 0..result.size {
-    every earlier in 0..later { are_apart(result[earlier], result[later], settings) }
-  }
-
-  claim is_settled(result, poles, settings)
+  claim are_all_apart(result, settings) and is_settled(result, poles, settings)
+  claim result.size <= starts.size
 
   var centers = settle(starts, poles, settings)
 
@@ -374,9 +448,7 @@ fn are_apart(a: Vector, b: Vector, settings: Settings) -> Bool {
 // The positions of two centers that are closer to each other than the cone.
 fn close_pair(centers: [Vector], settings: Settings) -> (Size, Size)? {
   claim if result is some((earlier, later)) { earlier < later < centers.size }
-  claim (result is none) == every later in 0..centers.size {
-    every earlier in 0..later { are_apart(centers[earlier], centers[later], settings) }
-  }
+  claim (result is none) == are_all_apart(centers, settings)
 
   for later in 0..centers.size {
     for earlier in 0..later {

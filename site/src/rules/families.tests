@@ -349,7 +349,7 @@ test "a survey that's slow to settle still gets its families' own averages" {
   expect_promises_kept(planes, settings)
 
   // Giving up on an average would keep the promises too, but would lose its family.
-  expect group(entries_of(planes), settings).families.size == 9
+  expect group(entries_of(planes), settings).families.size == 8
 }
 
 // If it were left to rounding, the dips of 2° and 14° could go in and out by turns, for ever.
@@ -545,4 +545,23 @@ test "raising the smallest family takes away only the families that have too few
   for at, least_size in sizes {
     expect groupings[..at].all(before => large_families_stay(before, groupings[at], least_size))
   }
+}
+
+// Raising a slider can't mend a set that's been cut, so no peak of a few strays may cut one.
+test "strays seldom cut a loose set in two" {
+  (fisher_k, cone) = each((20.0, 20), (60.0, 10))
+  whole = numbers(0, 40).count(seed => {
+    var rng = random.new(seed)
+    entries = entries_of(field_survey(three_sets, 800, fisher_k, edit rng))
+    grouping = group(entries, Settings { cone, least_percent: 5 })
+    grouping.families.size == 3 and three_sets.all(set => has_family_at(grouping, set))
+  })
+
+  expect whole >= 34
+}
+
+test "two crowds that are each too small can make one family between them" {
+  lines = "300/30 ".repeat(84) + "135/60 175/60 ".repeat(8)
+  expect grouped(lines, least_size: 8).families.size == 3
+  expect sizes_and_averages(grouped(lines, least_size: 9)) == ["84 at 300/30", "16 at 155/58.4"]
 }
