@@ -110,3 +110,25 @@ test "two tabs that add a stretch at the same time can't make an overlap, or los
   save(second, "400", "450")
   expect listed(first) == ["100–200 m", "200–300 m", "300–400 m", "400–450 m"]
 }
+
+fn open_three() -> BrowserTab { open_drive("", [(0, 10, 40), (10, 20, 50), (20, 30, 60)]) }
+
+test "a double click removes just the chosen stretch, as one step to undo" {
+  tab = open_three()
+  tab.type("Chosen stretch", "20–30 m")
+  tab.double_click("Remove this stretch")
+  expect listed(tab) == ["0–10 m", "10–20 m"]
+  tab.click("Undo")
+  expect listed(tab) == ["0–10 m", "10–20 m", "20–30 m"] and tab.is_disabled("Undo")
+  expect tab.value("Tunnel heading, °") == "60.00"
+}
+
+test "two stretches that are chosen in turn are both removed" {
+  tab = open_three()
+  for name in each(["20–30 m", "10–20 m"], ["10–20 m", "20–30 m"]) {
+    tab.type("Chosen stretch", name)
+    tab.click("Remove this stretch")
+  }
+
+  expect listed(tab) == ["0–10 m"]
+}
