@@ -1,5 +1,5 @@
 import test_tabs { css, open_tab }
-import ./helpers { open_with, two_families }
+import ./helpers { open_drive, open_with, two_families }
 
 with test_tabs
 
@@ -21,4 +21,38 @@ test "a damaged save is reported, and isn't passed off as the person's survey" {
   tab.store(:unsent, "survey", `{"heading": 999}`)
   tab.reload()
   expect tab.has_text(css("main > .alert"), "couldn't be read") and tab.is_visible("Example data")
+}
+
+type Press = click | double_click | enter_twice
+
+// What's saved after a button is pressed, with the second stretch and the first notebook chosen.
+fn saved_after(press: Press, button: Str) -> Text? {
+  tab = open_drive("280/62E\n280/63E\n100/95\n100/96", [(0, 10, 0), (10, 20, 0), (20, 30, 0)])
+  tab.click("New notebook")
+  tab.click("Crew")
+  tab.type("Chosen stretch", "10–20 m")
+  match press {
+    :click => tab.click(button)
+    :double_click => tab.double_click(button)
+    :enter_twice => {
+      tab.press_in(button, "enter")
+      tab.press("enter")
+    }
+  }
+
+  saved = tab.stored(:unsent, "survey")
+  tab.close()
+  saved
+}
+
+test "no button that takes something away takes a second thing when it's pressed twice" {
+  set_time_limit(120s)
+  button = each(
+    "Remove this stretch",
+    "Remove Crew",
+    "Leave out Crew, line 3",
+    "Dips W, 280/62: Crew, line 1",
+  )
+  once = saved_after(:click, button)
+  expect saved_after(each(Press.double_click, Press.enter_twice), button) == once
 }
