@@ -11,7 +11,7 @@ type Form = closed | adding | changing(Stretch)
 pub view StretchPanel() {
   var form = Form.closed
 
-  <section class="panel" id="stretches" aria-labelledby="stretches-title">
+  <section class="panel" id="stretches" aria-labelledby="stretches-title" tabindex="-1">
     <header>
       <h2 id="stretches-title">"Stretches"</h2>
       if state.is_divided {
@@ -34,7 +34,10 @@ pub view StretchPanel() {
           >
             <Icon name={icons.pencil}/>
           </button>
+          // Each stretch has its own button, so a second press can't remove the one that's chosen
+          // next.
           <button
+            key={state.chosen.stretch?.id}
             class="ghost icon"
             aria-label="Remove this stretch"
             data-tip="Remove this stretch"
