@@ -1,5 +1,6 @@
-import test_tabs { BrowserTab, css, open_tab }
-import ../helpers { results }
+import random
+import test_tabs { BrowserTab, css, open_tab, wait }
+import ../helpers { open_with, results }
 
 with test_tabs
 
@@ -52,4 +53,55 @@ test "undoing more than was typed doesn't repeat any of it" {
   for _ in 0..4 { tab.press("ctrl+z") }
   tab.press("ctrl+shift+z")
   expect tab.value("Readings") == "135/60 NW"
+}
+
+test "after any button that rewrites a line, the first Ctrl+Z takes that back" {
+  (line, button) = each(
+    ("280/62E", "Dips W, 280/62: Crew, line 2"),
+    ("100/95", "Leave out Crew, line 2"),
+    ("045/60 [dips SE]", "Remove the decision: Crew, line 2"),
+    ("100/60", "Undo"),
+  )
+  tab = open_with("100/50\n")
+  tab.press_in("Readings", "ctrl+end")
+  type_on(tab, line)
+  tab.click(button)
+  rewritten = tab.value("Readings")
+  tab.press_in("Readings", "ctrl+z")
+  expect tab.value("Readings") == "100/50\n{line}" and tab.value("Readings") != rewritten
+  tab.press(each("ctrl+shift+z", "ctrl+y"))
+  expect tab.value("Readings") == rewritten
+}
+
+// A browser keeps one list of steps for all of a page's fields, so the keys are tried in others
+// too.
+test "whatever is done, undo and redo only give a text that the notebook has had" {
+  set_time_limit(120s)
+  var rng = random.new(each(0..4))
+  tab = open_with("")
+  var had: List<Text> = [""]
+  for _ in 0..25 {
+    match rng.below(5) {
+      0 => tab.paste("Readings", "280/62E\n100/95\n")
+      1 => for key in "10/5\n".chars {
+        tab.focus("Readings")
+        type_on(tab, "{key}")
+        had.push(tab.value("Readings"))
+      }
+      2 => {
+        button = css("#review li:first-child .choices button:first-child")
+        wait(1s)
+        if tab.count(button) == 1 { tab.click(button) }
+      }
+      else => {
+        field = ["Readings", "Readings", "Notebook's name", "Tunnel heading, °"][rng.below(4)]
+        for _ in 0..1 + rng.below(6) {
+          tab.press_in(field, ["ctrl+z", "ctrl+z", "ctrl+shift+z", "ctrl+y"][rng.below(4)])
+          expect had.has(tab.value("Readings"))
+        }
+      }
+    }
+
+    had.push(tab.value("Readings"))
+  }
 }
