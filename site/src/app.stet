@@ -29,8 +29,8 @@ view Page() {
     on.keydown={
       shortcut = @listener.press(event, commands) else return
       match shortcut {
-        :undo => saved.step_back()
-        :redo => saved.step_forward()
+        :undo => saved.step(:back)
+        :redo => saved.step(:forward)
       }
     }
   >

@@ -105,3 +105,79 @@ test "whatever is done, undo and redo only give a text that the notebook has had
     had.push(tab.value("Readings"))
   }
 }
+
+test "the keys undo and redo typing, a burst at a time, and leave the caret at the change" {
+  tab = open_with("100/50\n100/70")
+  tab.press_in("Readings", "ctrl+home")
+  type_on(tab, "1/2\n")
+  wait(3s)
+  type_on(tab, "3/4\n")
+  tab.press("ctrl+z")
+  expect tab.value("Readings") == "1/2\n100/50\n100/70"
+  tab.press("ctrl+z")
+  tab.press("ctrl+shift+z")
+  type_on(tab, "5/6\n")
+  tab.press("ctrl+shift+z")
+  expect tab.value("Readings") == "1/2\n5/6\n100/50\n100/70"
+}
+
+test "the keys bring the line that they change into view" {
+  tab = open_with("280/62E\n" + "100/50\n".repeat(100))
+  tab.click("Dips W, 280/62: Crew, line 1")
+  tab.press_in("Readings", "ctrl+end")
+  expect tab.bounding_box(css("#line-1")).y < 0.0
+  tab.press("ctrl+z")
+  wait(1s)
+  expect 0.0 <= tab.bounding_box(css("#line-1")).y < 800.0
+}
+
+test "in the readings, the keys undo nothing but that notebook's text" {
+  tab = open_with("280/62E")
+  tab.click("New notebook")
+  tab.type("Readings", "100/50")
+  tab.click("Dips W, 280/62: Crew, line 1")
+  tab.click("Add a stretch")
+  tab.type("From", "0")
+  tab.type("To", "10")
+  tab.click("Save")
+  for _ in 0..5 { tab.press_in("Readings", "ctrl+z") }
+  expect tab.value("Readings") == "" and tab.texts(css("#stretches option"))[0] == "0–10 m"
+
+  tab.click("Crew")
+  expect tab.value("Readings") == "280/62E [dips W]"
+  tab.press_in("Readings", "ctrl+z")
+  expect tab.value("Readings") == "280/62E"
+}
+
+test "a notebook doesn't get the texts of an earlier one that had its id" {
+  tab = open_with("")
+  tab.type("Readings", "100/50")
+  tab.type("Readings", "")
+  tab.click("New survey")
+  tab.press_in("Readings", "ctrl+z")
+  expect tab.value("Readings") == ""
+
+  // Undo goes back to the old survey, whose notebook never had this.
+  tab.type("Readings", "200/40")
+  tab.click("Undo")
+  tab.click("Undo")
+  tab.press_in("Readings", "ctrl+z")
+  expect tab.value("Readings") == "" and tab.value("Notebook's name") == "Crew"
+
+  // Undoing a new notebook frees its id too.
+  tab.click("New notebook")
+  tab.type("Readings", "300/30")
+  tab.click("Undo")
+  tab.click("Undo")
+  tab.click("New notebook")
+  tab.press("ctrl+z")
+  expect tab.value("Readings") == ""
+}
+
+test "the keys can't erase another tab's work" {
+  first = open_with("100/50")
+  first.type("Readings", "100/60")
+  open_tab("/").type("Readings", "100/70")
+  first.press_in("Readings", "ctrl+z")
+  expect first.value("Readings") == "100/70"
+}

@@ -25,7 +25,7 @@ pub view Masthead() {
         data-tip="Undo"
         data-allow-double-press=""
         disabled={not saved.can_undo}
-        on.click={saved.step_back()}
+        on.click={saved.step(:back)}
       >
         <Icon name={icons.undo_2}/>
       </button>
@@ -35,7 +35,7 @@ pub view Masthead() {
         data-tip="Redo"
         data-allow-double-press=""
         disabled={not saved.can_redo}
-        on.click={saved.step_forward()}
+        on.click={saved.step(:forward)}
       >
         <Icon name={icons.redo_2}/>
       </button>
@@ -74,7 +74,7 @@ action start_over(fresh: Survey) {
     if not is_sure { return }
   }
 
-  saved.change(survey => survey = copy fresh)
+  saved.start_over(fresh)
   state.choose_notebook(1)
   state.choose_section(0)
 }
