@@ -149,6 +149,7 @@ fn without_smallest(centers: [Vector], groups: [List<Vector>], reach: F64) -> Li
   kept.reversed()
 }
 
+// Every family that the poles have, however small.
 fn search(poles: [Vector], settings: Settings) -> List<Vector> {
   claim are_all_apart(result, settings) and is_settled(result, poles, settings)
 
@@ -199,11 +200,7 @@ fn with_more(
 fn parted(centers: [Vector], poles: [Vector], settings: Settings) -> List<Vector> {
   var starts = List<Vector>()
   for at, group in gather(centers, poles, settings) {
-    pair = two_crowds_at(centers[at], group, poles, settings) else [centers[at]]
-
-    // A crowd that's within reach of another center already has its family.
-    is_new = pair.all(center => (nearest_center(center, centers, settings) else at) == at)
-    starts += if is_new { pair } else { [centers[at]] }
+    starts += two_crowds_at(at, group, centers, poles, settings) else [centers[at]]
   }
 
   starts
@@ -211,12 +208,14 @@ fn parted(centers: [Vector], poles: [Vector], settings: Settings) -> List<Vector
 
 // Starts a second center at either end of a family's group, and lets the two settle.
 fn two_crowds_at(
-  center: Vector,
+  at: Size,
   group: [Vector],
+  centers: [Vector],
   poles: [Vector],
   settings: Settings,
 ) -> List<Vector>? {
   if group.size < well_measured { return none }
+  center = centers[at]
 
   // Other families' poles are left in, or the fringe that they don't reach would pass for a crowd.
   nearby = within(reach_of(min(3.0 * F64(settings.cone), 90.0)), center, poles)
@@ -224,7 +223,10 @@ fn two_crowds_at(
   for end in [center + step, center - step] {
     pair = settle([center, end.normalize() else center], nearby, settings)
     [first, second] = gather(pair, nearby, settings) else continue
-    if close_pair(pair, settings) is none and are_two_crowds(first, second) { return pair }
+
+    // A crowd that's within reach of another center already has its family.
+    is_new = pair.all(own => (nearest_center(own, centers, settings) else at) == at)
+    if is_new and close_pair(pair, settings) is none and are_two_crowds(first, second) { return pair }
   }
 
   none
@@ -279,6 +281,7 @@ fn center_with_more(
   around = within(twice(reach), member, poles)
   middle = climb(average(around, member), around, reach)
 
+  // If it reached any pole that the climb didn't see, it could slide on into a neighbor.
   reached = within(reach, middle, poles)
   is_at_rest = reached.size == crowd(middle, around, reach)
   has_more = reached.size > group.size and crowd(middle, group, reach) == group.size
