@@ -12,13 +12,6 @@ It's written in Stet, whose pages are experimental. It has been tried only in Ch
     stet prove          # proves the claims
     stet release        # writes the site to site/dist
 
-## Open question
-
-**Is "Smallest share" a share of each stretch, or of the whole survey?** Its ticket says "the accepted
-readings", and doesn't mention stretches. It's of each stretch's own, since a stretch has to have the
-families that a survey of just its readings gives. With a share of the whole survey, measuring more
-in one stretch could wipe out the families of another.
-
 ## Using it
 
 The first visit shows a made-up survey. "Start your own survey" clears it.
@@ -43,6 +36,44 @@ The first visit shows a made-up survey. "Start your own survey" clears it.
 
 The page's Guide explains the plot and each figure.
 
+In the readings, **Ctrl+Z and Ctrl+Shift+Z** (or Ctrl+Y) go through the texts that this notebook has
+had since the page was loaded, and change nothing else. A burst of typing is one step, and so is a
+paste, or a button that rewrites a line. The Undo button covers the whole survey, and to it, a press of
+those keys is one more change.
+
+### Two crowds, or one?
+
+Each family is tried as two. **It's parted if the two averages are at least the reach apart, each has
+at least 10 readings, and they're more than 3.5 + 10/n spreads apart,** where n is the smaller one's
+count. A spread is the root mean square of the readings' angles from their own average, along the line
+between the two, with both crowds counting alike. The halves of an even band are 3.46 spreads apart, so
+it takes a thin band between them to pass. Crowds that the search already finds apart needn't pass.
+
+No rule can always tell. It loses a set when neighbors are loose, close, seldom measured or very
+unequal, and that set then has no rating. These are made-up Fisher sets, 500 surveys to a row, with
+the sliders as they come:
+
+| Readings in the two sets | Apart | K | Each has a family within 5° |
+|-|-|-|-|
+| 200 and 100, or 50 and 50 | 30° | 60 | 99% |
+| 25 and 25 | 30° | 60 | 88% |
+| 12 and 12 | 30° | 60 | 65% |
+| 200 and 40 | 30° | 60 | 56% |
+| 200 and 10 | 30° | 60 | 6% |
+| 200 and 100 | 25° | 60 | 76% |
+| 200 and 100 | 30° | 40 | 82% |
+| 200 and 100 | 30° | 30 | 33% |
+
+And one set can come out as two, if it's loose and seldom measured. Of 1,000 lone sets, this many had
+two families that each held over a fifth of the readings:
+
+| K | 20 readings | 50 readings | 200 readings |
+|-|-|-|-|
+| 60 | 0 | 0 | 0 |
+| 30 | 7 | 10 | 0 |
+| 20 | 119 | 47 | 0 |
+| 15 | 301 | 137 | 2 |
+
 ### The smallest family
 
 As readings pile up, a few strays are enough to pass for a family. So beside "Smallest family", which
@@ -53,6 +84,7 @@ the page says what that comes to under the sliders.
 
 **A high share can hide a real family that was seldom measured,** such as one that runs along the
 tunnel. Its readings are then unassigned, or go to a family that reaches them, and it has no rating.
+Two crowds that are each too small may make one family between them, at a plane that nobody measured.
 
 The share is saved, and Undo covers it. It's 0% in a new survey, in the example, and in a survey that
 was saved before there was a share.
@@ -173,10 +205,17 @@ readings gives at its heading.** Only their names depend on other stretches.
   sliders, going by that stretch's accepted readings. The grouping is exactly the one that a "Smallest
   family" of that number gives with no share, and no family has fewer. At 0%, the number is the
   "Smallest family".
-- *Not proved, and not always so:* that a family with enough readings stays when either slider is
-  raised. Two families of 25 have become one of 35 when a family took 13 (REVIEWS.md, bug 2).
 - *Only tested:* the slider, that it leaves the planes alone, the number on the page, Undo, saving,
   older saves, and that 5% leaves just the three real families of made-up surveys with 15% strays.
+
+**Raising either slider takes away only the families that then have too few.** The families are found
+without regard to size, and then the smallest go, until all that are left have enough. The others may
+take in the readings that were freed.
+- *Only tested,* on generated surveys: that nothing changes until a family has too few, and that each
+  family with enough then still has one of its own, with most of its readings.
+- *The exception:* a family has to take in the freed readings that it reaches, and that moves its
+  average. It can then lose its far edge and have too few itself, or come within reach of a neighbor and
+  be joined to it. That happened in 1 of 3,000 made-up surveys, each tried at six sizes from 2 to 30.
 
 **No two families' averages are closer to each other than the family's reach,** within a stretch and
 at any setting. The angle is between their poles, before rounding, so steep planes that lean
@@ -184,13 +223,15 @@ opposite ways count as close.
 - *Checked on every call:* any two that are closer are joined.
 - *Proved:* the families that are left are at least that far apart, to within a billionth of a degree.
 
-**A crowd that stands clear of the others comes out as one whole family,** and is neither cut in two
-nor left unassigned.
-- *Only tested,* on generated surveys of up to 14,000 readings, on small crowds beside large ones,
-  and on crowds of just the smallest size.
-- *Known to fail* for neighbors. Two sets about 30° apart often come out as one family at a reach of
-  20°, even if they're alike in size (REVIEWS.md, bug 1). A small crowd in the fringe of a far larger
-  one can be missed too, and so can one that's lost in a join (see below for both).
+**A lone crowd is never one family that lacks some of its readings.** That's a crowd that's all within
+the reach of its own average, with no other reading within twice the reach of any of its own.
+- *Only tested,* on generated crowds at every reach, that it's one whole family or else is cut in two
+  or more, so long as it has enough readings.
+
+**Two well-measured crowds with a thin band between them are two families,** and one loose crowd is one.
+- *Only tested,* on generated pairs and rows of crowds, on small crowds beside large ones, and on
+  surveys of up to 14,000 readings.
+- *Known to fail* both ways, as "Two crowds, or one?" says.
 
 **Nearly vertical planes that lean opposite ways can share a family.**
 - *Only tested,* at each whole degree of the compass, since grouping uses floating-point numbers.
@@ -202,6 +243,15 @@ and "Fair", from either portal.
   least 45° from the heading, and otherwise runs along the tunnel and is "Very unfavorable". No
   other plane is upright. No row of the table has such a dip and a rating better than "Fair".
 - *Only tested:* the words on the card, in the row and in the exported table.
+
+**Undo and redo never give a notebook a text that it didn't have.** Each step is a whole text or a whole
+survey, and the browser's own undo is kept out of the readings. Starting over, or a change in another
+tab, ends a notebook's steps.
+- *Only tested,* on generated sessions and after each button that rewrites a line.
+
+**No stretch goes unless you chose to remove it.** A double click removes just the chosen one, and the
+keys in the readings never undo a stretch.
+- *Only tested.*
 
 ### Where the proofs stop
 
@@ -249,7 +299,9 @@ and "Fair", from either portal.
 - Families are found by mean shift on the poles, and are numbered from the largest, so an edit can
   renumber them, in later stretches too. Scatter is the root mean square angle from the average.
 - A tight crowd among the unassigned readings starts a family too, if it would be at least two
-  thirds of that family.
+  thirds of that family, or all of it if the crowd has under five readings.
+- Where two families settle nearest to the same peak of the poles, the smaller is dropped, unless
+  they pass as two crowds. That keeps a few strays from sliding into a loose set and cutting it.
 - Two families that settle closer than the reach are joined, and the readings are shared out again.
   Any that are then beyond the reach of every average are unassigned. Rarely, that's most of two
   tiny families on the fringe of a larger one. Strays may form a small family of their own, and
@@ -257,7 +309,8 @@ and "Fair", from either portal.
 - A reading that's exactly the reach from an average is out of its reach. Rounding decides where one
   goes if it's exactly halfway between two averages.
 - Where several groupings keep the rules, the one that's found can depend on where north is. So in
-  about one survey in 150, a change of declination alone regroups some readings.
+  about one survey in 200, a change of declination alone regroups some readings, which can change a
+  rating from the worst to the best.
 - From 1,000 readings up, the search starts from an even sample, and then from any reading that's
   beyond the reach of every start so far. A family whose average is still moving after 10,000 rounds
   is dropped, and its readings are shared out again. No survey that was tried has come to that.
@@ -271,9 +324,23 @@ and "Fair", from either portal.
 
 - A small crowd in the fringe of a far larger one may stay unassigned, as 10 readings do that are 30°
   from a set of 200 with a K of 40. Each reading goes to the nearest average, so a family there would
-  slide into the large one. A reach of 10° finds that crowd three times in four.
-- The search is slower when large crowds are too small to be families. With five sets in one stretch
-  and a share of 25%, which hides them all, a change took 0.5 s at 3,000 readings and 2.5 s at 14,000.
+  slide into the large one. A reach of 10° finds that crowd five times in six.
+- A set that only just has enough readings within one reach can be missed. Of lone sets of six with a K
+  of 30, 15% have no family of five, though in at least a third of those one would fit.
+- The search is slower at a narrow reach. At 5°, a change took 0.4 s at 3,000 readings, and up to 5 s
+  at 14,000.
+- The plot can write one family's name on another's dots, or hide one name under another. The cards and
+  the tables are right.
+- A share can make a stretch look safe, by hiding its worst family. Only the Guide warns of that, and
+  the exported tables don't give the sliders' settings.
+- Elsewhere is rated at the survey's heading, which is 0° until you choose Elsewhere and set it.
+- Readings that are pasted over the example's get its declination, and mix with its made-up ones.
+- A file that's opened twice is counted twice, with no warning.
+- A spreadsheet's row with no dip, such as `140,50;`, is read as 140/50. A mark in quotation marks is an
+  unreadable reading, so the readings under it keep the mark before.
+- The heading and the declination refuse a decimal comma. A slip on the plot's arrow can turn the tunnel
+  by a few degrees. A drag of a slider with a pause in it is several steps to undo.
+- In the readings, Redo on the browser's own menu does nothing, so use the keys.
 - A notebook declares no decimal mark, so each line is judged alone. A bare `135,5` is 135/05, even
   among lines such as `140,5/60`, and `135,25/60,75` can't be read.
 - In a window from about 770 to 980 pixels wide, the example's families table scrolls sideways.
@@ -286,7 +353,7 @@ and "Fair", from either portal.
 ## The code
 
 In site/src, rules/ has the rules and their claims, drawing/ has the geometry of the pictures, and
-views/ has the markup. saved.stet keeps the survey and its Undo, and state.stet derives the rest.
+views/ has the markup. saved.stet keeps the survey, its Undo and each notebook's texts, and state.stet derives the rest.
 A rule that spans several calls is in a file such as rules/families_proofs.stet. The prover writes
 proofs/, at the top, to save itself a long search.
 
