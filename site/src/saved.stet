@@ -36,7 +36,10 @@ pub fn change(make_change: pure fn(edit Survey), field: Str = "") {
   now = Clock.now()
   continues =
     @last_change is some((last_field, time)) and last_field == field and now - time < pause
-  if not continues { @history.record(Version { survey: before, edition: @edition }) }
+  if not continues {
+    @history.record(Version { survey: before, edition: @edition })
+  }
+
   @last_change = if field.is_empty() { none } else { (Text(field), now) }
   record_texts(before, continues)
 }
@@ -57,7 +60,11 @@ pub fn step(direction: Direction) {
   if not has_step { return }
   @slot.set(version.survey)
   @last_change = none
-  if version.edition == @edition { record_texts(before, false) } else { begin_edition(version.edition) }
+  if version.edition == @edition {
+    record_texts(before, false)
+  } else {
+    begin_edition(version.edition)
+  }
 }
 
 // Undoes or redoes a change to one notebook's text, and returns the text before the caret. To the

@@ -226,7 +226,9 @@ fn two_crowds_at(
 
     // A crowd that's within reach of another center already has its family.
     is_new = pair.all(own => (nearest_center(own, centers, settings) else at) == at)
-    if is_new and close_pair(pair, settings) is none and are_two_crowds(first, second) { return pair }
+    if is_new and close_pair(pair, settings) is none and are_two_crowds(first, second) {
+      return pair
+    }
   }
 
   none
