@@ -341,6 +341,7 @@ keys in the readings never undo a stretch.
 - The heading and the declination refuse a decimal comma. A slip on the plot's arrow can turn the tunnel
   by a few degrees. A drag of a slider with a pause in it is several steps to undo.
 - In the readings, Redo on the browser's own menu does nothing, so use the keys.
+- Ctrl+Z in a notebook's name does nothing once the Undo button has changed that name.
 - A notebook declares no decimal mark, so each line is judged alone. A bare `135,5` is 135/05, even
   among lines such as `140,5/60`, and `135,25/60,75` can't be read.
 - In a window from about 770 to 980 pixels wide, the example's families table scrolls sideways.
