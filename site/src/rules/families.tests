@@ -1,6 +1,6 @@
 import random
 import vectors
-import ./angles { Azimuth, Degrees, Dip, as_float, azimuth_near, opposite, to_tenth, turned }
+import ./angles { Azimuth, Degrees, Dip, as_float, azimuth_near, opposite, to_tenth }
 import ./notebook { Notebook }
 
 fn entries_of(planes: [Plane]) -> List<Entry> {

@@ -1,6 +1,6 @@
 // The brief's rules about families, for the calls that the page makes.
 import ./clustering { Settings, in_order }
-import ./families { Grouping, accepted_poles, count_accepted, group, times_listed }
+import ./families { Grouping, count_accepted, group, times_listed }
 import ./notebook { Entry }
 
 // The number beside a reading is that of the family that lists it, and of no other. An accepted

@@ -1,5 +1,5 @@
 // The one form that every notation is converted to.
-import ./angles { Azimuth, Degrees, Dip, Turn, angle_text, azimuth_text, opposite, turned }
+import ./angles { Azimuth, Dip, Turn, angle_text, azimuth_text, opposite, turned }
 
 // A plane, by the direction in which it dips and how steeply. An upright plane dips both ways and a
 // flat one no way, so each of those has just one spelling, and `==` means "is the same plane".

@@ -1,5 +1,5 @@
 import random
-import ./chainage { Chainage, Meters }
+import ./chainage { Chainage }
 import ./notebook { Notebook }
 import ./survey { entries_in }
 
