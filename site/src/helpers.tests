@@ -1,13 +1,25 @@
-// What the page tests share.
+// What many tests use: made-up readings, and ways to open the page and read it back.
 import json
 import random
 import test_tabs { BrowserTab, css, open_tab }
-import ./rules/angles { Azimuth, Degrees }
+import ./rules/angles { Azimuth, Degrees, Dip, to_tenth }
 import ./rules/chainage { Chainage, Meters }
 import ./rules/clustering
 import ./rules/notebook { Notebook }
+import ./rules/plane { Plane }
+import ./rules/sphere { Vector, pole_of }
 import ./rules/stretches { Stretch }
 import ./rules/survey { Survey }
+
+// A notebook of dip directions.
+pub fn dip_directions(text: Str, id: Int = 1, name: Str = "Crew") -> Notebook {
+  Notebook { id, name, text, convention: :direction_dip }
+}
+
+// The poles of planes that all dip one way, with this many at each of the dips.
+pub fn poles_at(dips: [F64], copies: Size = 1) -> List<Vector> {
+  dips.flat_map(dip => List.filled(copies, pole_of(Plane(135, Dip(to_tenth(dip))))))
+}
 
 // One family about 100/60, an upright one that leans both ways, and a stray.
 pub const two_families = "100/50\n100/60 # wet\n100/70\n100/60\n010/88\n190/88\n010/90\n270/20"
@@ -63,7 +75,7 @@ pub fn long_drive() -> (Text, List<(Chainage, Chainage, Azimuth)>) {
 // Opens the page on one notebook of dip directions, with a tunnel that heads toward 100°.
 pub fn open_with(text: Str) -> BrowserTab {
   open_survey(Survey {
-    notebooks: [Notebook { id: 1, name: "Crew", text, convention: :direction_dip }],
+    notebooks: [dip_directions(text)],
     heading: 100,
     settings: clustering.Settings { least_size: 3 },
     next_id: 2,
@@ -77,11 +89,7 @@ pub fn open_drive(
   stretches: [(Chainage, Chainage, Azimuth)],
   heading: Azimuth = 148,
 ) -> BrowserTab {
-  var survey = Survey {
-    notebooks: [Notebook { id: 1, name: "Crew", text, convention: :direction_dip }],
-    heading,
-    next_id: 2,
-  }
+  var survey = Survey { notebooks: [dip_directions(text)], heading, next_id: 2 }
 
   for at, stretch in stretches {
     survey.stretches.put(Stretch { id: at + 1, from: stretch.0, to: stretch.1, heading: stretch.2 })

@@ -1,11 +1,10 @@
+import ../helpers { poles_at }
 import ./angles { Azimuth, Degrees, Dip, opposite, turned }
 import ./sphere { plane_of }
 
-fn poles_at(dips: [Dip]) -> List<Vector> { dips.map(dip => pole_of(Plane(100, dip))) }
-
 test "a center that hasn't come to rest is dropped, and isn't passed off as an average" {
-  poles = poles_at([9, 10, 11, 59, 60, 61, 60])
-  starts = poles_at([10, 65])
+  poles = poles_at([9.0, 10.0, 11.0, 59.0, 60.0, 61.0, 60.0])
+  starts = poles_at([10.0, 65.0])
   settings = Settings { least_size: 3 }
   expect settle(starts, poles, settings).map(center => plane_of(center).dip) == [60, 10]
   expect settle(starts, poles, settings, round_limit: 0).map(center => plane_of(center).dip) == [10]

@@ -1,11 +1,10 @@
 import random
 import vectors
+import ../helpers { dip_directions }
 import ./angles { Azimuth, Degrees, Dip, as_float, azimuth_near, opposite, to_tenth }
-import ./notebook { Notebook }
 
 fn entries_of(planes: [Plane]) -> List<Entry> {
-  text = planes.map(plane => plane.label()).join("\n")
-  Notebook { id: 1, name: "", text, convention: :direction_dip }.entries()
+  dip_directions(planes.map(plane => plane.label()).join("\n")).entries()
 }
 
 fn grouped(
@@ -13,14 +12,7 @@ fn grouped(
   cone: clustering.Cone = 20,
   least_size: clustering.FamilySize = 3,
 ) -> Grouping {
-  notebook = Notebook {
-    id: 1,
-    name: "",
-    text: lines.replace(" ", "\n"),
-    convention: :direction_dip,
-  }
-
-  group(notebook.entries(), Settings { cone, least_size })
+  group(dip_directions(lines.replace(" ", "\n")).entries(), Settings { cone, least_size })
 }
 
 fn sizes_and_averages(grouping: Grouping) -> List<Text> {
@@ -177,8 +169,7 @@ test "a share groups exactly as the smallest family that it comes to" (
   lines = planes.map(plane => plane.label())
     + List.filled(rng.below(40), Text("wet"))
     + List.filled(rng.below(40), Text("135/60NW"))
-  entries =
-    Notebook { id: 1, name: "", text: lines.join("\n"), convention: :direction_dip }.entries()
+  entries = dip_directions(lines.join("\n")).entries()
 
   settings = Settings { cone, least_size: 2 + rng.below(10), least_percent }
   var needed = Int(settings.least_size)

@@ -1,4 +1,5 @@
 import random
+import ../helpers { dip_directions, face, repeated, two_faces }
 import ./chainage { Chainage }
 import ./notebook { Notebook }
 import ./survey { entries_in }
@@ -12,10 +13,6 @@ fn stretches_of(spans: [(Chainage, Chainage)]) -> Stretches {
   stretches
 }
 
-fn crew(text: Str, id: Int = 1) -> Notebook {
-  Notebook { id, name: "", text, convention: :direction_dip }
-}
-
 // Each section's name, its families, and how many of its readings are unassigned.
 fn outline(notebooks: [Notebook], spans: [(Chainage, Chainage)]) -> List<Text> {
   divide(entries_in(notebooks), stretches_of(spans), Settings {}).map(section => {
@@ -26,10 +23,8 @@ fn outline(notebooks: [Notebook], spans: [(Chainage, Chainage)]) -> List<Text> {
   })
 }
 
-fn times(count: Size, line: Str) -> Text { "{line}\n".repeat(count) }
-
 test "a stretch has its From and not its To, and Elsewhere is there only if it has readings" {
-  notebook = crew("@ 100\n{times(5, "148/60")}@ 200\n{times(5, "148/60")}")
+  notebook = dip_directions(two_faces)
   expect outline([notebook], [(100, 200), (200, 300)])
     == ["100–200 m: F1 5 at 148/60, 0 left", "200–300 m: F1 5 at 148/60, 0 left"]
   expect outline([notebook], [(100, 200), (200.01, 300)]) == [
@@ -40,11 +35,13 @@ test "a stretch has its From and not its To, and Elsewhere is there only if it h
 }
 
 test "a stretch is grouped on its own, with every notebook's readings" {
-  notebook = crew("@ 100\n{times(3, "148/60")}@ 200\n{times(3, "148/60")}")
+  notebook = dip_directions(face("100", [(3, "148/60")]) + face("200", [(3, "148/60")]))
   expect outline([notebook], []) == [": F1 6 at 148/60, 0 left"]
   expect outline([notebook], [(100, 200), (200, 300)]) == ["100–200 m: 3 left", "200–300 m: 3 left"]
-  expect outline([notebook, crew("@ 199.99\n148/60\n148/60", id: 2)], [(100, 200), (200, 300)])
-    == ["100–200 m: F1 5 at 148/60, 0 left", "200–300 m: 3 left"]
+  expect outline(
+    [notebook, dip_directions("@ 199.99\n148/60\n148/60", id: 2)],
+    [(100, 200), (200, 300)],
+  ) == ["100–200 m: F1 5 at 148/60, 0 left", "200–300 m: 3 left"]
 }
 
 test "a survey with no readings still has its sections" {
@@ -52,11 +49,11 @@ test "a survey with no readings still has its sections" {
 }
 
 test "names go up the chainage and then to Elsewhere, whatever the order of stretches and marks" {
-  notebook = crew(
-    times(5, "300/35")
-      + "@ 200\n{times(6, "020/45")}{times(5, "160/60")}"
-      + "@ 0\n{times(6, "148/60")}{times(5, "058/88")}"
-      + "@ 100\n{times(7, "238/88")}{times(5, "300/30")}"
+  notebook = dip_directions(
+    repeated([(5, "300/35")])
+      + face("200", [(6, "020/45"), (5, "160/60")])
+      + face("0", [(6, "148/60"), (5, "058/88")])
+      + face("100", [(7, "238/88"), (5, "300/30")])
   )
 
   var spans: List<(Chainage, Chainage)> = [(0, 100), (100, 200), (200, 300)]
@@ -70,8 +67,10 @@ test "names go up the chainage and then to Elsewhere, whatever the order of stre
 }
 
 test "a name is passed on from its latest average" {
-  notebook = crew(
-    "@ 0\n{times(5, "100/60")}@ 100\n{times(6, "100/45")}{times(5, "100/70")}@ 200\n{times(5, "100/85")}"
+  notebook = dip_directions(
+    face("0", [(5, "100/60")])
+      + face("100", [(6, "100/45"), (5, "100/70")])
+      + face("200", [(5, "100/85")])
   )
   expect outline([notebook], [(0, 100), (100, 200), (200, 300)]) == [
     "0–100 m: F1 5 at 100/60, 0 left",
@@ -82,9 +81,8 @@ test "a name is passed on from its latest average" {
 
 test "a share is of a stretch's own readings, however many the others have" {
   (count, least_size) = each((46, 6), (400, 41))
-  notebook = crew(
-    "@ 0\n{times(45, "135/60")}{times(5, "300/30")}"
-      + "@ 100\n{times(count, "135/60")}{times(5, "300/30")}"
+  notebook = dip_directions(
+    face("0", [(45, "135/60"), (5, "300/30")]) + face("100", [(count, "135/60"), (5, "300/30")])
   )
 
   stretches = stretches_of([(0, 100), (100, 200)])
@@ -119,11 +117,11 @@ test "each stretch has the families of a survey that was typed with just its rea
   }
 
   settings = Settings { least_size: 3, least_percent: each(0, 15) }
-  entries = entries_in([crew(whole[0]), crew(whole[1], id: 2)])
+  entries = entries_in([dip_directions(whole[0]), dip_directions(whole[1], id: 2)])
   sections = divide(entries, stretches_of(spans), settings)
   expect sections.size == if own[3].is_empty() { 3 } else { 4 }
   for place, section in sections {
-    just_these = crew(own[place]).entries()
+    just_these = dip_directions(own[place]).entries()
     alone = group(just_these, settings)
     expect section.positions.map(at => entries[at].note) == just_these.map(entry => entry.note)
     expect section.grouping.unassigned.map(at => entries[at].note)

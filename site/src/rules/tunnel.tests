@@ -1,8 +1,8 @@
 import random
+import ../helpers { dip_directions }
 import ./angles { turned }
 import ./clustering { Settings }
 import ./families { group }
-import ./notebook { Notebook }
 
 test "the angle to the axis, worked out by hand" {
   expect meet(Plane(20, 90), 20).angle.is_near(90.0, 1e-9)
@@ -51,7 +51,7 @@ test "an upright plane is rated the same from both portals" {
 
 // How the one family of these dip directions and dips meets the tunnel.
 fn family_meeting(lines: Str, heading: Azimuth) -> (Lie, Rating) {
-  entries = Notebook { id: 1, name: "", text: lines, convention: :direction_dip }.entries()
+  entries = dip_directions(lines).entries()
   [family] = group(entries, Settings {}).families else panic("the readings are one family")
   meeting = meet(family.summary.average, heading)
   (meeting.lie, meeting.rating)

@@ -1,6 +1,7 @@
 import test_tabs { BrowserTab, css, open_tab, wait }
 import ../helpers {
-  face, open_drive, open_survey, open_with, repeated, results, two_faces, two_families,
+  dip_directions, face, open_drive, open_survey, open_with, repeated, results, two_faces,
+  two_families,
 }
 import ../rules/notebook { Notebook }
 import ../rules/survey { Survey }
@@ -105,13 +106,8 @@ test "a share is of every notebook's readings, and follows as one is added" {
   text = repeated([(95, "135/60")])
   tab = open_survey(Survey {
     notebooks: [
-      Notebook { id: 1, name: "Day", text, convention: :direction_dip },
-      Notebook {
-        id: 2,
-        name: "Night",
-        text: repeated([(5, "300/30")]),
-        convention: :direction_dip,
-      },
+      dip_directions(text, name: "Day"),
+      dip_directions(repeated([(5, "300/30")]), id: 2, name: "Night"),
     ],
     next_id: 3,
   })
@@ -126,7 +122,7 @@ test "held, unreadable and waiting lines aren't in a share, until they're settle
   text = repeated([(95, "135/60"), (5, "300/30"), (1, "135/60 NW"), (1, "wet")])
   tab = open_survey(Survey {
     notebooks: [
-      Notebook { id: 1, name: "Crew", text, convention: :direction_dip },
+      dip_directions(text),
       Notebook { id: 2, name: "Loose", text: repeated([(20, "135/60")]) },
     ],
     next_id: 3,
