@@ -11,7 +11,12 @@ test "the page fits a phone, a tablet and a small laptop" {
 
 test "nothing that's clicked or typed at random breaks the page" {
   set_time_limit(120s)
-  tab = if each(true, false) { open_tab("/") } else { open_with(two_families + "\n100/60W\nmud") }
+  tab = if each(true, false) {
+    open_tab("/")
+  } else {
+    open_with(two_families + "\n100/60W\nmud", least_size: 3)
+  }
+
   tab.run_random_steps(80)
 }
 

@@ -4,7 +4,7 @@ import random
 import test_tabs { BrowserTab, css, open_tab }
 import ./rules/angles { Azimuth, Degrees, Dip, to_tenth }
 import ./rules/chainage { Chainage, Meters }
-import ./rules/clustering
+import ./rules/clustering { FamilySize, Settings }
 import ./rules/notebook { Notebook }
 import ./rules/plane { Plane }
 import ./rules/sphere { Vector, pole_of }
@@ -21,7 +21,8 @@ pub fn poles_at(dips: [F64], copies: Size = 1) -> List<Vector> {
   dips.flat_map(dip => List.filled(copies, pole_of(Plane(135, Dip(to_tenth(dip))))))
 }
 
-// One family about 100/60, an upright one that leans both ways, and a stray.
+// One family about 100/60, an upright one that leans both ways, and a stray. They have four and
+// three readings, so they need a smallest family of 3.
 pub const two_families = "100/50\n100/60 # wet\n100/70\n100/60\n010/88\n190/88\n010/90\n270/20"
 
 // Each reading, as many times as it says.
@@ -72,18 +73,22 @@ pub fn long_drive() -> (Text, List<(Chainage, Chainage, Azimuth)>) {
   (text, stretches)
 }
 
-// Opens the page on one notebook of dip directions, with a tunnel that heads toward 100°.
-pub fn open_with(text: Str) -> BrowserTab {
+// Opens the page on one notebook of dip directions, with no stretches. The sliders are as they come,
+// unless there's a `least_size`.
+pub fn open_with(
+  text: Str,
+  heading: Azimuth = 100,
+  least_size: FamilySize = Settings {}.least_size,
+) -> BrowserTab {
   open_survey(Survey {
     notebooks: [dip_directions(text)],
-    heading: 100,
-    settings: clustering.Settings { least_size: 3 },
+    heading,
+    settings: Settings { least_size },
     next_id: 2,
   })
 }
 
-// Opens the page on one notebook of dip directions, with the default sliders. Each stretch is its
-// From, its To and its heading.
+// The same with stretches, each of which is its From, its To and its heading.
 pub fn open_drive(
   text: Str,
   stretches: [(Chainage, Chainage, Azimuth)],

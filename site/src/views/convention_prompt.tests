@@ -4,7 +4,7 @@ import ../helpers { open_drive, open_with, three_faces, three_stretches, results
 with test_tabs
 
 test "a suggestion is only previewed until it's confirmed" {
-  tab = open_with(two_families)
+  tab = open_with(two_families, least_size: 3)
   tab.click("New notebook")
   tab.paste("Readings", "190/58\n192/61\n188/64\n300/30")
   expect tab.texts(css(".prompt p")) == [

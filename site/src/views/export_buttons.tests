@@ -5,7 +5,7 @@ import ../helpers { open_drive, open_with, two_faces, two_families }
 with test_tabs
 
 test "the families' file has the heading that its angles go by" {
-  tab = open_with(two_families)
+  tab = open_with(two_families, least_size: 3)
   tab.type("Tunnel heading, °", "70")
   tab.press("enter")
   tab.click("Download CSV of the families")
@@ -19,7 +19,7 @@ test "the families' file has the heading that its angles go by" {
 }
 
 test "a figure that a family doesn't have is left empty in the file" {
-  tab = open_with("010/0\n100/0\n250/0")
+  tab = open_with("010/0\n100/0\n250/0", least_size: 3)
   tab.click("Download CSV of the families")
   expect tab.downloads()[0].text().lines()[1] == "F1,3,0,0,,0,,100,0,,Nearly flat,Fair,"
 }
@@ -37,7 +37,7 @@ test "the readings' file has every line whatever the filter, and nothing that a 
 }
 
 test "a copy has tabs between its cells" {
-  tab = open_with(two_families)
+  tab = open_with(two_families, least_size: 3)
   tab.click("Copy the families")
   expect (tab.copied() else "").contains("F1\t4\t100\t60\t")
   tab.click("Copy all the readings")

@@ -7,7 +7,7 @@ import ../helpers {
 with test_tabs
 
 test "each family's average, scatter and angle to the tunnel" {
-  tab = open_with(two_families)
+  tab = open_with(two_families, least_size: 3)
   tab.type("Tunnel heading, °", "70")
   tab.press("enter")
   expect table_row(tab, "families", 1)
@@ -23,14 +23,13 @@ test "the table says when it's empty" {
 }
 
 test "a flat family has no strike" {
-  expect table_row(open_with("010/0\n100/0\n250/0"), "families", 1)
+  expect table_row(open_with("010/0\n100/0\n250/0", least_size: 3), "families", 1)
     == "F1 |  | 3 | 000.0° | 0.0° |  | ± 0.0° |  | 0.0° |  | Nearly flat | Fair"
 }
 
 test "a set that leans both ways across the drive is upright, on its card, in its row and in the file" {
   (first, average) = each(("148/86", "148"), ("148/88", "328"))
   tab = open_with("{first}\n148/88\n148/90\n328/88\n328/87")
-  tab.type("Smallest family", "5")
   tab.type("Tunnel heading, °", each("148", "328"))
   tab.press("enter")
   expect tab.texts(css("article .average")) == ["{average}/89.8"]
@@ -63,7 +62,6 @@ test "strays beside a crowd don't cut it in two, in either order" {
   var readings = crowd_and_strays.words().list()
   if each(false, true) { readings.reverse() }
   tab = open_with(readings.join("\n"))
-  tab.type("Smallest family", "5")
   tab.type("Tunnel heading, °", "148")
   tab.press("enter")
   expect table_row(tab, "families", 1)
@@ -120,17 +118,18 @@ fn figures(tab: BrowserTab) -> List<Text> {
 
 test "two neighboring sets each have a row, and so the worse rating shows" {
   readings = grid([125, 130, 135, 140, 145, 155, 160, 165, 170, 175], [60, 65, 70, 75, 80])
-  expect figures(open_drive(readings, [], heading: 105))
+  expect figures(open_with(readings, heading: 105))
     == ["25 at 135.0° 69.9°, Very favorable", "25 at 165.0° 69.9°, Very unfavorable"]
 }
 
 test "a crowd with no neighbor keeps its steepest readings, and so its rating" {
   readings = grid([130, 135, 140], [28, 32, 36, 40, 44, 48, 52, 56, 60, 64])
-  expect figures(open_drive(readings, [], heading: 45)) == ["30 at 135.0° 45.9°, Very unfavorable"]
+  expect figures(open_with(readings, heading: 45)) == ["30 at 135.0° 45.9°, Very unfavorable"]
 }
 
 test "two families of 25 stay when a slider is raised to less than that" {
-  tab = open_drive(grid([125, 130, 135, 140, 145], [40, 45, 50, 55, 60, 68, 73, 78, 83, 88]), [])
+  readings = grid([125, 130, 135, 140, 145], [40, 45, 50, 55, 60, 68, 73, 78, 83, 88])
+  tab = open_with(readings, heading: 148)
   both: List<Text> = ["25 at 135.0° 49.8°, Very favorable", "25 at 135.0° 77.9°, Very favorable"]
   for size in 2..=25 {
     tab.type("Smallest family", "{size}")

@@ -4,7 +4,7 @@ import ../helpers { open_drive, open_with, three_faces, three_stretches, two_fac
 with test_tabs
 
 test "each card has its family's figures, which follow the heading" {
-  tab = open_with(two_families)
+  tab = open_with(two_families, least_size: 3)
   expect tab.texts(css("article .average")) == ["100/60", "010/90"]
   expect tab.texts(css("article h3 small")) == ["± 7.1° · 4 readings", "± 1.6° · 3 readings"]
   expect tab.texts(css("article strong")) == ["60.0°", "0.0°"]
@@ -20,13 +20,13 @@ test "each card has its family's figures, which follow the heading" {
 }
 
 test "a plane that's square to the drive is drawn as the tunnel's own outline" {
-  tab = open_with("100/90\n100/90\n280/90")
+  tab = open_with("100/90\n100/90\n280/90", least_size: 3)
   drawn = (tab.attribute(css(".slice.middle"), "points") else "").split(' ').list()
   expect points_text(cutaway.ring(0.0)).split(' ').all(corner => drawn.has(corner))
 }
 
 test "pointing at a card picks its family out on the plot" {
-  tab = open_with(two_families)
+  tab = open_with(two_families, least_size: 3)
   tab.hover(css("article.color-2"))
   expect tab.count(css(".dimmed .pole")) == 4
   tab.hover(css("h1"))
@@ -34,7 +34,7 @@ test "pointing at a card picks its family out on the plot" {
 }
 
 test "with no families, the page says what one takes" {
-  expect open_with("100/60")
+  expect open_with("100/60", least_size: 3)
     .is_visible("There are no families yet. One takes 3 readings within 20° of their average.")
 }
 

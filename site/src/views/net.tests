@@ -4,7 +4,7 @@ import ../helpers { open_with, two_families }
 with test_tabs
 
 test "each reading is a dot in its family's color, where its pole belongs" {
-  tab = open_with(two_families)
+  tab = open_with(two_families, least_size: 3)
   expect tab.count(css("[data-family='1'] .pole")) == 4
   expect tab.count(css("[data-family='2'] .pole")) == 3
 
@@ -18,7 +18,7 @@ test "each reading is a dot in its family's color, where its pole belongs" {
 }
 
 test "only the upright family's cone crosses the rim" {
-  tab = open_with(two_families)
+  tab = open_with(two_families, least_size: 3)
   expect tab.count(css("[data-family='1'] .cone")) == 1
   expect tab.count(css("[data-family='2'] .cone")) == 2
 }
@@ -28,7 +28,7 @@ fn points_of(tab: BrowserTab, selector: Str) -> List<Text> {
 }
 
 test "a family's curve follows its strike, and its cone is as wide as the reach" {
-  tab = open_with("180/60\n".repeat(3))
+  tab = open_with("180/60\n".repeat(3), least_size: 3)
   curve = points_of(tab, ".great-circle")
   expect curve.first() == "200,0" and curve.last() == "-200,0"
 

@@ -4,7 +4,7 @@ import ../helpers { open_with, results, two_families }
 with test_tabs
 
 test "each line's plane and family are shown beside it" {
-  tab = open_with(two_families + "\n\n100/60W\n100/95")
+  tab = open_with(two_families + "\n\n100/60W\n100/95", least_size: 3)
   expect results(tab) == [
     "100/50", "100/60", "100/70", "100/60", "010/88", "190/88", "010/90", "270/20",
     "held for review", "can't be read",
@@ -13,7 +13,7 @@ test "each line's plane and family are shown beside it" {
 }
 
 test "a later notebook's lines are shown with their own families" {
-  tab = open_with(two_families)
+  tab = open_with(two_families, least_size: 3)
   tab.click("New notebook")
   tab.paste("Readings", "# Face 2\n010/89\n\n300/45\n100/61")
   tab.click("Dip direction / dip")

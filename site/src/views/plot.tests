@@ -18,7 +18,7 @@ fn pull_tunnel(tab: BrowserTab) {
 }
 
 test "dragging the tunnel turns it, as one step to undo" {
-  tab = open_with(two_families)
+  tab = open_with(two_families, least_size: 3)
   pull_tunnel(tab)
   expect tab.value(heading) == "225.00" and tab.is_disabled("Undo")
   tab.pointer_up()
@@ -29,7 +29,7 @@ test "dragging the tunnel turns it, as one step to undo" {
 }
 
 test "Escape gives up a drag" {
-  tab = open_with(two_families)
+  tab = open_with(two_families, least_size: 3)
   pull_tunnel(tab)
   tab.press("escape")
   tab.point_at(css(".net"), 10.0, 10.0)
@@ -38,7 +38,7 @@ test "Escape gives up a drag" {
 }
 
 test "so does a touch that's interrupted" {
-  tab = open_with(two_families)
+  tab = open_with(two_families, least_size: 3)
   tab.finger_down(css(".handle"), 18.0, 18.0)
   tab.finger_move(css(".net"), -150.0, 150.0)
   expect tab.value(heading) == "225.00"
@@ -47,7 +47,7 @@ test "so does a touch that's interrupted" {
 }
 
 test "a heading is typed, and one past a full circle isn't used" {
-  tab = open_with(two_families)
+  tab = open_with(two_families, least_size: 3)
   tab.type(heading, "12.5")
   tab.press("enter")
   tab.type(heading, "400")
@@ -56,7 +56,7 @@ test "a heading is typed, and one past a full circle isn't used" {
 }
 
 test "the sliders regroup the readings" {
-  tab = open_with(two_families)
+  tab = open_with(two_families, least_size: 3)
   tab.type("Smallest family", "4")
   expect tab.texts(css(".results .tag")) == ["F1", "F1", "F1", "F1", "–", "–", "–", "–"]
   tab.type("Smallest family", "2")
@@ -65,7 +65,7 @@ test "the sliders regroup the readings" {
 }
 
 test "a dot names its reading, and leads to its line" {
-  tab = open_with(two_families)
+  tab = open_with(two_families, least_size: 3)
   expect tab.attribute(css(".unassigned .pole"), "data-tip") == "270/20 · Crew, line 8"
   tab.click(css(".unassigned .pole"))
   wait(100ms)
@@ -81,8 +81,6 @@ test "a large survey can ask for large families" {
 
 const share = "Smallest share"
 
-fn open_repeated(readings: [(Size, Str)]) -> BrowserTab { open_drive(repeated(readings), []) }
-
 // The count bar's labels, without the total.
 fn counts(tab: BrowserTab) -> List<Text> { tab.texts(css(".labels button")) }
 
@@ -91,7 +89,7 @@ fn takes(tab: BrowserTab, count: Int) -> Bool {
 }
 
 test "a share raises what a family takes, and moves no other slider and no plane" {
-  tab = open_repeated([(93, "135/60"), (7, "300/30")])
+  tab = open_with(repeated([(93, "135/60"), (7, "300/30")]))
   planes = results(tab)
   expect tab.value(share) == "0" and takes(tab, 5) and counts(tab) == ["93 in F1", "7 in F2"]
   tab.type(share, "7")
@@ -138,7 +136,7 @@ test "held, unreadable and waiting lines aren't in a share, until they're settle
 }
 
 test "unassigned readings are in a share" {
-  tab = open_repeated([(40, "135/60"), (5, "300/30"), (4, "045/80"), (4, "225/45")])
+  tab = open_with(repeated([(40, "135/60"), (5, "300/30"), (4, "045/80"), (4, "225/45")]))
   tab.type(share, "9")
   expect counts(tab) == ["40 in F1", "5 in F2", "8 unassigned"]
   tab.type(share, "10")
@@ -146,7 +144,7 @@ test "unassigned readings are in a share" {
 }
 
 test "a family takes whichever slider asks for more" {
-  tab = open_repeated([(16, "135/60"), (4, "300/30")])
+  tab = open_with(repeated([(16, "135/60"), (4, "300/30")]))
   tab.type(share, "10")
   expect takes(tab, 5) and counts(tab) == ["16 in F1", "4 unassigned"]
   tab.type("Smallest family", "2")
@@ -156,7 +154,9 @@ test "a family takes whichever slider asks for more" {
 }
 
 test "where a share leaves no families, the page says what one takes" {
-  tab = open_repeated([(4, "135/60"), (4, "300/30"), (4, "045/80"), (4, "225/45"), (4, "000/90")])
+  tab = open_with(repeated([
+    (4, "135/60"), (4, "300/30"), (4, "045/80"), (4, "225/45"), (4, "000/90"),
+  ]))
   tab.type("Smallest family", "2")
   tab.type(share, "25")
   expect takes(tab, 5) and counts(tab) == ["20 unassigned"]
@@ -188,7 +188,7 @@ test "what a family takes is given for the chosen stretch" {
 }
 
 test "a drag of the share is one step to undo, apart from the other sliders', and is saved" {
-  tab = open_repeated([(93, "135/60"), (7, "300/30")])
+  tab = open_with(repeated([(93, "135/60"), (7, "300/30")]))
   tab.type("Smallest family", "4")
   for percent in 1..=8 { tab.type(share, "{percent}") }
   tab.click("Undo")

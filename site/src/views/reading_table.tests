@@ -4,7 +4,7 @@ import ../helpers { face, open_drive, open_with, table_row, two_families }
 with test_tabs
 
 test "every line has a row, and only an accepted one has angles" {
-  tab = open_with(two_families + "\n100/60W\nmud")
+  tab = open_with(two_families + "\n100/60W\nmud", least_size: 3)
   tab.type("Declination, °E", "-10.04")
   tab.press("enter")
   expect table_row(tab, "table", 2)

@@ -4,7 +4,7 @@ import ../helpers { open_with, results, two_families }
 with test_tabs
 
 test "a held reading stays out of the families until it's settled" {
-  tab = open_with(two_families + "\n280/62E # faint")
+  tab = open_with(two_families + "\n280/62E # faint", least_size: 3)
   expect tab.texts(css("#review .about p"))
     == ["Its numbers point one way, and its letters another.", "Note: faint"]
   expect tab.count(css("[data-family='1'] .pole")) == 4 and tab.count(css(".net .held")) == 2

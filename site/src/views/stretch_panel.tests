@@ -1,5 +1,5 @@
 import test_tabs { BrowserTab, css, open_tab }
-import ../helpers { open_drive, table_row, two_faces }
+import ../helpers { open_drive, open_with, table_row, two_faces }
 
 with test_tabs
 
@@ -16,7 +16,7 @@ fn save(tab: BrowserTab, from: Str, to: Str) {
 }
 
 test "stretches are added in any order, are written as chainages, and last through a reload" {
-  tab = open_drive(two_faces, [])
+  tab = open_with(two_faces)
   expect tab.count(css(".chosen-name")) == 0
   tab.click("Add a stretch")
   tab.type("Heading, °", "238")

@@ -4,7 +4,7 @@ import ../helpers { open_drive, open_with, three_faces, three_stretches, two_fam
 with test_tabs
 
 test "every reading is counted once" {
-  tab = open_with(two_families + "\n100/60W\n100/61W\n# a note\nmud")
+  tab = open_with(two_families + "\n100/60W\n100/61W\n# a note\nmud", least_size: 3)
   tab.click("New notebook")
   tab.paste("Readings", "1/1\n2/2\n3/3\n4/4\n5/5")
   expect tab.texts(css(".labels > *")) == [
@@ -20,7 +20,7 @@ test "every reading is counted once" {
 }
 
 test "a label leads to the unassigned list, or to a family's members" {
-  tab = open_with(two_families)
+  tab = open_with(two_families, least_size: 3)
   expect tab.count(css("#families .caution")) == 0
   tab.click("1 unassigned")
   expect tab.texts(css("#table .written")) == ["270/20"]
@@ -42,8 +42,8 @@ test "the example is settled from start to finish" {
 }
 
 test "the bar's parts are as long as their shares" {
-  [four, three, one] =
-    open_with(two_families).bounding_boxes(css(".bar span")) else panic("there are three parts")
+  [four, three, one] = open_with(two_families, least_size: 3).bounding_boxes(css(".bar span"))
+    else panic("there are three parts")
   expect (four.width / one.width).is_near(4.0, 0.05)
     and (three.width / one.width).is_near(3.0, 0.05)
 }
