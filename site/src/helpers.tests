@@ -73,8 +73,8 @@ pub fn long_drive() -> (Text, List<(Chainage, Chainage, Azimuth)>) {
   (text, stretches)
 }
 
-// Opens the page on one notebook of dip directions, with no stretches. The sliders are as they come,
-// unless there's a `least_size`.
+// Opens the page on one notebook of dip directions, with no stretches. The sliders are as they
+// come, unless there's a `least_size`.
 pub fn open_with(
   text: Str,
   heading: Azimuth = 100,

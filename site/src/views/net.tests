@@ -1,4 +1,4 @@
-import test_tabs { BrowserTab, css }
+import test_tabs { BrowserTab, css, wait }
 import ../helpers { open_with, two_families }
 
 with test_tabs
@@ -35,4 +35,12 @@ test "a family's curve follows its strike, and its cone is as wide as the reach"
   // With a reach of 30°, the cone starts at a line whose parts are ½ east, ¾ north and √3/4 down.
   tab.type("Family's reach", "30")
   expect points_of(tab, ".cone").first() == "83.5,-125.3"
+}
+
+test "a dot names its reading, and leads to its line" {
+  tab = open_with(two_families, least_size: 3)
+  expect tab.attribute(css(".unassigned .pole"), "data-tip") == "270/20 · Crew, line 8"
+  tab.click(css(".unassigned .pole"))
+  wait(100ms)
+  expect tab.attribute(css(".revealed"), "value") == "8"
 }
