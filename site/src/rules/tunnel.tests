@@ -1,8 +1,7 @@
 import random
-import ../helpers { dip_directions }
 import ./angles { turned }
 import ./clustering { Settings }
-import ./families { group }
+import ./grouping_helpers { group_text }
 
 test "the angle to the axis, worked out by hand" {
   expect meet(Plane(20, 90), 20).angle.is_near(90.0, 1e-9)
@@ -51,8 +50,7 @@ test "an upright plane is rated the same from both portals" {
 
 // How the one family of these dip directions and dips meets the tunnel.
 fn family_meeting(lines: Str, heading: Azimuth) -> (Lie, Rating) {
-  entries = dip_directions(lines).entries()
-  [family] = group(entries, Settings {}).families else panic("the readings are one family")
+  [family] = group_text(lines, Settings {}).families else panic("the readings are one family")
   meeting = meet(family.summary.average, heading)
   (meeting.lie, meeting.rating)
 }

@@ -1,6 +1,10 @@
+import random
 import ../helpers { poles_at }
+import ./clustering { Cone, Settings }
+import ./grouping_helpers { group_planes, has_family_at, memberships, numbers }
+import ./made_up { any_pole, away_from, crowd_within, fisher_set }
 import ./plane { Plane }
-import ./sphere { pole_of }
+import ./sphere { plane_of, pole_of }
 
 // Each has a spread of 5°, so ten readings need 22.5° between the averages, and twenty need 20°.
 test "the fewer the readings, the further apart two crowds have to be" {
@@ -31,4 +35,46 @@ test "scatter across the line between two crowds doesn't count against them" {
     List.filled(5, left) + List.filled(5, -right),
     List.filled(5, near_left) + List.filled(5, near_right),
   )
+}
+
+test "well-measured crowds with a gap between them are two families, at any reach" (
+  seed: u64,
+  cone: Cone,
+) {
+  var rng = random.new(seed)
+  reach = F64(cone)
+  middle = pole_of(plane_of(any_pole(edit rng)))
+  beside = away_from(middle, (1.25 + 0.75 * rng.float()) * reach, edit rng)
+  first = crowd_within(middle, 0.5 * reach, 40 + rng.below(80), edit rng)
+  second = crowd_within(beside, 0.5 * reach, 40 + rng.below(80), edit rng)
+  expect memberships(group_planes(first + second, Settings { cone }))
+    == [numbers(0, first.size), numbers(first.size, first.size + second.size)]
+}
+
+test "sets that are 30° apart, and whose fringes meet, each have a family" {
+  sets: List<(Plane, Size)> = each(
+    [(Plane(135, 50), 200), (Plane(135, 80), 100)],
+    [(Plane(135, 75), 200), (Plane(315, 75), 100)],
+    [(Plane(135, 20), 100), (Plane(135, 50), 150), (Plane(135, 80), 100)],
+    [(Plane(135, 50), 100), (Plane(135, 80), 100), (Plane(164, 68), 100)],
+  )
+  found = numbers(0, 100).count(seed => {
+    var rng = random.new(seed)
+    planes = sets.flat_map(((set, count)) => fisher_set(set, count, 60.0, edit rng))
+    grouping = group_planes(planes, Settings {})
+    sets.all(((set, _)) => has_family_at(grouping.families, set))
+  })
+
+  expect found >= 80
+}
+
+test "one loose set is seldom cut in two" {
+  count = each(20, 50, 200)
+  cut = numbers(0, 100).count(seed => {
+    var rng = random.new(seed)
+    grouping = group_planes(fisher_set(Plane(135, 50), count, 30.0, edit rng), Settings {})
+    grouping.families.count(family => 5 * family.members.size > count) >= 2
+  })
+
+  expect cut <= 5
 }

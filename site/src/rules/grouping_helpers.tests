@@ -1,0 +1,39 @@
+// Groups readings for the tests, and says what came of them.
+import ../helpers { dip_directions }
+import ./clustering { Cone, FamilySize, Settings }
+import ./families { Family, Grouping, group }
+import ./plane { Plane }
+import ./sphere { angle_between, pole_of }
+
+pub fn group_text(text: Str, settings: Settings) -> Grouping {
+  group(dip_directions(text).entries(), settings)
+}
+
+pub fn group_planes(planes: [Plane], settings: Settings) -> Grouping {
+  group_text(planes.map(plane => plane.label()).join("\n"), settings)
+}
+
+// Here spaces part the readings.
+pub fn grouped(
+  readings: Str,
+  cone: Cone = Settings {}.cone,
+  least_size: FamilySize = Settings {}.least_size,
+) -> Grouping {
+  group_text(readings.replace(" ", "\n"), Settings { cone, least_size })
+}
+
+// Whether one of the families has its average less than `within` degrees from a set.
+pub fn has_family_at(families: [Family], set: Plane, within: F64 = 5.0) -> Bool {
+  families.any(family => angle_between(pole_of(family.summary.average), pole_of(set)) < within)
+}
+
+pub fn sizes_and_averages(grouping: Grouping) -> List<Text> {
+  grouping.families.map(family => "{family.members.size} at {family.summary.average.label()}")
+}
+
+// The members of each family, in the order of the readings.
+pub fn memberships(grouping: Grouping) -> List<List<Size>> {
+  grouping.families.map(family => family.members).sorted()
+}
+
+pub fn numbers(from: Size, to: Size) -> List<Size> { List.filled_by(to - from, at => from + at) }
