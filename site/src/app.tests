@@ -1,7 +1,27 @@
 import test_tabs { css, open_tab }
-import ./helpers { open_drive, open_with, two_families }
+import ./helpers { open_blank, open_drive, open_with, results, table_row, two_families }
 
 with test_tabs
+
+test "the README's example goes from two crews' lines to the table of families" {
+  tab = open_blank()
+  tab.type("Tunnel heading, °", "105")
+  tab.press("enter")
+  tab.type("Declination, °E", "2")
+  tab.press("enter")
+  tab.paste("Readings", "133/50\n133/60\n133/70\n043/88\n223/88\n043/90")
+  tab.click("New notebook")
+  tab.paste("Readings", "N45E 55SE\nN45E 60SE\nS45W 60SE\nN45W 86NE\nN45W 86SW\nN45E 65")
+  tab.click("Strike / dip and side")
+  expect results(tab)[5] == "held for review"
+  expect table_row(tab, "families", 1).starts_with("F1 |  | 6 | 135.0° | 59.2° |")
+
+  tab.click("Dips SE, 135/65: Notebook 2, line 6")
+  expect [1, 2].map(row => table_row(tab, "families", row)) == [
+    "F1 |  | 7 | 135.0° | 60.0° | 045.0° | ± 6.0° | 158 | 48.6° | 60.0° | Driven with the dip | Very favorable",
+    "F2 |  | 5 | 045.0° | 90.0° | 315.0° | ± 2.8° | 657 | 30.0° | 30.0° | Runs along the tunnel | Very unfavorable",
+  ]
+}
 
 test "the page fits a phone, a tablet and a small laptop" {
   tab = open_tab("/")

@@ -103,6 +103,14 @@ pub fn open_drive(
   open_survey(survey)
 }
 
+// Starts a survey as a new user would, with one empty notebook of dip directions.
+pub fn open_blank() -> BrowserTab {
+  tab = open_tab("/")
+  tab.click("Start your own survey")
+  tab.click("Dip direction / dip")
+  tab
+}
+
 pub fn open_survey(survey: Survey) -> BrowserTab {
   tab = open_tab("/")
   tab.store(:unsent, "survey", json.encode(survey))

@@ -1,6 +1,6 @@
 // The survey's Undo and Redo. The keys in the readings are tested with their field.
 import test_tabs { open_tab, wait }
-import ./helpers { open_with, results }
+import ./helpers { open_blank, open_with, results }
 
 with test_tabs
 
@@ -44,4 +44,17 @@ test "Undo can't erase another tab's work" {
   expect first.is_enabled("Undo")
   open_tab("/").type("Readings", "100/70")
   expect first.is_disabled("Undo") and results(first) == ["100/70"]
+}
+
+test "to Undo, a press of the keys in the readings is one more change" {
+  tab = open_blank()
+  tab.paste("Readings", "135/60\n")
+  wait(3s)
+  tab.paste("Readings", "140/58\n")
+  tab.press_in("Readings", "ctrl+z")
+  expect tab.value("Readings") == "135/60\n"
+  tab.click("Undo")
+  expect tab.value("Readings") == "135/60\n140/58\n"
+  tab.click("Undo")
+  expect tab.value("Readings") == "135/60\n"
 }

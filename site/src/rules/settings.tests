@@ -82,3 +82,10 @@ test "two crowds that are each too small can make one family between them" {
   expect grouped(lines, least_size: 8).families.size == 3
   expect sizes_and_averages(grouped(lines, least_size: 9)) == ["84 at 300/30", "16 at 155/58.4"]
 }
+
+test "a family takes in the freed readings that it reaches" {
+  lines = "135/40 ".repeat(20) + "135/58 ".repeat(3) + "135/74 ".repeat(6)
+  expect sizes_and_averages(grouped(lines, least_size: 9)) == ["20 at 135/40", "9 at 135/68.7"]
+  raised = grouped(lines, least_size: 10)
+  expect sizes_and_averages(raised) == ["23 at 135/42.3"] and raised.unassigned.size == 6
+}

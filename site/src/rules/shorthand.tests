@@ -18,6 +18,11 @@ test "the separators that crews and spreadsheets use" {
     "135\t60",
     "135-60",
     "135°/60°",
+    "135º/60º",
+    "135˚ 60˚",
+    "135\\60",
+    "135→60",
+    "135\u{a0}60",
     " 135.0/60 # wet",
   )
   expect read_line(line, clar) == Reading { bearing: 135, dip: 60 }

@@ -36,6 +36,15 @@ test "the readings' file has every line whatever the filter, and nothing that a 
   ]
 }
 
+test "a flat and an upright reading each have one spelling in the file, by true north" {
+  tab = open_with("250/0\n270/90\n178/90")
+  tab.type("Declination, °E", "3")
+  tab.press("enter")
+  tab.click("Download CSV of all the readings")
+  expect csv.rows(tab.downloads()[0].text(), ',')[1..].map(cells => cells[5..8].join("|"))
+    == ["0|0|", "93|90|3", "1|90|271"]
+}
+
 test "a copy has tabs between its cells" {
   tab = open_with(two_families, least_size: 3)
   tab.click("Copy the families")

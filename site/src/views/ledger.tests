@@ -1,15 +1,8 @@
 import random
 import test_tabs { BrowserTab, css, open_tab, wait }
-import ../helpers { open_with, results }
+import ../helpers { open_blank, open_with, results }
 
 with test_tabs
-
-fn open_blank() -> BrowserTab {
-  tab = open_tab("/")
-  tab.click("Start your own survey")
-  tab.click("Dip direction / dip")
-  tab
-}
 
 // Types at the caret, whereas `type` replaces all that's there.
 fn type_on(tab: BrowserTab, keys: Str) {

@@ -1,5 +1,7 @@
 import test_tabs { css }
-import ../helpers { open_drive, open_with, three_faces, three_stretches, two_faces, two_families }
+import ../helpers {
+  open_drive, open_with, repeated, three_faces, three_stretches, two_faces, two_families,
+}
 
 with test_tabs
 
@@ -59,4 +61,19 @@ test "a card has its name's color, and picks it out, whatever its number" {
   expect tab.texts(css("article .tag")) == ["F4", "F1"]
   tab.hover(css("article.color-4"))
   expect tab.count(css(".dimmed.color-1 .pole")) == 5 and tab.count(css(".dimmed.color-4")) == 0
+}
+
+test "the ninth family has the first one's color, and no other does" {
+  readings: List<(Size, Str)> = [
+    (13, "000/00"), (12, "000/40"), (11, "090/40"), (10, "180/40"), (9, "270/40"), (8, "000/80"),
+    (7, "045/80"), (6, "090/80"), (5, "135/80"),
+  ]
+
+  tab = open_with(repeated(readings))
+  expect tab.texts(css("article .tag")) == List.filled_by(9, at => "F{at + 1}")
+  expect tab.texts(css("article .average")) == readings.map(((_, line)) => Text(line))
+  expect tab.texts(css("article.color-1 .tag.color-1")) == ["F1", "F9"]
+  for number in 2..=8 {
+    expect tab.texts(css("article.color-{number} .tag")) == ["F{number}"]
+  }
 }

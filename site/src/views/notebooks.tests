@@ -1,5 +1,5 @@
 import test_tabs { css, open_tab }
-import ../helpers { open_with, results, two_families }
+import ../helpers { open_blank, open_with, results, two_families }
 
 with test_tabs
 
@@ -75,6 +75,16 @@ test "a notebook is renamed, and then the last one is removed" {
   expect tab.count(css(".pole")) == 0 and not tab.is_visible("Readings")
   tab.click("New notebook")
   expect tab.value("Readings") == ""
+}
+
+test "a name is shown without the spaces round it, and a blank one as the notebook's number" {
+  tab = open_blank()
+  tab.paste("Readings", "135/60 NW")
+  for (name, title) in [("  ", "Notebook 1"), (" North ", "North")] {
+    tab.type("Notebook's name", name)
+    expect tab.texts(css("#notebook [role=tab]")) == [title]
+    expect tab.texts(css("#review .link")) == ["{title}, line 1"]
+  }
 }
 
 test "two tabs edit the same survey" {

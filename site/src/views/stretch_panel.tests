@@ -1,5 +1,5 @@
 import test_tabs { BrowserTab, css, open_tab }
-import ../helpers { open_drive, open_with, table_row, two_faces }
+import ../helpers { face, open_drive, open_with, table_row, two_faces }
 
 with test_tabs
 
@@ -131,4 +131,21 @@ test "two stretches that are chosen in turn are both removed" {
   }
 
   expect listed(tab) == ["0–10 m"]
+}
+
+test "the first stretch is chosen after a reload, and when the chosen Elsewhere goes" {
+  tab = open_drive(face("5", [(5, "135/60")]) + face("50", [(1, "135/60 NW")]), [
+    (0, 10, 0), (10, 20, 0),
+  ])
+  expect listed(tab) == ["0–10 m", "10–20 m", "Elsewhere"]
+  tab.type("Chosen stretch", "10–20 m")
+  expect tab.texts(css(".plot .chosen-name")) == ["10–20 m"]
+  tab.reload()
+  expect tab.texts(css(".plot .chosen-name")) == ["0–10 m"]
+
+  tab.type("Chosen stretch", "Elsewhere")
+  expect tab.texts(css(".plot .chosen-name")) == ["Elsewhere"]
+  tab.click("Leave out Crew, line 8")
+  expect listed(tab) == ["0–10 m", "10–20 m"] and tab.value("Chosen stretch") == "0"
+  expect tab.texts(css(".plot .chosen-name")) == ["0–10 m"]
 }
