@@ -4,9 +4,9 @@ import random
 import test_tabs { BrowserTab, css, open_tab }
 import ./rules/angles { Azimuth, Degrees, Dip, to_tenth }
 import ./rules/chainage { Chainage, Meters }
-import ./rules/clustering { FamilySize, Settings }
 import ./rules/notebook { Notebook }
 import ./rules/plane { Plane }
+import ./rules/settings { FamilySize, Settings }
 import ./rules/sphere { Vector, pole_of }
 import ./rules/stretches { Stretch }
 import ./rules/survey { Survey }

@@ -1,30 +1,9 @@
 // Finds where poles crowd together. Nothing here is random, and the order of the readings doesn't
 // matter, so the same planes always give the same families.
 import ./plane { Plane }
+import ./settings { FamilySize, Settings }
 import ./sphere { Vector, angle_between, closeness, pole_of, resultant }
 import ./two_crowds { are_two_crowds, long_axis, well_measured }
-
-pub type Cone = Int where 5 <= it <= 40
-pub type FamilySize = Int where it >= 2
-pub type LeastPercent = Int where 0 <= it <= 25
-
-// A family has at least `least_size` poles, and at least `least_percent` of all that are grouped,
-// each within `cone` degrees of their average.
-pub data Settings { cone: Cone = 20, least_size: FamilySize = 5, least_percent: LeastPercent = 0 }
-
-// How many readings a family takes, where this many are accepted.
-pub fn Settings.least_among(self, accepted: Size) -> FamilySize {
-  // It's enough for both sliders, and one fewer wouldn't be.
-  claim result >= @least_size and 100 * result >= @least_percent * accepted
-  claim result == @least_size or 100 * (result - 1) < @least_percent * accepted
-
-  max(@least_size, (@least_percent * accepted).ceil_div(100))
-}
-
-// The same settings with the percentage turned into a count, which is all that the search goes by.
-pub fn Settings.counted(self, accepted: Size) -> Settings {
-  Settings { ..self, least_size: @least_among(accepted), least_percent: 0 }
-}
 
 // A climb only finds where a center starts, so no harm comes of cutting it short.
 const most_climbs = 200
@@ -41,24 +20,22 @@ const chance_knot = 4
 // Ranking poles by their crowds is slow, so a larger survey ranks an even sample of this many.
 const most_seeds = 1000
 
-// Whole-degree readings can put an average exactly a cone from a pole or another average. That's
+// Whole-degree readings can put an average exactly the reach from a pole or another average. That's
 // out of reach, whichever way the arithmetic rounds. Nor must rounding keep a center astir.
 pub const rounding = 1e-9
 
-// The cosine of the cone, which is how close a pole has to be.
-pub fn Settings.reach(self) -> F64 { reach_of(F64(@cone)) }
-
-fn reach_of(degrees: F64) -> F64 { (degrees - rounding).to_radians().cos() }
+// A pole is within this many degrees of a center if its `closeness` is more than the result.
+pub fn cosine_of(degrees: F64) -> F64 { (degrees - rounding).to_radians().cos() }
 
 // The cosine of twice the angle.
-fn twice(reach: F64) -> F64 { 2.0 * reach * reach - 1.0 }
+fn twice(cosine: F64) -> F64 { 2.0 * cosine * cosine - 1.0 }
 
 // Whether `found` is the center that's nearest to a pole and within reach of it, or else is none
 // and there's no such center.
-pub spec fn is_nearest(found: Size?, pole: Vector, centers: [Vector], reach: F64) -> Bool {
-  at = found else return not centers.any(center => closeness(pole, center) > reach)
+pub spec fn is_nearest(found: Size?, pole: Vector, centers: [Vector], cosine: F64) -> Bool {
+  at = found else return not centers.any(center => closeness(pole, center) > cosine)
   at < centers.size
-    and closeness(pole, centers[at]) > reach
+    and closeness(pole, centers[at]) > cosine
     and not centers.any(center => closeness(pole, center) > closeness(pole, centers[at]))
 }
 
@@ -98,7 +75,7 @@ pub fn find_centers(poles: [Vector], settings: Settings) -> List<Vector> {
   // No two are closer than the reach, give or take a billionth of a degree.
   claim every later in 0..result.size {
     every earlier in 0..later {
-      angle_between(result[earlier], result[later]) >= F64(settings.cone) - 1e-9
+      angle_between(result[earlier], result[later]) >= F64(settings.reach) - 1e-9
     }
   }
 
@@ -123,13 +100,17 @@ pub fn find_centers(poles: [Vector], settings: Settings) -> List<Vector> {
       return centers
     }
 
-    centers = settle_whole(without_smallest(centers, groups, settings.reach()), poles, any_size)
+    centers = settle_whole(
+      without_smallest(centers, groups, cosine_of(F64(settings.reach))),
+      poles,
+      any_size,
+    )
   }
 }
 
 // Leaves out the last center, which is the smallest. To save time, others as small go too, unless
 // they're near enough to one that's going to take in its poles.
-fn without_smallest(centers: [Vector], groups: [List<Vector>], reach: F64) -> List<Vector> {
+fn without_smallest(centers: [Vector], groups: [List<Vector>], cosine: F64) -> List<Vector> {
   proved require groups.size == centers.size > 0
   claim result.size < centers.size
 
@@ -139,7 +120,7 @@ fn without_smallest(centers: [Vector], groups: [List<Vector>], reach: F64) -> Li
     invariant kept.is_empty() or not gone.is_empty()
 
     is_smallest = groups[at].size == groups[centers.size - 1].size
-    if is_smallest and crowd(center, gone, twice(reach)) == 0 {
+    if is_smallest and crowd(center, gone, twice(cosine)) == 0 {
       gone.push(center)
     } else {
       kept.push(center)
@@ -153,7 +134,7 @@ fn without_smallest(centers: [Vector], groups: [List<Vector>], reach: F64) -> Li
 fn search(poles: [Vector], settings: Settings) -> List<Vector> {
   claim are_all_apart(result, settings) and is_settled(result, poles, settings)
 
-  peaks = find_peaks(poles, settings.reach(), settings.least_size)
+  peaks = find_peaks(poles, cosine_of(F64(settings.reach)), settings.least_size)
   var centers = settle_whole(one_for_each_peak(peaks, poles, settings), poles, settings)
   overlooked = overlooked_peaks(centers, poles, settings)
   if with_more(centers + overlooked, centers, poles, settings) is some(more) { centers = more }
@@ -195,7 +176,7 @@ fn with_more(
   if more.size > centers.size { more } else { none }
 }
 
-// Two crowds that are less than twice the cone apart often have just one peak, since a cone on one
+// Two crowds that are less than twice the reach apart often have just one peak, since a cone on one
 // takes in the edge of the other. This puts two centers in place of each that has two such crowds.
 fn parted(centers: [Vector], poles: [Vector], settings: Settings) -> List<Vector> {
   var starts = List<Vector>()
@@ -218,8 +199,8 @@ fn two_crowds_at(
   center = centers[at]
 
   // Other families' poles are left in, or the fringe that they don't reach would pass for a crowd.
-  nearby = within(reach_of(min(3.0 * F64(settings.cone), 90.0)), center, poles)
-  step = long_axis(group, center) * F64(settings.cone).to_radians().tan()
+  nearby = within(cosine_of(min(3.0 * F64(settings.reach), 90.0)), center, poles)
+  step = long_axis(group, center) * F64(settings.reach).to_radians().tan()
   for end in [center + step, center - step] {
     pair = settle([center, end.normalize() else center], nearby, settings)
     [first, second] = gather(pair, nearby, settings) else continue
@@ -235,21 +216,21 @@ fn two_crowds_at(
 }
 
 // A climb from a small crowd slides up to any larger one whose fringe is in its cone. So this looks
-// again with half the cone, among the poles that no center reaches.
+// again with half the reach, among the poles that no center reaches.
 fn overlooked_peaks(centers: [Vector], poles: [Vector], settings: Settings) -> List<Vector> {
-  reach = settings.reach()
-  half_reach = reach_of(F64(settings.cone) / 2.0)
-  strays = poles.filter(pole => nearest_within(pole, centers, reach) is none)
+  cosine = cosine_of(F64(settings.reach))
+  half_cosine = cosine_of(F64(settings.reach) / 2.0)
+  strays = poles.filter(pole => nearest_within(pole, centers, cosine) is none)
 
   // A fringe has peaks too, by chance. But a center there would draw on the poles all round it,
   // whereas a crowd makes up at least two thirds of its own family, and a tiny one all of it.
-  find_peaks(strays, half_reach, settings.least_size).filter(peak => {
+  find_peaks(strays, half_cosine, settings.least_size).filter(peak => {
     drawn = poles.count(pole => {
       pull = closeness(pole, peak)
-      pull > reach and nearest_within(pole, centers, pull) is none
+      pull > cosine and nearest_within(pole, centers, pull) is none
     })
 
-    own = crowd(peak, strays, half_reach)
+    own = crowd(peak, strays, half_cosine)
     if own <= chance_knot { own >= drawn } else { 3 * own >= 2 * drawn }
   })
 }
@@ -263,7 +244,9 @@ fn settle_whole(starts: [Vector], poles: [Vector], settings: Settings) -> List<V
   centers = settle_apart(starts, poles, settings)
   var better = List<Vector>()
   for at, group in gather(centers, poles, settings) {
-    better.push(center_with_more(at, group, centers, poles, settings.reach()) else centers[at])
+    better.push(
+      center_with_more(at, group, centers, poles, cosine_of(F64(settings.reach))) else centers[at]
+    )
   }
 
   if better == centers { centers } else { settle_apart(better, poles, settings) }
@@ -275,19 +258,19 @@ fn center_with_more(
   group: [Vector],
   centers: [Vector],
   poles: [Vector],
-  reach: F64,
+  cosine: F64,
 ) -> Vector? {
-  // A crowd that fits in a cone is all within twice the cone of any of its own poles. If it stands
+  // A crowd that fits in a cone is all within twice the reach of any of its own poles. If it stands
   // alone, nothing else is, so the climb starts at the crowd's own average and stays there.
   member = try group.first()
-  around = within(twice(reach), member, poles)
-  middle = climb(average(around, member), around, reach)
+  around = within(twice(cosine), member, poles)
+  middle = climb(average(around, member), around, cosine)
 
   // If it reached any pole that the climb didn't see, it could slide on into a neighbor.
-  reached = within(reach, middle, poles)
-  is_at_rest = reached.size == crowd(middle, around, reach)
-  has_more = reached.size > group.size and crowd(middle, group, reach) == group.size
-  takes_none = reached.all(pole => (nearest_within(pole, centers, reach) else at) == at)
+  reached = within(cosine, middle, poles)
+  is_at_rest = reached.size == crowd(middle, around, cosine)
+  has_more = reached.size > group.size and crowd(middle, group, cosine) == group.size
+  takes_none = reached.all(pole => (nearest_within(pole, centers, cosine) else at) == at)
   if is_at_rest and has_more and takes_none { middle } else { none }
 }
 
@@ -308,23 +291,23 @@ fn settle_apart(starts: [Vector], poles: [Vector], settings: Settings) -> List<V
   centers
 }
 
-// The position of the center that's nearest to a pole, if any is within the cone.
+// The position of the center that's nearest to a pole, if any is within reach.
 pub fn nearest_center(pole: Vector, centers: [Vector], settings: Settings) -> Size? {
-  claim is_nearest(result, pole, centers, settings.reach())
+  claim is_nearest(result, pole, centers, cosine_of(F64(settings.reach)))
 
-  nearest_within(pole, centers, settings.reach())
+  nearest_within(pole, centers, cosine_of(F64(settings.reach)))
 }
 
-// This is given the reach, since the prover can't follow a loop in a function that takes a cosine.
-fn nearest_within(pole: Vector, centers: [Vector], reach: F64) -> Size? {
-  claim is_nearest(result, pole, centers, reach)
+// This is given the cosine, since the prover can't follow a loop in a function that works one out.
+fn nearest_within(pole: Vector, centers: [Vector], cosine: F64) -> Size? {
+  claim is_nearest(result, pole, centers, cosine)
 
-  var nearest: Size? = none, best = reach
+  var nearest: Size? = none, best = cosine
   for position, center in centers {
-    invariant is_nearest(nearest, pole, centers[..position], reach)
+    invariant is_nearest(nearest, pole, centers[..position], cosine)
     invariant identical(
       best,
-      if nearest is some(at) { closeness(pole, centers[at]) } else { reach },
+      if nearest is some(at) { closeness(pole, centers[at]) } else { cosine },
     )
 
     if closeness(pole, center) > best { (nearest, best) = (position, closeness(pole, center)) }
@@ -335,51 +318,51 @@ fn nearest_within(pole: Vector, centers: [Vector], reach: F64) -> Size? {
 
 // Climbs to a peak from each pole in turn, starting with the most crowded. The fringe of a family
 // climbs to that family's own peak, so it doesn't become a second family.
-fn find_peaks(poles: [Vector], reach: F64, least_size: FamilySize) -> List<Vector> {
-  ranked = seeds(poles, reach)
+fn find_peaks(poles: [Vector], cosine: F64, least_size: FamilySize) -> List<Vector> {
+  ranked = seeds(poles, cosine)
   var peaks = List<Vector>(), starts = List<Vector>()
   for at, seed in ranked + poles {
-    if peaks.any(other => closeness(seed, other) > reach) { continue }
+    if peaks.any(other => closeness(seed, other) > cosine) { continue }
 
     // A sample can miss a small crowd, so go on to each pole that no climb started within reach of.
-    if at >= ranked.size and starts.any(start => closeness(seed, start) > reach) { continue }
+    if at >= ranked.size and starts.any(start => closeness(seed, start) > cosine) { continue }
     starts.push(seed)
-    var peak = climb(seed, poles, reach)
+    var peak = climb(seed, poles, cosine)
 
-    // A crowd can be twice the cone across, so a climb from its edge may stop short of its middle.
-    if crowd(peak, poles, reach) < least_size {
-      peak = climb(average(within(twice(reach), seed, poles), seed), poles, reach)
+    // A crowd can be twice the reach across, so a climb from its edge may stop short of its middle.
+    if crowd(peak, poles, cosine) < least_size {
+      peak = climb(average(within(twice(cosine), seed, poles), seed), poles, cosine)
     }
 
-    is_new = peaks.all(other => closeness(peak, other) <= reach)
-    if is_new and crowd(peak, poles, reach) >= least_size { peaks.push(peak) }
+    is_new = peaks.all(other => closeness(peak, other) <= cosine)
+    if is_new and crowd(peak, poles, cosine) >= least_size { peaks.push(peak) }
   }
 
   peaks
 }
 
-fn seeds(poles: [Vector], reach: F64) -> List<Vector> {
+fn seeds(poles: [Vector], cosine: F64) -> List<Vector> {
   var ranked = List<(Int, Vector)>()
   for at in 0..poles.size by poles.size / most_seeds + 1 {
-    ranked.push((crowd(poles[at], poles, reach), poles[at]))
+    ranked.push((crowd(poles[at], poles, cosine), poles[at]))
   }
 
   ranked.sorted_by(seed => -seed.0).map(seed => seed.1)
 }
 
-fn crowd(center: Vector, poles: [Vector], reach: F64) -> Int {
-  poles.count(pole => closeness(pole, center) > reach)
+fn crowd(center: Vector, poles: [Vector], cosine: F64) -> Int {
+  poles.count(pole => closeness(pole, center) > cosine)
 }
 
-fn within(reach: F64, center: Vector, poles: [Vector]) -> List<Vector> {
-  poles.filter(pole => closeness(pole, center) > reach)
+fn within(cosine: F64, center: Vector, poles: [Vector]) -> List<Vector> {
+  poles.filter(pole => closeness(pole, center) > cosine)
 }
 
 // Moves a cone to the average of the poles inside it, until it stays put. This is "mean shift".
-fn climb(start: Vector, poles: [Vector], reach: F64) -> Vector {
+fn climb(start: Vector, poles: [Vector], cosine: F64) -> Vector {
   var center = start
   for _ in 0..most_climbs {
-    next = average(within(reach, center, poles), center)
+    next = average(within(cosine, center, poles), center)
     if next == center { break }
     center = next
   }
@@ -447,10 +430,10 @@ fn settle(
 fn are_same(a: Vector, b: Vector) -> Bool { angle_between(a, b) <= rounding }
 
 fn are_apart(a: Vector, b: Vector, settings: Settings) -> Bool {
-  angle_between(a, b) >= F64(settings.cone) - rounding
+  angle_between(a, b) >= F64(settings.reach) - rounding
 }
 
-// The positions of two centers that are closer to each other than the cone.
+// The positions of two centers that are closer to each other than the reach.
 fn close_pair(centers: [Vector], settings: Settings) -> (Size, Size)? {
   claim if result is some((earlier, later)) { earlier < later < centers.size }
   claim (result is none) == are_all_apart(centers, settings)

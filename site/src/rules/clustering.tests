@@ -9,6 +9,7 @@ import ./made_up {
   any_pole, away_from, crowd_within, drawn_about, field_survey, fisher_set, fits_the_reach,
   fitting_crowd, survey_from, three_sets,
 }
+import ./settings { Reach }
 import ./sphere { plane_of }
 
 test "a center that hasn't come to rest is dropped, and isn't passed off as an average" {
@@ -31,11 +32,11 @@ fn tilted(direction: Azimuth, dip: Dip, tilt: Degrees) -> Plane {
 test "the reach ends at the same angle everywhere on the plot" (
   direction: Azimuth,
   dip: Dip,
-  cone: Cone,
+  reach: Reach,
 ) {
-  settings = Settings { cone }
+  settings = Settings { reach }
   is_inside = each(true, false)
-  angle = Degrees.units(100 * cone - if is_inside { 1 } else { 0 })
+  angle = Degrees.units(100 * reach - if is_inside { 1 } else { 0 })
   (center, other) = each(
     (Plane(direction, dip), tilted(direction, dip, angle)),
     (Plane(direction, 90), Plane(turned(direction, angle), 90)),
@@ -47,10 +48,10 @@ test "just enough readings, all within reach of their average, are a family" {
   expect sizes_and_averages(grouped("100/40 100/41 100/42 100/45 100/66")) == ["5 at 100/46.7"]
 }
 
-test "a narrower cone splits neighbors" {
+test "a narrower reach splits neighbors" {
   lines = "100/49 100/50 100/51 100/64 100/65 100/66"
   expect grouped(lines, least_size: 3).families.size == 1
-    and grouped(lines, cone: 8, least_size: 3).families.size == 2
+    and grouped(lines, reach: 8, least_size: 3).families.size == 2
 }
 
 test "crowds that are farther apart than the reach are two families, and nearer ones are one" {
@@ -58,13 +59,13 @@ test "crowds that are farther apart than the reach are two families, and nearer 
   near = "100/48 100/49 100/50 100/51 100/52 100/62 100/63 100/64 100/65 100/66"
   expect sizes_and_averages(grouped(far)) == ["5 at 100/50", "5 at 100/76"]
   expect sizes_and_averages(grouped(near)) == ["10 at 100/57"]
-  expect sizes_and_averages(grouped(near, cone: 8)) == ["5 at 100/50", "5 at 100/64"]
+  expect sizes_and_averages(grouped(near, reach: 8)) == ["5 at 100/50", "5 at 100/64"]
 }
 
 // In floating point, the first two averages come out a hair closer than 6°.
 test "averages that are exactly the reach apart stay separate families" {
   lines = "150/29 150/29 150/35 150/35 150/41 150/41 150/47 150/50"
-  expect sizes_and_averages(grouped(lines, cone: 6, least_size: 2))
+  expect sizes_and_averages(grouped(lines, reach: 6, least_size: 2))
     == ["2 at 150/29", "2 at 150/35", "2 at 150/41", "2 at 150/48.5"]
 }
 
@@ -92,48 +93,50 @@ test "the three sets of a survey with strays are its three largest families" {
   expect three_sets.all(set => has_family_at(largest, set, within: 4.0))
 }
 
-test "a crowd that fits the reach is one family" (seed: u64, cone: Cone, extra: u8) {
+test "a crowd that fits the reach is one family" (seed: u64, reach: Reach, extra: u8) {
   var rng = random.new(seed)
   set = plane_of(any_pole(edit rng))
 
   // The crowd's scatter is about half the reach, as it is for a K of 60 and a reach of 20°.
-  reach = F64(cone)
-  planes = field_survey([set], 600, 60.0 * (20.0 / reach).powi(2), edit rng)
-  largest = group_planes(planes, Settings { cone, least_size: 2 + extra % 9 }).families[0]
-  expect has_family_at([largest], set, within: reach / 5.0)
+  degrees = F64(reach)
+  planes = field_survey([set], 600, 60.0 * (20.0 / degrees).powi(2), edit rng)
+  largest = group_planes(planes, Settings { reach, least_size: 2 + extra % 9 }).families[0]
+  expect has_family_at([largest], set, within: degrees / 5.0)
   for at, plane in planes {
-    if angle_between(pole_of(plane), pole_of(set)) < reach / 3.0 { expect largest.members.has(at) }
+    if angle_between(pole_of(plane), pole_of(set)) < degrees / 3.0 {
+      expect largest.members.has(at)
+    }
   }
 }
 
 test "readings that all lie within reach of their average, and are enough, are a family" (
   seed: u64,
-  cone: Cone,
+  reach: Reach,
   extra: u8,
 ) {
   var rng = random.new(seed)
-  reach = F64(cone)
+  degrees = F64(reach)
   middle = pole_of(plane_of(any_pole(edit rng)))
-  settings = Settings { cone, least_size: 2 + extra % 12 }
-  planes = crowd_within(middle, reach, settings.least_size, edit rng)
+  settings = Settings { reach, least_size: 2 + extra % 12 }
+  planes = crowd_within(middle, degrees, settings.least_size, edit rng)
   own_average = resultant(planes.map(pole_of), middle)
-  fits = planes.all(plane => angle_between(pole_of(plane), own_average) < reach - 1e-6)
+  fits = planes.all(plane => angle_between(pole_of(plane), own_average) < degrees - 1e-6)
   if fits { expect group_planes(planes, settings).unassigned.is_empty() }
 }
 
 test "a crowd that fits the reach and stands alone is never one family that lacks some of it" (
   seed: u64,
-  cone: Cone,
+  reach: Reach,
 ) {
   var rng = random.new(seed)
-  reach = F64(cone)
-  crowd = fitting_crowd(2 + rng.below(40), reach, edit rng)
+  degrees = F64(reach)
+  crowd = fitting_crowd(2 + rng.below(40), degrees, edit rng)
   others = survey_from(rng.next()).filter(other => {
-    crowd.all(own => angle_between(pole_of(own), pole_of(other)) > 2.0 * reach)
+    crowd.all(own => angle_between(pole_of(own), pole_of(other)) > 2.0 * degrees)
   })
 
   grouping =
-    group_planes(crowd + others, Settings { cone, least_size: 2 + rng.below(crowd.size - 1) })
+    group_planes(crowd + others, Settings { reach, least_size: 2 + rng.below(crowd.size - 1) })
   own = memberships(grouping).filter(members => members[0] < crowd.size)
   expect own.size > 1 or own == [numbers(0, crowd.size)]
 }
@@ -157,15 +160,15 @@ test "a small, tight crowd beside a large one is a family of its own" {
 
 test "crowds with a gap between them are separate families, however unequal" (
   seed: u64,
-  cone: Cone,
+  reach: Reach,
 ) {
   var rng = random.new(seed)
-  reach = F64(cone)
+  degrees = F64(reach)
   middle = pole_of(plane_of(any_pole(edit rng)))
-  beside = away_from(middle, (1.5 + 0.7 * rng.float()) * reach, edit rng)
-  large = crowd_within(middle, 0.65 * reach, 80 + rng.below(400), edit rng)
-  small = crowd_within(beside, 0.2 * reach, 5 + rng.below(6), edit rng)
-  grouping = group_planes(large + small, Settings { cone })
+  beside = away_from(middle, (1.5 + 0.7 * rng.float()) * degrees, edit rng)
+  large = crowd_within(middle, 0.65 * degrees, 80 + rng.below(400), edit rng)
+  small = crowd_within(beside, 0.2 * degrees, 5 + rng.below(6), edit rng)
+  grouping = group_planes(large + small, Settings { reach })
   expect grouping.families.map(family => family.members.size) == [large.size, small.size]
   expect grouping.families[1].members.all(member => member >= large.size)
 }
@@ -190,11 +193,11 @@ test "the fringe of a loose crowd doesn't become a second family" {
 
 // Raising a slider can't mend a set that's been cut, so no peak of a few strays may cut one.
 test "strays seldom cut a loose set in two" {
-  (fisher_k, cone) = each((20.0, 20), (60.0, 10))
+  (fisher_k, reach) = each((20.0, 20), (60.0, 10))
   whole = numbers(0, 40).count(seed => {
     var rng = random.new(seed)
     planes = field_survey(three_sets, 800, fisher_k, edit rng)
-    grouping = group_planes(planes, Settings { cone, least_percent: 5 })
+    grouping = group_planes(planes, Settings { reach, least_percent: 5 })
     grouping.families.size == 3 and three_sets.all(set => has_family_at(grouping.families, set))
   })
 

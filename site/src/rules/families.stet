@@ -1,9 +1,10 @@
 // Shares the accepted readings out among the families, and sums each family up.
 import ./clustering {
-  Settings, average, find_centers, in_order, is_nearest, nearest_center, sorted_poles,
+  average, cosine_of, find_centers, in_order, is_nearest, nearest_center, sorted_poles,
 }
 import ./notebook { Entry }
 import ./plane { Plane }
+import ./settings { Settings }
 import ./sphere { Vector, angle_between, plane_of, pole_of, resultant }
 
 part families_lemmas
@@ -58,9 +59,13 @@ spec fn is_well_placed(
 ) -> Bool {
   centers = grouping.centers()
   pole = pole_of(plane)
-  (if grouping.unassigned.has(position) { is_nearest(none, pole, centers, settings.reach()) })
+  (if grouping.unassigned.has(position) {
+    is_nearest(none, pole, centers, cosine_of(F64(settings.reach)))
+  })
     and every at, family in grouping.families {
-      if family.members.has(position) { is_nearest(at, pole, centers, settings.reach()) }
+      if family.members.has(position) {
+        is_nearest(at, pole, centers, cosine_of(F64(settings.reach)))
+      }
     }
 }
 
@@ -88,7 +93,7 @@ pub fn group(entries: [Entry], settings: Settings) -> Grouping {
   // All that's claimed of group_by_count holds here too, for these entries and at this reach.
   spec least_size = settings.least_among(count_accepted(entries))
   claim if group_by_count(entries, Settings {
-    cone: settings.cone,
+    reach: settings.reach,
     least_size,
     least_percent: 0,
   }) returns by_count {
@@ -129,7 +134,7 @@ fn group_by_count(entries: [Entry], settings: Settings) -> Grouping {
   // No two averages are closer than the reach, give or take a billionth of a degree.
   claim every later, family in result.families {
     every other in result.families[..later] {
-      angle_between(other.summary.center, family.summary.center) >= F64(settings.cone) - 1e-9
+      angle_between(other.summary.center, family.summary.center) >= F64(settings.reach) - 1e-9
     }
   }
 

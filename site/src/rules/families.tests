@@ -1,8 +1,8 @@
 import random
 import ./angles { Azimuth, Degrees, Dip, opposite }
-import ./clustering { Cone }
 import ./grouping_helpers { group_planes, grouped, has_family_at }
 import ./made_up { any_pole, field_survey, survey_from, three_sets, to_whole_degrees }
+import ./settings { Reach }
 
 test "two crowds, a stray, a held reading and a mistake" {
   grouping =
@@ -63,7 +63,7 @@ fn expect_promises_kept(planes: [Plane], settings: Settings) {
   })
 
   slack = 1e-6
-  reach = F64(settings.cone)
+  reach = F64(settings.reach)
   for at, family in grouping.families {
     expect family.members.size >= settings.least_size
     expect at == 0 or family.members.size <= grouping.families[at - 1].members.size
@@ -96,21 +96,21 @@ fn expect_order_ignored(planes: [Plane], settings: Settings) {
   )
 }
 
-test "families keep their promises" (seed: u64, cone: Cone, extra: u8) {
-  expect_promises_kept(survey_from(seed), Settings { cone, least_size: 2 + extra % 29 })
+test "families keep their promises" (seed: u64, reach: Reach, extra: u8) {
+  expect_promises_kept(survey_from(seed), Settings { reach, least_size: 2 + extra % 29 })
 }
 
-test "the order of the readings doesn't matter" (seed: u64, cone: Cone, extra: u8) {
-  expect_order_ignored(survey_from(seed), Settings { cone, least_size: 2 + extra % 29 })
+test "the order of the readings doesn't matter" (seed: u64, reach: Reach, extra: u8) {
+  expect_order_ignored(survey_from(seed), Settings { reach, least_size: 2 + extra % 29 })
 }
 
 test "families keep their promises among strays, in either order" (
   seed: u64,
-  cone: Cone,
+  reach: Reach,
   extra: u8,
 ) {
   var rng = random.new(seed)
-  settings = Settings { cone, least_size: 2 + extra % 9 }
+  settings = Settings { reach, least_size: 2 + extra % 9 }
   sets = List.filled_by(1 + rng.below(4), _ => plane_of(any_pole(edit rng)))
   planes = field_survey(sets, 400, 20.0 + 180.0 * rng.float(), edit rng)
   expect_promises_kept(planes, settings)
@@ -120,7 +120,7 @@ test "families keep their promises among strays, in either order" (
 // 160/19 ends up exactly halfway between two averages, so it goes to whichever comes first.
 test "a reading on the border between two families counts toward the one that lists it" {
   dips: List<Dip> = [8, 10, 13, 14, 16, 19, 22, 23, 24, 26, 27, 30, 35, 35]
-  expect_promises_kept(dips.map(dip => Plane(160, dip)), Settings { cone: 6, least_size: 2 })
+  expect_promises_kept(dips.map(dip => Plane(160, dip)), Settings { reach: 6, least_size: 2 })
 }
 
 // With no crowds to hold them, these averages drift for more than 200 rounds.
@@ -128,7 +128,7 @@ test "a survey that's slow to settle still gets its families' own averages" {
   set_time_limit(120s)
   var rng = random.new(1215)
   planes = List.filled_by(6000, _ => to_whole_degrees(plane_of(any_pole(edit rng))))
-  settings = Settings { cone: 35 }
+  settings = Settings { reach: 35 }
   expect_promises_kept(planes, settings)
 
   // Giving up on an average would keep the promises too, but would lose its family.
@@ -140,19 +140,19 @@ test "readings that are exactly the reach from their average don't cost it its f
   direction = Azimuth(Degrees.units(100 * each(0..360)))
   dips: List<Dip> = [2, 4, 6, 8, 8, 10, 12, 14, 16]
   planes = dips.map(dip => Plane(direction, dip))
-  settings = Settings { cone: 6, least_size: 6 }
+  settings = Settings { reach: 6, least_size: 6 }
   expect group_planes(planes, settings).families.size == 1
   expect_promises_kept(planes, settings)
 }
 
 test "a survey that's large enough to be sampled keeps its promises, in either order" (
   seed: u64,
-  cone: Cone,
+  reach: Reach,
   extra: u8,
 ) {
   set_time_limit(120s)
   var rng = random.new(seed)
-  settings = Settings { cone, least_size: 2 + extra % 29 }
+  settings = Settings { reach, least_size: 2 + extra % 29 }
   sets = List.filled_by(1 + rng.below(4), _ => plane_of(any_pole(edit rng)))
   planes = field_survey(sets, 1000 + rng.below(2500), 20.0 + 180.0 * rng.float(), edit rng)
   expect_promises_kept(planes, settings)

@@ -1,7 +1,8 @@
 // The brief's rules about families, for the calls that the page makes.
-import ./clustering { Settings, in_order }
+import ./clustering { in_order }
 import ./families { Grouping, count_accepted, group, times_listed }
 import ./notebook { Entry }
+import ./settings { Settings }
 
 // The number beside a reading is that of the family that lists it, and of no other. An accepted
 // reading has none only if it's in the unassigned list, and any other line has none.
@@ -45,7 +46,7 @@ pub proof fn a_share_is_a_smallest_family(entries: [Entry], settings: Settings) 
   claim settings.least_percent > 0 or least_size == settings.least_size
   claim if group(entries, settings) returns by_share
       and group(entries, Settings {
-        cone: settings.cone,
+        reach: settings.reach,
         least_size,
         least_percent: 0,
       }) returns by_count {

@@ -1,8 +1,8 @@
 // Groups readings for the tests, and says what came of them.
 import ../helpers { dip_directions }
-import ./clustering { Cone, FamilySize, Settings }
 import ./families { Family, Grouping, group }
 import ./plane { Plane }
+import ./settings { FamilySize, Reach, Settings }
 import ./sphere { angle_between, pole_of }
 
 pub fn group_text(text: Str, settings: Settings) -> Grouping {
@@ -16,10 +16,10 @@ pub fn group_planes(planes: [Plane], settings: Settings) -> Grouping {
 // Here spaces part the readings.
 pub fn grouped(
   readings: Str,
-  cone: Cone = Settings {}.cone,
+  reach: Reach = Settings {}.reach,
   least_size: FamilySize = Settings {}.least_size,
 ) -> Grouping {
-  group_text(readings.replace(" ", "\n"), Settings { cone, least_size })
+  group_text(readings.replace(" ", "\n"), Settings { reach, least_size })
 }
 
 // Whether one of the families has its average less than `within` degrees from a set.

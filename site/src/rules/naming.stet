@@ -1,5 +1,6 @@
 // Gives a family one name along the drive, though each stretch is grouped on its own.
-import ./clustering { Settings, rounding }
+import ./clustering { cosine_of, rounding }
+import ./settings { Settings }
 import ./sphere { Vector, angle_between, closeness }
 
 // A name, and a family that's close enough to take it. Both are positions, counting from 0.
@@ -32,10 +33,12 @@ pub fn name_families(
   // It takes an old name only from within reach, and a new one only if all of those are taken.
   claim every at, number in result {
     if number <= known {
-      closeness((old latest)[number - 1], centers[at]) > settings.reach()
+      closeness((old latest)[number - 1], centers[at]) > cosine_of(F64(settings.reach))
     } else {
       every name in 0..known {
-        if closeness((old latest)[name], centers[at]) > settings.reach() { result.has(name + 1) }
+        if closeness((old latest)[name], centers[at]) > cosine_of(F64(settings.reach)) {
+          result.has(name + 1)
+        }
       }
     }
   }
@@ -47,7 +50,7 @@ pub fn name_families(
     }
   }
 
-  names = take_names(latest, centers, settings.reach())
+  names = take_names(latest, centers, cosine_of(F64(settings.reach)))
   var numbers = List<Int>()
   for at, taken in names {
     invariant numbers.size == at and latest.size == known + numbers.count(other => other > known)
@@ -68,47 +71,47 @@ pub fn name_families(
   numbers
 }
 
-spec fn is_within(pair: Pair, latest: [Vector], centers: [Vector], reach: F64) -> Bool {
+spec fn is_within(pair: Pair, latest: [Vector], centers: [Vector], cosine: F64) -> Bool {
   pair.name < latest.size
     and pair.family < centers.size
-    and closeness(latest[pair.name], centers[pair.family]) > reach
+    and closeness(latest[pair.name], centers[pair.family]) > cosine
 }
 
 // Whether each name that's taken is within reach of its family, and is taken only once.
-spec fn are_fit(taken: [Size?], latest: [Vector], centers: [Vector], reach: F64) -> Bool {
+spec fn are_fit(taken: [Size?], latest: [Vector], centers: [Vector], cosine: F64) -> Bool {
   every family, found in taken {
     if found is some(name) {
       name < latest.size
         and family < centers.size
-        and closeness(latest[name], centers[family]) > reach
+        and closeness(latest[name], centers[family]) > cosine
         and every earlier in 0..family { taken[earlier] != found }
     }
   }
 }
 
 // The name that each family takes, if any, with the closest pairs going first.
-fn take_names(latest: [Vector], centers: [Vector], reach: F64) -> List<Size?> {
-  claim result.size == centers.size and are_fit(result, latest, centers, reach)
+fn take_names(latest: [Vector], centers: [Vector], cosine: F64) -> List<Size?> {
+  claim result.size == centers.size and are_fit(result, latest, centers, cosine)
   claim every family, found in result {
     every name in 0..latest.size {
-      if found is none and closeness(latest[name], centers[family]) > reach {
+      if found is none and closeness(latest[name], centers[family]) > cosine {
         result.has(some(name))
       }
     }
   }
 
   var taken = List<Size?>.filled(centers.size, none)
-  var pairs = pairs_within(latest, centers, reach)
+  var pairs = pairs_within(latest, centers, cosine)
   while closest(pairs) is some(pair) {
     invariant every other in pairs {
-      is_within(other, latest, centers, reach)
+      is_within(other, latest, centers, cosine)
         and taken[other.family] is none
         and not taken.has(some(other.name))
     }
 
     invariant every family, found in taken {
       every name in 0..latest.size {
-        if found is none and closeness(latest[name], centers[family]) > reach {
+        if found is none and closeness(latest[name], centers[family]) > cosine {
           taken.has(some(name)) or pairs.any(other => other.name == name and other.family == family)
         }
       }
@@ -122,11 +125,11 @@ fn take_names(latest: [Vector], centers: [Vector], reach: F64) -> List<Size?> {
 }
 
 // They're listed by name and then by family, which is the order that settles a tie.
-fn pairs_within(latest: [Vector], centers: [Vector], reach: F64) -> List<Pair> {
-  claim every pair in result { is_within(pair, latest, centers, reach) }
+fn pairs_within(latest: [Vector], centers: [Vector], cosine: F64) -> List<Pair> {
+  claim every pair in result { is_within(pair, latest, centers, cosine) }
   claim every name in 0..latest.size {
     every family in 0..centers.size {
-      if closeness(latest[name], centers[family]) > reach {
+      if closeness(latest[name], centers[family]) > cosine {
         result.any(pair => pair.name == name and pair.family == family)
       }
     }
@@ -135,7 +138,7 @@ fn pairs_within(latest: [Vector], centers: [Vector], reach: F64) -> List<Pair> {
   var pairs = List<Pair>()
   for name, average in latest {
     for family, center in centers {
-      if closeness(average, center) > reach {
+      if closeness(average, center) > cosine {
         pairs.push(Pair { name, family, angle: angle_between(average, center) })
       }
     }

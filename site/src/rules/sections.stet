@@ -1,9 +1,9 @@
 // Shares the readings out among the stretches, and groups each stretch on its own.
 import ./angles { Azimuth }
-import ./clustering { FamilySize, Settings }
 import ./families { Family, Grouping, count_accepted, group, times_listed }
 import ./naming { name_families }
 import ./notebook { Entry }
+import ./settings { FamilySize, Settings }
 import ./sphere { Vector }
 import ./stretches { Stretch, Stretches }
 

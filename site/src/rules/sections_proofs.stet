@@ -1,8 +1,8 @@
 // The rules about stretches, for the calls that the page makes.
-import ./clustering { Settings }
 import ./families_proofs { listings }
 import ./notebook { Entry }
 import ./sections { all_together, divide }
+import ./settings { Settings }
 import ./stretches { Stretches }
 
 // A reading is in the one stretch that its chainage is in, or else in Elsewhere, and nowhere else.

@@ -1,10 +1,14 @@
-// What the smallest family and the smallest share do to a grouping.
 import random
-import ./clustering { Cone, FamilySize, LeastPercent, Settings }
 import ./families { Grouping }
 import ./grouping_helpers { group_planes, group_text, grouped, has_family_at, sizes_and_averages }
 import ./made_up { any_pole, crowded_survey, field_survey, three_sets }
 import ./sphere { plane_of }
+
+test "the sliders keep the names that saved surveys have" {
+  saved = `{"cone":12,"least_size":7,"least_percent":3}`
+  settings = Settings { reach: 12, least_size: 7, least_percent: 3 }
+  expect json.decode<Settings>(saved) == settings and json.encode(settings) == saved
+}
 
 test "a share is rounded up unless it's whole, and the larger slider wins" {
   // In floating point, 7% of 100 is just over 7.
@@ -17,7 +21,7 @@ test "a share is rounded up unless it's whole, and the larger slider wins" {
 
 test "a share groups exactly as the smallest family that it comes to" (
   seed: u64,
-  cone: Cone,
+  reach: Reach,
   least_percent: LeastPercent,
 ) {
   var rng = random.new(seed)
@@ -28,10 +32,10 @@ test "a share groups exactly as the smallest family that it comes to" (
     + List.filled(rng.below(40), Text("135/60NW"))
   text = lines.join("\n")
 
-  settings = Settings { cone, least_size: 2 + rng.below(10), least_percent }
+  settings = Settings { reach, least_size: 2 + rng.below(10), least_percent }
   var needed = Int(settings.least_size)
   while 100 * needed < least_percent * planes.size { needed += 1 }
-  expect group_text(text, settings) == group_text(text, Settings { cone, least_size: needed })
+  expect group_text(text, settings) == group_text(text, Settings { reach, least_size: needed })
 }
 
 test "with a share of 5%, strays don't pass for families" {
@@ -45,13 +49,13 @@ test "with a share of 5%, strays don't pass for families" {
 
 test "raising the smallest family changes nothing until a family has too few" (
   seed: u64,
-  cone: Cone,
+  reach: Reach,
 ) {
   var rng = random.new(seed)
   planes = crowded_survey(edit rng)
-  before = group_planes(planes, Settings { cone, least_size: 2 + rng.below(20) })
+  before = group_planes(planes, Settings { reach, least_size: 2 + rng.below(20) })
   if before.families.last() is some(smallest) {
-    expect group_planes(planes, Settings { cone, least_size: smallest.members.size }) == before
+    expect group_planes(planes, Settings { reach, least_size: smallest.members.size }) == before
   }
 }
 
@@ -68,10 +72,10 @@ fn large_families_stay(before: Grouping, after: Grouping, least_size: Size) -> B
 // README.md gives a rare exception, so these surveys are the same on each run.
 test "raising the smallest family takes away only the families that have too few" {
   var rng = random.new(each(0..100))
-  cone = each(10, 20, 30)
+  reach = each(10, 20, 30)
   planes = crowded_survey(edit rng)
   sizes: List<FamilySize> = [2, 5, 8, 12, 20, 30]
-  groupings = sizes.map(least_size => group_planes(planes, Settings { cone, least_size }))
+  groupings = sizes.map(least_size => group_planes(planes, Settings { reach, least_size }))
   for at, least_size in sizes {
     expect groupings[..at].all(before => large_families_stay(before, groupings[at], least_size))
   }

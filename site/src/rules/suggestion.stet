@@ -1,9 +1,10 @@
 // Suggests a notebook's convention. A suggestion does nothing until a person confirms it.
-import ./clustering { Settings, nearest_center }
+import ./clustering { nearest_center }
 import ./families { Family }
 import ./notation { Convention }
 import ./notebook { Entry, Notebook }
 import ./plane { Plane }
+import ./settings { Settings }
 import ./sphere { pole_of }
 
 pub type Evidence = has_sides | reads_most | matches_families

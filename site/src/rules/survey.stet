@@ -1,8 +1,8 @@
 // Everything that a person has entered. All else on the page is worked out from this.
 import json { Json }
 import ./angles { Azimuth }
-import ./clustering { Settings }
 import ./notebook { Entry, Notebook, is_entry_of }
+import ./settings { Settings }
 import ./stretches { Stretches }
 
 // `heading` is for the readings that are in no stretch.

@@ -1,7 +1,7 @@
 import random
 import ./angles { turned }
-import ./clustering { Settings }
 import ./grouping_helpers { group_text }
+import ./settings { Settings }
 
 test "the angle to the axis, worked out by hand" {
   expect meet(Plane(20, 90), 20).angle.is_near(90.0, 1e-9)

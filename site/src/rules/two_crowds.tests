@@ -1,9 +1,9 @@
 import random
 import ../helpers { poles_at }
-import ./clustering { Cone, Settings }
 import ./grouping_helpers { group_planes, has_family_at, memberships, numbers }
 import ./made_up { any_pole, away_from, crowd_within, fisher_set }
 import ./plane { Plane }
+import ./settings { Reach, Settings }
 import ./sphere { plane_of, pole_of }
 
 // Each has a spread of 5°, so ten readings need 22.5° between the averages, and twenty need 20°.
@@ -39,15 +39,15 @@ test "scatter across the line between two crowds doesn't count against them" {
 
 test "well-measured crowds with a gap between them are two families, at any reach" (
   seed: u64,
-  cone: Cone,
+  reach: Reach,
 ) {
   var rng = random.new(seed)
-  reach = F64(cone)
+  degrees = F64(reach)
   middle = pole_of(plane_of(any_pole(edit rng)))
-  beside = away_from(middle, (1.25 + 0.75 * rng.float()) * reach, edit rng)
-  first = crowd_within(middle, 0.5 * reach, 40 + rng.below(80), edit rng)
-  second = crowd_within(beside, 0.5 * reach, 40 + rng.below(80), edit rng)
-  expect memberships(group_planes(first + second, Settings { cone }))
+  beside = away_from(middle, (1.25 + 0.75 * rng.float()) * degrees, edit rng)
+  first = crowd_within(middle, 0.5 * degrees, 40 + rng.below(80), edit rng)
+  second = crowd_within(beside, 0.5 * degrees, 40 + rng.below(80), edit rng)
+  expect memberships(group_planes(first + second, Settings { reach }))
     == [numbers(0, first.size), numbers(first.size, first.size + second.size)]
 }
 

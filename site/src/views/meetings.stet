@@ -23,7 +23,7 @@ pub view Meetings() {
     </header>
     if state.chosen.grouping.families.is_empty() {
       <p class="muted">
-        "There are no families yet. One takes {state.chosen.least_size} readings within {state.settings.cone}° of their average."
+        "There are no families yet. One takes {state.chosen.least_size} readings within {state.settings.reach}° of their average."
       </p>
     }
     <div class="cards">

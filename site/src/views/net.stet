@@ -82,7 +82,7 @@ view Backdrop(family: Family) {
     class.dimmed={is_dimmed(family)}
     data-family={family.number}
   >
-    for i, outline in cone_outlines(family.summary.average, state.settings.cone) key i {
+    for i, outline in cone_outlines(family.summary.average, state.settings.reach) key i {
       <polygon class="cone" points={points_text(outline)}/>
     }
     <polyline class="great-circle" points={points_text(great_circle(family.summary.average))}/>
@@ -139,7 +139,8 @@ view Average(family: Family) {
   at = pole_point(family.summary.average)
 
   // The name goes just outside the cone, toward the middle of the plot, where it hides no dots.
-  offset = toward(as_float(family.summary.average.direction), 2.4 * F64(state.settings.cone) + 13.0)
+  offset =
+    toward(as_float(family.summary.average.direction), 2.4 * F64(state.settings.reach) + 13.0)
 
   <g
     class="family average color-{color_of(family.number)}"

@@ -26,14 +26,14 @@ pub view Plot() {
     <Key/>
     <div class="sliders">
       <label>
-        <span>"Family's reach " <strong>"{state.settings.cone}°"</strong></span>
+        <span>"Family's reach " <strong>"{state.settings.reach}°"</strong></span>
         <input
           type="range"
           aria-label="Family's reach"
           min="5"
           max="40"
-          value={state.settings.cone}
-          on.input={saved.change(survey => survey.settings.cone = value, field: "cone")}
+          value={state.settings.reach}
+          on.input={saved.change(survey => survey.settings.reach = value, field: "reach")}
         />
       </label>
       <label>
