@@ -52,7 +52,7 @@ pub live open_notebook: Notebook? =
   @notebooks.first_where(it => it.id == @chosen_id) else @notebooks.first()
 
 pub live suggestion = if @open_notebook is some(notebook) and notebook.convention is none {
-  suggest(notebook, @whole.families, @settings)
+  suggest(notebook, @whole.families, @settings.reach)
 } else {
   none
 }

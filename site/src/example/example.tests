@@ -1,6 +1,5 @@
 import json
 import test_tabs { css, open_tab }
-import ../rules/families { group }
 import ../rules/grouping_helpers { has_family_at }
 import ../rules/plane { Plane }
 import ../rules/sections { divide }
@@ -9,7 +8,7 @@ import ../rules/survey { entries_in }
 test "the four families that the example was drawn from are found again" {
   survey = example_survey()
   entries = entries_in(survey.notebooks)
-  found = group(entries, survey.settings).families
+  found = divide(entries, Stretches(), survey.settings)[0].grouping.families
   drawn_from = [Plane(163, 61), Plane(74, 89), Plane(322, 33), Plane(228, 40)]
 
   expect found.size == 4
@@ -20,7 +19,7 @@ test "the four families that the example was drawn from are found again" {
 
 test "the families of all its readings together" {
   survey = example_survey()
-  grouping = group(entries_in(survey.notebooks), survey.settings)
+  grouping = divide(entries_in(survey.notebooks), Stretches(), survey.settings)[0].grouping
   expect grouping.families.map(family => (family.members.size, family.summary.average.label()))
     == [(35, "161.3/62.5"), (19, "324.6/34.7"), (17, "073.2/88.9"), (12, "228.7/39.5")]
   expect grouping.unassigned.size == 5

@@ -1,9 +1,12 @@
 // Finds where poles crowd together. Nothing here is random, and the order of the readings doesn't
 // matter, so the same planes always give the same families.
 import ./plane { Plane }
-import ./settings { FamilySize, Settings }
+import ./settings { FamilySize, Reach }
 import ./sphere { Vector, angle_between, closeness, pole_of, resultant }
 import ./two_crowds { are_two_crowds, long_axis, well_measured }
+
+// The search keeps any center that has this many poles, whatever the sliders ask for.
+const fewest_poles = 2
 
 // A climb only finds where a center starts, so no harm comes of cutting it short.
 const most_climbs = 200
@@ -40,24 +43,24 @@ pub spec fn is_nearest(found: Size?, pole: Vector, centers: [Vector], cosine: F6
 }
 
 // The poles that go to the center at this position.
-pub spec fn share_of(at: Int, centers: [Vector], poles: [Vector], settings: Settings) -> [Vector] {
-  poles.filter(pole => nearest_center(pole, centers, settings) is some(own) and own == at)
+pub spec fn share_of(at: Int, centers: [Vector], poles: [Vector], reach: Reach) -> [Vector] {
+  poles.filter(pole => nearest_center(pole, centers, reach) is some(own) and own == at)
 }
 
 // Whether each center has enough poles, and no more than the one before, and is their average to
 // within a billionth of a degree.
-pub spec fn is_settled(centers: [Vector], poles: [Vector], settings: Settings) -> Bool {
+pub spec fn is_settled(centers: [Vector], poles: [Vector], reach: Reach) -> Bool {
   every at, center in centers {
-    share = share_of(at, centers, poles, settings)
-    share.size >= settings.least_size
-      and (at == 0 or share.size <= share_of(at - 1, centers, poles, settings).size)
+    share = share_of(at, centers, poles, reach)
+    share.size >= fewest_poles
+      and (at == 0 or share.size <= share_of(at - 1, centers, poles, reach).size)
       and angle_between(center, average(share, center)) <= 1e-9
   }
 }
 
-spec fn are_all_apart(centers: [Vector], settings: Settings) -> Bool {
+spec fn are_all_apart(centers: [Vector], reach: Reach) -> Bool {
   every later in 0..centers.size {
-    every earlier in 0..later { are_apart(centers[earlier], centers[later], settings) }
+    every earlier in 0..later { are_apart(centers[earlier], centers[later], reach) }
   }
 }
 
@@ -69,42 +72,29 @@ pub fn in_order(planes: [Plane]) -> List<Plane> {
 pub fn sorted_poles(planes: [Plane]) -> List<Vector> { in_order(planes).map(pole_of) }
 
 // The average poles of the families, from the largest family to the smallest.
-pub fn find_centers(poles: [Vector], settings: Settings) -> List<Vector> {
-  proved require settings.least_percent == 0
-
+pub fn find_centers(poles: [Vector], reach: Reach, least_size: FamilySize) -> List<Vector> {
   // No two are closer than the reach, give or take a billionth of a degree.
   claim every later in 0..result.size {
     every earlier in 0..later {
-      angle_between(result[earlier], result[later]) >= F64(settings.reach) - 1e-9
+      angle_between(result[earlier], result[later]) >= F64(reach) - 1e-9
     }
   }
 
-  claim is_settled(result, poles, settings)
+  claim is_settled(result, poles, reach)
+  claim every at in 0..result.size { share_of(at, result, poles, reach).size >= least_size }
   claim terminates
   claim never panics
 
   // The search doesn't know the smallest size, which only says when to stop taking families away.
   // So a larger one goes on from the very families that a smaller one gives.
-  any_size = Settings { ..settings, least_size: 2 }
-  var centers = search(poles, any_size)
+  var centers = search(poles, reach)
   loop {
-    invariant are_all_apart(centers, any_size) and is_settled(centers, poles, any_size)
+    invariant are_all_apart(centers, reach) and is_settled(centers, poles, reach)
     decreases centers.size
 
-    groups = gather(centers, poles, any_size)
-    if groups.all(group => group.size >= settings.least_size) {
-      prove every at in 0..centers.size {
-        identical(share_of(at, centers, poles, settings), share_of(at, centers, poles, any_size))
-      }
-
-      return centers
-    }
-
-    centers = settle_whole(
-      without_smallest(centers, groups, cosine_of(F64(settings.reach))),
-      poles,
-      any_size,
-    )
+    groups = gather(centers, poles, reach)
+    if groups.all(group => group.size >= least_size) { return centers }
+    centers = settle_whole(without_smallest(centers, groups, cosine_of(F64(reach))), poles, reach)
   }
 }
 
@@ -131,15 +121,15 @@ fn without_smallest(centers: [Vector], groups: [List<Vector>], cosine: F64) -> L
 }
 
 // Every family that the poles have, however small.
-fn search(poles: [Vector], settings: Settings) -> List<Vector> {
-  claim are_all_apart(result, settings) and is_settled(result, poles, settings)
+fn search(poles: [Vector], reach: Reach) -> List<Vector> {
+  claim are_all_apart(result, reach) and is_settled(result, poles, reach)
 
-  peaks = find_peaks(poles, cosine_of(F64(settings.reach)), settings.least_size)
-  var centers = settle_whole(one_for_each_peak(peaks, poles, settings), poles, settings)
-  overlooked = overlooked_peaks(centers, poles, settings)
-  if with_more(centers + overlooked, centers, poles, settings) is some(more) { centers = more }
+  peaks = find_peaks(poles, cosine_of(F64(reach)))
+  var centers = settle_whole(one_for_each_peak(peaks, poles, reach), poles, reach)
+  overlooked = overlooked_peaks(centers, poles, reach)
+  if with_more(centers + overlooked, centers, poles, reach) is some(more) { centers = more }
   for _ in 0..most_partings {
-    centers = with_more(parted(centers, poles, settings), centers, poles, settings) else break
+    centers = with_more(parted(centers, poles, reach), centers, poles, reach) else break
   }
 
   centers
@@ -147,41 +137,36 @@ fn search(poles: [Vector], settings: Settings) -> List<Vector> {
 
 // A peak of a few strays can slide into a loose crowd as it settles, and cut it in two. So of the
 // centers that end up nearest to one peak, this keeps just the largest.
-fn one_for_each_peak(peaks: [Vector], poles: [Vector], settings: Settings) -> List<Vector> {
-  var centers = settle_apart(peaks, poles, settings)
+fn one_for_each_peak(peaks: [Vector], poles: [Vector], reach: Reach) -> List<Vector> {
+  var centers = settle_apart(peaks, poles, reach)
   loop {
     decreases centers.size
 
-    nearest = centers.map(center => nearest_center(center, peaks, settings))
+    nearest = centers.map(center => nearest_center(center, peaks, reach))
     var kept = List<Vector>()
     for at, center in centers {
       if nearest[at] is none or not nearest[..at].has(nearest[at]) { kept.push(center) }
     }
 
     if kept.size == centers.size { return centers }
-    centers = settle_apart(kept, poles, settings)
+    centers = settle_apart(kept, poles, reach)
   }
 }
 
 // The centers that these starts settle to, if that's more than there are now. So if the new starts
 // only slide into their neighbors, the families stay as they were.
-fn with_more(
-  starts: [Vector],
-  centers: [Vector],
-  poles: [Vector],
-  settings: Settings,
-) -> List<Vector>? {
+fn with_more(starts: [Vector], centers: [Vector], poles: [Vector], reach: Reach) -> List<Vector>? {
   if starts.size <= centers.size { return none }
-  more = settle_whole(starts, poles, settings)
+  more = settle_whole(starts, poles, reach)
   if more.size > centers.size { more } else { none }
 }
 
 // Two crowds that are less than twice the reach apart often have just one peak, since a cone on one
 // takes in the edge of the other. This puts two centers in place of each that has two such crowds.
-fn parted(centers: [Vector], poles: [Vector], settings: Settings) -> List<Vector> {
+fn parted(centers: [Vector], poles: [Vector], reach: Reach) -> List<Vector> {
   var starts = List<Vector>()
-  for at, group in gather(centers, poles, settings) {
-    starts += two_crowds_at(at, group, centers, poles, settings) else [centers[at]]
+  for at, group in gather(centers, poles, reach) {
+    starts += two_crowds_at(at, group, centers, poles, reach) else [centers[at]]
   }
 
   starts
@@ -193,23 +178,21 @@ fn two_crowds_at(
   group: [Vector],
   centers: [Vector],
   poles: [Vector],
-  settings: Settings,
+  reach: Reach,
 ) -> List<Vector>? {
   if group.size < well_measured { return none }
   center = centers[at]
 
   // Other families' poles are left in, or the fringe that they don't reach would pass for a crowd.
-  nearby = within(cosine_of(min(3.0 * F64(settings.reach), 90.0)), center, poles)
-  step = long_axis(group, center) * F64(settings.reach).to_radians().tan()
+  nearby = within(cosine_of(min(3.0 * F64(reach), 90.0)), center, poles)
+  step = long_axis(group, center) * F64(reach).to_radians().tan()
   for end in [center + step, center - step] {
-    pair = settle([center, end.normalize() else center], nearby, settings)
-    [first, second] = gather(pair, nearby, settings) else continue
+    pair = settle([center, end.normalize() else center], nearby, reach)
+    [first, second] = gather(pair, nearby, reach) else continue
 
     // A crowd that's within reach of another center already has its family.
-    is_new = pair.all(own => (nearest_center(own, centers, settings) else at) == at)
-    if is_new and close_pair(pair, settings) is none and are_two_crowds(first, second) {
-      return pair
-    }
+    is_new = pair.all(own => (nearest_center(own, centers, reach) else at) == at)
+    if is_new and close_pair(pair, reach) is none and are_two_crowds(first, second) { return pair }
   }
 
   none
@@ -217,14 +200,14 @@ fn two_crowds_at(
 
 // A climb from a small crowd slides up to any larger one whose fringe is in its cone. So this looks
 // again with half the reach, among the poles that no center reaches.
-fn overlooked_peaks(centers: [Vector], poles: [Vector], settings: Settings) -> List<Vector> {
-  cosine = cosine_of(F64(settings.reach))
-  half_cosine = cosine_of(F64(settings.reach) / 2.0)
+fn overlooked_peaks(centers: [Vector], poles: [Vector], reach: Reach) -> List<Vector> {
+  cosine = cosine_of(F64(reach))
+  half_cosine = cosine_of(F64(reach) / 2.0)
   strays = poles.filter(pole => nearest_within(pole, centers, cosine) is none)
 
   // A fringe has peaks too, by chance. But a center there would draw on the poles all round it,
   // whereas a crowd makes up at least two thirds of its own family, and a tiny one all of it.
-  find_peaks(strays, half_cosine, settings.least_size).filter(peak => {
+  find_peaks(strays, half_cosine).filter(peak => {
     drawn = poles.count(pole => {
       pull = closeness(pole, peak)
       pull > cosine and nearest_within(pole, centers, pull) is none
@@ -237,19 +220,17 @@ fn overlooked_peaks(centers: [Vector], poles: [Vector], settings: Settings) -> L
 
 // A center can come to rest off a crowd's middle, held there by the loss of the far edge. So once
 // they've settled, each is tried from the middle too.
-fn settle_whole(starts: [Vector], poles: [Vector], settings: Settings) -> List<Vector> {
-  claim are_all_apart(result, settings) and is_settled(result, poles, settings)
+fn settle_whole(starts: [Vector], poles: [Vector], reach: Reach) -> List<Vector> {
+  claim are_all_apart(result, reach) and is_settled(result, poles, reach)
   claim result.size <= starts.size
 
-  centers = settle_apart(starts, poles, settings)
+  centers = settle_apart(starts, poles, reach)
   var better = List<Vector>()
-  for at, group in gather(centers, poles, settings) {
-    better.push(
-      center_with_more(at, group, centers, poles, cosine_of(F64(settings.reach))) else centers[at]
-    )
+  for at, group in gather(centers, poles, reach) {
+    better.push(center_with_more(at, group, centers, poles, cosine_of(F64(reach))) else centers[at])
   }
 
-  if better == centers { centers } else { settle_apart(better, poles, settings) }
+  if better == centers { centers } else { settle_apart(better, poles, reach) }
 }
 
 // Another resting place for a center, where it keeps its group and gains only unassigned poles.
@@ -274,28 +255,28 @@ fn center_with_more(
   if is_at_rest and has_more and takes_none { middle } else { none }
 }
 
-fn settle_apart(starts: [Vector], poles: [Vector], settings: Settings) -> List<Vector> {
-  claim are_all_apart(result, settings) and is_settled(result, poles, settings)
+fn settle_apart(starts: [Vector], poles: [Vector], reach: Reach) -> List<Vector> {
+  claim are_all_apart(result, reach) and is_settled(result, poles, reach)
   claim result.size <= starts.size
 
-  var centers = settle(starts, poles, settings)
+  var centers = settle(starts, poles, reach)
 
   // The peaks start out apart, but one that's made of strays can slide into a crowd as it settles,
   // and take half of it. Each join leaves fewer centers, so this ends.
-  while close_pair(centers, settings) is some((kept, dropped)) {
+  while close_pair(centers, reach) is some((kept, dropped)) {
     decreases centers.size
 
-    centers = join(kept, dropped, centers, poles, settings)
+    centers = join(kept, dropped, centers, poles, reach)
   }
 
   centers
 }
 
 // The position of the center that's nearest to a pole, if any is within reach.
-pub fn nearest_center(pole: Vector, centers: [Vector], settings: Settings) -> Size? {
-  claim is_nearest(result, pole, centers, cosine_of(F64(settings.reach)))
+pub fn nearest_center(pole: Vector, centers: [Vector], reach: Reach) -> Size? {
+  claim is_nearest(result, pole, centers, cosine_of(F64(reach)))
 
-  nearest_within(pole, centers, cosine_of(F64(settings.reach)))
+  nearest_within(pole, centers, cosine_of(F64(reach)))
 }
 
 // This is given the cosine, since the prover can't follow a loop in a function that works one out.
@@ -318,7 +299,7 @@ fn nearest_within(pole: Vector, centers: [Vector], cosine: F64) -> Size? {
 
 // Climbs to a peak from each pole in turn, starting with the most crowded. The fringe of a family
 // climbs to that family's own peak, so it doesn't become a second family.
-fn find_peaks(poles: [Vector], cosine: F64, least_size: FamilySize) -> List<Vector> {
+fn find_peaks(poles: [Vector], cosine: F64) -> List<Vector> {
   ranked = seeds(poles, cosine)
   var peaks = List<Vector>(), starts = List<Vector>()
   for at, seed in ranked + poles {
@@ -329,13 +310,14 @@ fn find_peaks(poles: [Vector], cosine: F64, least_size: FamilySize) -> List<Vect
     starts.push(seed)
     var peak = climb(seed, poles, cosine)
 
-    // A crowd can be twice the reach across, so a climb from its edge may stop short of its middle.
-    if crowd(peak, poles, cosine) < least_size {
+    // A pole that's alone in its reach can't climb. But it may be up to twice the reach from
+    // others, and still within reach of their average, so it's tried again from there.
+    if crowd(peak, poles, cosine) < fewest_poles {
       peak = climb(average(within(twice(cosine), seed, poles), seed), poles, cosine)
     }
 
     is_new = peaks.all(other => closeness(peak, other) <= cosine)
-    if is_new and crowd(peak, poles, cosine) >= least_size { peaks.push(peak) }
+    if is_new and crowd(peak, poles, cosine) >= fewest_poles { peaks.push(peak) }
   }
 
   peaks
@@ -380,10 +362,10 @@ pub fn average(poles: [Vector], near: Vector) -> Vector {
 fn settle(
   take centers: List<Vector>,
   poles: [Vector],
-  settings: Settings,
+  reach: Reach,
   round_limit: Size = most_rounds,
 ) -> List<Vector> {
-  claim is_settled(result, poles, settings)
+  claim is_settled(result, poles, reach)
   claim result.size <= old centers.size
   claim terminates
 
@@ -391,11 +373,11 @@ fn settle(
   loop {
     decreases (centers.size, round_limit - rounds)
 
-    groups = gather(centers, poles, settings)
+    groups = gather(centers, poles, reach)
     positions = List.filled_by(centers.size, at => at)
     order = positions.sorted_by(at => -groups[at].size)
     smallest = order.last() else return centers
-    if groups[smallest].size < settings.least_size {
+    if groups[smallest].size < fewest_poles {
       _ = centers.remove(smallest)
       continue
     }
@@ -407,10 +389,10 @@ fn settle(
       prove every at in 0..centers.size { order[at] == at }
       prove every at in 1..centers.size { groups[order[at]].size <= groups[order[at - 1]].size }
       prove every at in 1..centers.size { groups[at].size <= groups[at - 1].size }
-      prove every at in 0..centers.size { groups[at].size >= settings.least_size }
+      prove every at in 0..centers.size { groups[at].size >= fewest_poles }
       prove every at in 0..centers.size { are_same(centers[at], moved[at]) }
       prove every at in 0..centers.size {
-        identical(moved[at], average(share_of(at, centers, poles, settings), centers[at]))
+        identical(moved[at], average(share_of(at, centers, poles, reach), centers[at]))
       }
 
       return centers
@@ -429,18 +411,18 @@ fn settle(
 
 fn are_same(a: Vector, b: Vector) -> Bool { angle_between(a, b) <= rounding }
 
-fn are_apart(a: Vector, b: Vector, settings: Settings) -> Bool {
-  angle_between(a, b) >= F64(settings.reach) - rounding
+fn are_apart(a: Vector, b: Vector, reach: Reach) -> Bool {
+  angle_between(a, b) >= F64(reach) - rounding
 }
 
 // The positions of two centers that are closer to each other than the reach.
-fn close_pair(centers: [Vector], settings: Settings) -> (Size, Size)? {
+fn close_pair(centers: [Vector], reach: Reach) -> (Size, Size)? {
   claim if result is some((earlier, later)) { earlier < later < centers.size }
-  claim (result is none) == are_all_apart(centers, settings)
+  claim (result is none) == are_all_apart(centers, reach)
 
   for later in 0..centers.size {
     for earlier in 0..later {
-      if not are_apart(centers[earlier], centers[later], settings) { return (earlier, later) }
+      if not are_apart(centers[earlier], centers[later], reach) { return (earlier, later) }
     }
   }
 
@@ -455,32 +437,32 @@ fn join(
   dropped: Size,
   centers: [Vector],
   poles: [Vector],
-  settings: Settings,
+  reach: Reach,
 ) -> List<Vector> {
   proved require kept < dropped < centers.size
-  claim is_settled(result, poles, settings)
+  claim is_settled(result, poles, reach)
   claim result.size < centers.size
 
-  groups = gather(centers, poles, settings)
+  groups = gather(centers, poles, reach)
   both = groups[kept] + groups[dropped]
   outcomes = [average(both, centers[kept]), centers[kept], centers[dropped]].map(start => {
     var fewer: List<Vector> = centers
     fewer[kept] = start
     _ = fewer.remove(dropped)
-    settle(fewer, poles, settings)
+    settle(fewer, poles, reach)
   })
 
-  outcomes.max_by(outcome => gather(outcome, both, settings).map(group => group.size).max() else 0)
+  outcomes.max_by(outcome => gather(outcome, both, reach).map(group => group.size).max() else 0)
     else panic("there are three outcomes")
 }
 
-fn gather(centers: [Vector], poles: [Vector], settings: Settings) -> List<List<Vector>> {
+fn gather(centers: [Vector], poles: [Vector], reach: Reach) -> List<List<Vector>> {
   claim result.size == centers.size
-  claim every at, group in result { identical(group, share_of(at, centers, poles, settings)) }
+  claim every at, group in result { identical(group, share_of(at, centers, poles, reach)) }
 
   var groups = List.filled(centers.size, List<Vector>())
   for pole in poles {
-    if nearest_center(pole, centers, settings) is some(at) { groups[at].push(pole) }
+    if nearest_center(pole, centers, reach) is some(at) { groups[at].push(pole) }
   }
 
   groups

@@ -9,15 +9,14 @@ import ./made_up {
   any_pole, away_from, crowd_within, drawn_about, field_survey, fisher_set, fits_the_reach,
   fitting_crowd, survey_from, three_sets,
 }
-import ./settings { Reach }
+import ./settings { Settings }
 import ./sphere { plane_of }
 
 test "a center that hasn't come to rest is dropped, and isn't passed off as an average" {
   poles = poles_at([9.0, 10.0, 11.0, 59.0, 60.0, 61.0, 60.0])
   starts = poles_at([10.0, 65.0])
-  settings = Settings { least_size: 3 }
-  expect settle(starts, poles, settings).map(center => plane_of(center).dip) == [60, 10]
-  expect settle(starts, poles, settings, round_limit: 0).map(center => plane_of(center).dip) == [10]
+  expect settle(starts, poles, 20).map(center => plane_of(center).dip) == [60, 10]
+  expect settle(starts, poles, 20, round_limit: 0).map(center => plane_of(center).dip) == [10]
 }
 
 // The plane that's tilted further by `tilt`, which may take it past upright.
@@ -34,14 +33,13 @@ test "the reach ends at the same angle everywhere on the plot" (
   dip: Dip,
   reach: Reach,
 ) {
-  settings = Settings { reach }
   is_inside = each(true, false)
   angle = Degrees.units(100 * reach - if is_inside { 1 } else { 0 })
   (center, other) = each(
     (Plane(direction, dip), tilted(direction, dip, angle)),
     (Plane(direction, 90), Plane(turned(direction, angle), 90)),
   )
-  expect (nearest_center(pole_of(other), [pole_of(center)], settings) is not none) == is_inside
+  expect (nearest_center(pole_of(other), [pole_of(center)], reach) is not none) == is_inside
 }
 
 test "just enough readings, all within reach of their average, are a family" {

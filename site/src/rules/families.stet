@@ -4,7 +4,7 @@ import ./clustering {
 }
 import ./notebook { Entry }
 import ./plane { Plane }
-import ./settings { Settings }
+import ./settings { FamilySize, Reach }
 import ./sphere { Vector, angle_between, plane_of, pole_of, resultant }
 
 part families_lemmas
@@ -51,21 +51,12 @@ pub spec fn times_listed(grouping: Grouping, position: Size) -> Int {
 }
 
 // Whether an accepted reading is in the nearest family that reaches it, or else is unassigned.
-spec fn is_well_placed(
-  grouping: Grouping,
-  position: Size,
-  plane: Plane,
-  settings: Settings,
-) -> Bool {
+spec fn is_well_placed(grouping: Grouping, position: Size, plane: Plane, reach: Reach) -> Bool {
   centers = grouping.centers()
   pole = pole_of(plane)
-  (if grouping.unassigned.has(position) {
-    is_nearest(none, pole, centers, cosine_of(F64(settings.reach)))
-  })
+  (if grouping.unassigned.has(position) { is_nearest(none, pole, centers, cosine_of(F64(reach))) })
     and every at, family in grouping.families {
-      if family.members.has(position) {
-        is_nearest(at, pole, centers, cosine_of(F64(settings.reach)))
-      }
+      if family.members.has(position) { is_nearest(at, pole, centers, cosine_of(F64(reach))) }
     }
 }
 
@@ -83,33 +74,8 @@ pub fn count_accepted(entries: [Entry]) -> Size {
   entries.count(entry => entry.outcome is :accepted(_))
 }
 
-pub fn group(entries: [Entry], settings: Settings) -> Grouping {
-  // No family has fewer readings than either slider asks for.
-  claim every family in result.families {
-    family.members.size >= settings.least_size
-      and 100 * family.members.size >= settings.least_percent * count_accepted(entries)
-  }
-
-  // All that's claimed of group_by_count holds here too, for these entries and at this reach.
-  spec least_size = settings.least_among(count_accepted(entries))
-  claim if group_by_count(entries, Settings {
-    reach: settings.reach,
-    least_size,
-    least_percent: 0,
-  }) returns by_count {
-    identical(result, by_count)
-  }
-
-  // The prover can't see that an arctangent gives a dip of 90° at most.
-  claim never panics except [plane_of]
-  claim terminates
-
-  group_by_count(entries, settings.counted(count_accepted(entries)))
-}
-
-fn group_by_count(entries: [Entry], settings: Settings) -> Grouping {
-  proved require settings.least_percent == 0
-
+// A family has at least `least_size` readings, each within `reach` of their average.
+pub fn group(entries: [Entry], reach: Reach, least_size: FamilySize) -> Grouping {
   // An accepted reading is listed exactly once. One that's held, unreadable or waiting never is.
   claim every position in 0..entries.size {
     times_listed(result, position) == if entries[position].outcome is :accepted(_) { 1 } else { 0 }
@@ -120,13 +86,13 @@ fn group_by_count(entries: [Entry], settings: Settings) -> Grouping {
   claim every family in result.families { family.members.all(member => member < entries.size) }
 
   claim every position, entry in entries {
-    if entry.plane() is some(plane) { is_well_placed(result, position, plane, settings) }
+    if entry.plane() is some(plane) { is_well_placed(result, position, plane, reach) }
   }
 
   // Each family is large enough, has its own readings' average, and is numbered by its size.
   claim every at, family in result.families {
     family.number == at + 1
-      and family.members.size >= settings.least_size
+      and family.members.size >= least_size
       and (at == 0 or family.members.size <= result.families[at - 1].members.size)
       and has_own_average(family, entries)
   }
@@ -134,20 +100,20 @@ fn group_by_count(entries: [Entry], settings: Settings) -> Grouping {
   // No two averages are closer than the reach, give or take a billionth of a degree.
   claim every later, family in result.families {
     every other in result.families[..later] {
-      angle_between(other.summary.center, family.summary.center) >= F64(settings.reach) - 1e-9
+      angle_between(other.summary.center, family.summary.center) >= F64(reach) - 1e-9
     }
   }
 
-  // The averages depend on nothing but the accepted planes and the settings.
-  claim identical(result.centers(), find_centers(accepted_poles(entries), settings))
+  // The averages depend on nothing but the accepted planes and those two numbers.
+  claim identical(result.centers(), find_centers(accepted_poles(entries), reach, least_size))
 
   // The prover can't see that an arctangent gives a dip of 90° at most.
   claim never panics except [plane_of]
   claim terminates
 
   poles = accepted_poles(entries)
-  centers = find_centers(poles, settings)
-  places = entries.map(entry => place_of(entry, centers, settings))
+  centers = find_centers(poles, reach, least_size)
+  places = entries.map(entry => place_of(entry, centers, reach))
 
   var families = List<Family>()
   for at, center in centers {
@@ -170,14 +136,14 @@ fn group_by_count(entries: [Entry], settings: Settings) -> Grouping {
   }
 
   prove every at, family in families {
-    share = clustering.share_of(at, centers, poles, settings)
+    share = clustering.share_of(at, centers, poles, reach)
     share.size == family.members.size
       and identical(
         share,
         sorted_poles(family.members.filter_map(member => entries.get(member)?.plane())),
       )
   } by {
-    family_is_the_share(entries, places, centers, settings, at, family.members)
+    family_is_the_share(entries, places, centers, reach, at, family.members)
   }
 
   grouping = Grouping { families, unassigned: positions_of(:unassigned, places) }
@@ -189,15 +155,15 @@ fn group_by_count(entries: [Entry], settings: Settings) -> Grouping {
   grouping
 }
 
-pub fn accepted_poles(entries: [Entry]) -> List<Vector> {
+fn accepted_poles(entries: [Entry]) -> List<Vector> {
   sorted_poles(entries.filter_map(entry => entry.plane()))
 }
 
 type Place = family(Size) | unassigned | not_accepted
 
-fn place_of(entry: Entry, centers: [Vector], settings: Settings) -> Place {
+fn place_of(entry: Entry, centers: [Vector], reach: Reach) -> Place {
   plane = entry.plane() else return :not_accepted
-  :family(nearest_center(pole_of(plane), centers, settings) else return :unassigned)
+  :family(nearest_center(pole_of(plane), centers, reach) else return :unassigned)
 }
 
 fn positions_of(wanted: Place, places: [Place]) -> List<Size> {

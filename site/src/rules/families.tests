@@ -2,7 +2,7 @@ import random
 import ./angles { Azimuth, Degrees, Dip, opposite }
 import ./grouping_helpers { group_planes, grouped, has_family_at }
 import ./made_up { any_pole, field_survey, survey_from, three_sets, to_whole_degrees }
-import ./settings { Reach }
+import ./settings { Settings }
 
 test "two crowds, a stray, a held reading and a mistake" {
   grouping =

@@ -24,14 +24,12 @@ proof fn members_are_the_share(
   entries: [Entry],
   places: [Place],
   centers: [Vector],
-  settings: Settings,
+  reach: Reach,
   at: Size,
   count: Size,
 ) {
   require places.size == entries.size, count <= entries.size
-  require every position, entry in entries {
-    places[position] == place_of(entry, centers, settings)
-  }
+  require every position, entry in entries { places[position] == place_of(entry, centers, reach) }
 
   spec members = range_list(0, count).filter(position => places[position] == :family(at))
   spec planes = members.filter_map(member => entries.get(member)?.plane())
@@ -40,11 +38,11 @@ proof fn members_are_the_share(
     planes,
     entries[..count]
       .filter_map(entry => entry.plane())
-      .filter(plane => nearest_center(pole_of(plane), centers, settings) == at),
+      .filter(plane => nearest_center(pole_of(plane), centers, reach) == at),
   )
 
   if count > 0 {
-    members_are_the_share(entries, places, centers, settings, at, count - 1)
+    members_are_the_share(entries, places, centers, reach, at, count - 1)
   }
 }
 
@@ -52,26 +50,24 @@ proof fn family_is_the_share(
   entries: [Entry],
   places: [Place],
   centers: [Vector],
-  settings: Settings,
+  reach: Reach,
   at: Size,
   members: [Size],
 ) {
   require places.size == entries.size
-  require every position, entry in entries {
-    places[position] == place_of(entry, centers, settings)
-  }
+  require every position, entry in entries { places[position] == place_of(entry, centers, reach) }
 
   require members == range_list(0, places.size).filter(position => places[position] == :family(at))
 
   spec accepted = entries.filter_map(entry => entry.plane())
-  spec share = clustering.share_of(at, centers, sorted_poles(accepted), settings)
+  spec share = clustering.share_of(at, centers, sorted_poles(accepted), reach)
   claim share.size == members.size
   claim identical(share, sorted_poles(members.filter_map(member => entries.get(member)?.plane())))
 
-  members_are_the_share(entries, places, centers, settings, at, entries.size)
-  sorting_commutes(accepted, plane => nearest_center(pole_of(plane), centers, settings) == at)
-  filtering_poles(in_order(accepted), pole => nearest_center(pole, centers, settings) == at)
-  spec own = accepted.filter(plane => nearest_center(pole_of(plane), centers, settings) == at)
+  members_are_the_share(entries, places, centers, reach, at, entries.size)
+  sorting_commutes(accepted, plane => nearest_center(pole_of(plane), centers, reach) == at)
+  filtering_poles(in_order(accepted), pole => nearest_center(pole, centers, reach) == at)
+  spec own = accepted.filter(plane => nearest_center(pole_of(plane), centers, reach) == at)
   prove identical(own, members.filter_map(member => entries.get(member)?.plane()))
   prove identical(share, in_order(own).map(pole_of))
 }

@@ -1,12 +1,15 @@
 // Groups readings for the tests, and says what came of them.
 import ../helpers { dip_directions }
-import ./families { Family, Grouping, group }
+import ./families { Family, Grouping }
 import ./plane { Plane }
+import ./sections { divide }
 import ./settings { FamilySize, Reach, Settings }
 import ./sphere { angle_between, pole_of }
+import ./stretches { Stretches }
 
+// Groups a survey that has no stretches, by the call that the page makes.
 pub fn group_text(text: Str, settings: Settings) -> Grouping {
-  group(dip_directions(text).entries(), settings)
+  divide(dip_directions(text).entries(), Stretches(), settings)[0].grouping
 }
 
 pub fn group_planes(planes: [Plane], settings: Settings) -> Grouping {

@@ -1,6 +1,6 @@
 // Gives a family one name along the drive, though each stretch is grouped on its own.
 import ./clustering { cosine_of, rounding }
-import ./settings { Settings }
+import ./settings { Reach }
 import ./sphere { Vector, angle_between, closeness }
 
 // A name, and a family that's close enough to take it. Both are positions, counting from 0.
@@ -8,11 +8,7 @@ data Pair { name: Size, family: Size, angle: F64 }
 
 // Returns the number of each of a stretch's families, given their averages from the largest down.
 // `latest` has the latest average under each name, from F1 on, and is brought up to date.
-pub fn name_families(
-  edit latest: List<Vector>,
-  centers: [Vector],
-  settings: Settings,
-) -> List<Int> {
+pub fn name_families(edit latest: List<Vector>, centers: [Vector], reach: Reach) -> List<Int> {
   spec known = (old latest).size
 
   // Each family gets a name of its own, and is then the latest under it. Other names are left
@@ -33,10 +29,10 @@ pub fn name_families(
   // It takes an old name only from within reach, and a new one only if all of those are taken.
   claim every at, number in result {
     if number <= known {
-      closeness((old latest)[number - 1], centers[at]) > cosine_of(F64(settings.reach))
+      closeness((old latest)[number - 1], centers[at]) > cosine_of(F64(reach))
     } else {
       every name in 0..known {
-        if closeness((old latest)[name], centers[at]) > cosine_of(F64(settings.reach)) {
+        if closeness((old latest)[name], centers[at]) > cosine_of(F64(reach)) {
           result.has(name + 1)
         }
       }
@@ -50,7 +46,7 @@ pub fn name_families(
     }
   }
 
-  names = take_names(latest, centers, cosine_of(F64(settings.reach)))
+  names = take_names(latest, centers, cosine_of(F64(reach)))
   var numbers = List<Int>()
   for at, taken in names {
     invariant numbers.size == at and latest.size == known + numbers.count(other => other > known)

@@ -5,7 +5,7 @@ import ./sphere { pole_of }
 fn named(stretches: [List<Plane>]) -> List<List<Int>> {
   var latest = List<Vector>(), numbers = List<List<Int>>()
   for planes in stretches {
-    numbers.push(name_families(edit latest, planes.map(pole_of), Settings {}))
+    numbers.push(name_families(edit latest, planes.map(pole_of), 20))
   }
 
   numbers

@@ -3,7 +3,7 @@ import ./angles { Azimuth }
 import ./families { Family, Grouping, count_accepted, group, times_listed }
 import ./naming { name_families }
 import ./notebook { Entry }
-import ./settings { FamilySize, Settings }
+import ./settings { FamilySize, Reach, Settings }
 import ./sphere { Vector }
 import ./stretches { Stretch, Stretches }
 
@@ -36,10 +36,14 @@ pub spec fn is_same_but_for_names(grouping: Grouping, alone: Grouping, positions
     }
 }
 
-// Whether a section is grouped as a survey of just its own entries is.
-pub spec fn is_grouped_alone(section: Section, entries: [Entry], settings: Settings) -> Bool {
+// Whether a section is grouped as just its own entries are, with what a family takes there.
+pub spec fn is_grouped_alone(section: Section, entries: [Entry], reach: Reach) -> Bool {
   section.positions.all(at => at < entries.size)
-    and if group(section.positions.map(at => entries[at]), settings) returns alone {
+    and if group(
+      section.positions.map(at => entries[at]),
+      reach,
+      section.least_size,
+    ) returns alone {
       is_same_but_for_names(section.grouping, alone, section.positions)
     }
 }
@@ -78,7 +82,7 @@ pub fn divide(entries: [Entry], stretches: Stretches, settings: Settings) -> Lis
   }
 
   // Nothing but a family's name depends on the other stretches, and no name is used twice in one.
-  claim every section in result { is_grouped_alone(section, entries, settings) }
+  claim every section in result { is_grouped_alone(section, entries, settings.reach) }
   claim every section in result {
     every later, family in section.grouping.families {
       every other in section.grouping.families[..later] { other.number != family.number }
@@ -90,6 +94,15 @@ pub fn divide(entries: [Entry], stretches: Stretches, settings: Settings) -> Lis
     section.least_size
         == settings.least_among(count_accepted(section.positions.map(at => entries[at])))
       and section.grouping.families.all(family => family.members.size >= section.least_size)
+  }
+
+  // No family has fewer readings than either slider asks for.
+  claim every section in result {
+    accepted = count_accepted(section.positions.map(at => entries[at]))
+    every family in section.grouping.families {
+      family.members.size >= settings.least_size
+        and 100 * family.members.size >= settings.least_percent * accepted
+    }
   }
 
   // The first section's families are numbered from the largest, as are those of an undivided
@@ -106,11 +119,12 @@ pub fn divide(entries: [Entry], stretches: Stretches, settings: Settings) -> Lis
     stretch = stretches.all.get(place)
     own = positions.map(at => entries[at])
     least_size = settings.least_among(count_accepted(own))
-    alone = group(own, settings)
-    numbers = name_families(edit latest, alone.families.map(it => it.summary.center), settings)
+    alone = group(own, settings.reach, least_size)
+    numbers =
+      name_families(edit latest, alone.families.map(it => it.summary.center), settings.reach)
     grouping = in_survey(alone, numbers, positions)
     section = Section { stretch, name: stretches.name_of(place), positions, least_size, grouping }
-    prove is_grouped_alone(section, entries, settings)
+    prove is_grouped_alone(section, entries, settings.reach)
     prove every position, entry in entries {
       times_listed(section.grouping, position)
         == if section.positions.has(position) and entry.outcome is :accepted(_) { 1 } else { 0 }

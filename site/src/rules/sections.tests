@@ -122,7 +122,7 @@ test "each stretch has the families of a survey that was typed with just its rea
   expect sections.size == if own[3].is_empty() { 3 } else { 4 }
   for place, section in sections {
     just_these = dip_directions(own[place]).entries()
-    alone = group(just_these, settings)
+    alone = group(just_these, settings.reach, settings.least_among(count_accepted(just_these)))
     expect section.positions.map(at => entries[at].note) == just_these.map(entry => entry.note)
     expect section.grouping.unassigned.map(at => entries[at].note)
       == alone.unassigned.map(at => just_these[at].note)

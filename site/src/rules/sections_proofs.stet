@@ -1,5 +1,5 @@
 // The rules about stretches, for the calls that the page makes.
-import ./families_proofs { listings }
+import ./families { Grouping, times_listed }
 import ./notebook { Entry }
 import ./sections { all_together, divide }
 import ./settings { Settings }
@@ -35,7 +35,8 @@ pub proof fn each_reading_is_in_one_section(
   }
 }
 
-// The name beside a reading is that of the family that lists it, in whichever stretch.
+// The name beside a reading is that of the family that lists it, in whichever stretch, and of no
+// other. An accepted reading has none only if it's unassigned, and any other line has none.
 pub proof fn each_reading_shows_its_name(
   entries: [Entry],
   stretches: Stretches,
@@ -53,7 +54,8 @@ pub proof fn each_reading_shows_its_name(
       family.members.has(position) == (numbers[position] == family.number)
     })
       and own.unassigned.has(position) == (is_accepted and numbers[position] is none)
-      and (is_accepted or numbers[position] is none)
+      and (numbers[position] is not some(number)
+        or (is_accepted and own.families.any(family => family.number == number)))
   }
 
   if divide(entries, stretches, settings) returns sections {
@@ -63,6 +65,20 @@ pub proof fn each_reading_shows_its_name(
       every family in section.grouping.families { at == place or not family.members.has(position) }
     } by {
       listings(section.grouping, position)
+    }
+  }
+}
+
+// What the count of an entry's listings says about which lists have it.
+proof fn listings(grouping: Grouping, position: Size) {
+  spec times = times_listed(grouping, position)
+  spec is_in_a_family = any family in grouping.families { family.members.has(position) }
+
+  claim (times > 0) == (is_in_a_family or grouping.unassigned.has(position))
+  claim if is_in_a_family and grouping.unassigned.has(position) { times > 1 }
+  claim every later, family in grouping.families {
+    every other in grouping.families[..later] {
+      if family.members.has(position) and other.members.has(position) { times > 1 }
     }
   }
 }

@@ -24,11 +24,7 @@ pub fn Settings.least_among(self, accepted: Size) -> FamilySize {
   // It's enough for both sliders, and one fewer wouldn't be.
   claim result >= @least_size and 100 * result >= @least_percent * accepted
   claim result == @least_size or 100 * (result - 1) < @least_percent * accepted
+  claim @least_percent > 0 or result == @least_size
 
   max(@least_size, (@least_percent * accepted).ceil_div(100))
-}
-
-// The same settings with the percentage turned into a count, which is all that the search goes by.
-pub fn Settings.counted(self, accepted: Size) -> Settings {
-  Settings { ..self, least_size: @least_among(accepted), least_percent: 0 }
 }

@@ -4,7 +4,7 @@ import ./families { Family }
 import ./notation { Convention }
 import ./notebook { Entry, Notebook }
 import ./plane { Plane }
-import ./settings { Settings }
+import ./settings { Reach }
 import ./sphere { pole_of }
 
 pub type Evidence = has_sides | reads_most | matches_families
@@ -19,7 +19,7 @@ pub data Suggestion {
 
 // `families` are those of the other notebooks, in every stretch. Bare numbers fit three conventions
 // equally well, so without any families to compare them to, there's usually nothing to suggest.
-pub fn suggest(notebook: Notebook, families: [Family], settings: Settings) -> Suggestion? {
+pub fn suggest(notebook: Notebook, families: [Family], reach: Reach) -> Suggestion? {
   total = notebook.entries().size
   centers = families.map(family => pole_of(family.summary.average))
 
@@ -35,7 +35,7 @@ pub fn suggest(notebook: Notebook, families: [Family], settings: Settings) -> Su
       notebook,
       convention,
       :matches_families,
-      plane => nearest_center(pole_of(plane), centers, settings) is not none,
+      plane => nearest_center(pole_of(plane), centers, reach) is not none,
     )
   )
   clear_winner(readable, total) else clear_winner(matching, total)

@@ -14,7 +14,7 @@ const foliation = Family {
 }
 
 fn suggested(text: Str, families: [Family] = []) -> (Convention, Evidence, Int)? {
-  found = try suggest(Notebook { id: 1, name: "", text }, families, Settings {})
+  found = try suggest(Notebook { id: 1, name: "", text }, families, 20)
   (found.convention, found.evidence, found.count)
 }
 
@@ -67,7 +67,7 @@ test "the best convention has to lead by a quarter of the readings" {
 
 test "a suggestion goes by the notebook's own unit and north" {
   notebook = Notebook { id: 1, name: "", text: "100/70\n110/60", unit: :gon, declination: 40 }
-  found = suggest(notebook, [foliation], Settings {}) else panic("both readings fit the family")
+  found = suggest(notebook, [foliation], 20) else panic("both readings fit the family")
   expect found.convention == :direction_dip and planes_of(found) == [Plane(130, 63), Plane(139, 54)]
 }
 
@@ -96,5 +96,5 @@ test "confirming a suggestion gives the planes that a crew wrote down with lette
   })
 
   notebook = Notebook { id: 1, name: "", text: lines.join("\n") }
-  if suggest(notebook, [], Settings {}) is some(found) { expect planes_of(found) == planes }
+  if suggest(notebook, [], 20) is some(found) { expect planes_of(found) == planes }
 }
