@@ -1,7 +1,5 @@
 // What the search finds. The rules that every grouping keeps are tested in families.tests.
 import random
-import ../helpers { poles_at }
-import ./angles { Azimuth, Degrees, Dip, opposite, turned }
 import ./grouping_helpers {
   group_planes, grouped, has_family_at, memberships, numbers, sizes_and_averages,
 }
@@ -9,38 +7,9 @@ import ./made_up {
   any_pole, away_from, crowd_within, drawn_about, field_survey, fisher_set, fits_the_reach,
   fitting_crowd, survey_from, three_sets,
 }
+import ./plane { Plane }
 import ./settings { Settings }
-import ./sphere { plane_of }
-
-test "a center that hasn't come to rest is dropped, and isn't passed off as an average" {
-  poles = poles_at([9.0, 10.0, 11.0, 59.0, 60.0, 61.0, 60.0])
-  starts = poles_at([10.0, 65.0])
-  expect settle(starts, poles, 20).map(center => plane_of(center).dip) == [60, 10]
-  expect settle(starts, poles, 20, round_limit: 0).map(center => plane_of(center).dip) == [10]
-}
-
-// The plane that's tilted further by `tilt`, which may take it past upright.
-fn tilted(direction: Azimuth, dip: Dip, tilt: Degrees) -> Plane {
-  if dip + tilt > 90 {
-    Plane(opposite(direction), 180 - dip - tilt)
-  } else {
-    Plane(direction, dip + tilt)
-  }
-}
-
-test "the reach ends at the same angle everywhere on the plot" (
-  direction: Azimuth,
-  dip: Dip,
-  reach: Reach,
-) {
-  is_inside = each(true, false)
-  angle = Degrees.units(100 * reach - if is_inside { 1 } else { 0 })
-  (center, other) = each(
-    (Plane(direction, dip), tilted(direction, dip, angle)),
-    (Plane(direction, 90), Plane(turned(direction, angle), 90)),
-  )
-  expect (nearest_center(pole_of(other), [pole_of(center)], reach) is not none) == is_inside
-}
+import ./sphere { plane_of, pole_of, resultant }
 
 test "just enough readings, all within reach of their average, are a family" {
   expect sizes_and_averages(grouped("100/40 100/41 100/42 100/45 100/66")) == ["5 at 100/46.7"]

@@ -1,11 +1,11 @@
 // Shares the accepted readings out among the families, and sums each family up.
-import ./clustering {
-  average, cosine_of, find_centers, in_order, is_nearest, nearest_center, sorted_poles,
-}
+import ./clustering { find_centers }
+import ./cones { cosine_of, is_nearest, nearest_center }
 import ./notebook { Entry }
 import ./plane { Plane }
 import ./settings { FamilySize, Reach }
-import ./sphere { Vector, angle_between, plane_of, pole_of, resultant }
+import ./settling { poles_nearest }
+import ./sphere { Vector, angle_between, average, plane_of, pole_of, resultant }
 
 part families_lemmas
 
@@ -136,14 +136,14 @@ pub fn group(entries: [Entry], reach: Reach, least_size: FamilySize) -> Grouping
   }
 
   prove every at, family in families {
-    share = clustering.share_of(at, centers, poles, reach)
-    share.size == family.members.size
+    own_poles = poles_nearest(at, centers, poles, reach)
+    own_poles.size == family.members.size
       and identical(
-        share,
+        own_poles,
         sorted_poles(family.members.filter_map(member => entries.get(member)?.plane())),
       )
   } by {
-    family_is_the_share(entries, places, centers, reach, at, family.members)
+    family_has_the_nearest_poles(entries, places, centers, reach, at, family.members)
   }
 
   grouping = Grouping { families, unassigned: positions_of(:unassigned, places) }
@@ -154,6 +154,13 @@ pub fn group(entries: [Entry], reach: Reach, least_size: FamilySize) -> Grouping
 
   grouping
 }
+
+// Sums of floats depend on their order, so the search is always given the poles in this one.
+pub fn in_order(planes: [Plane]) -> List<Plane> {
+  planes.sorted_by(plane => (plane.direction, plane.dip))
+}
+
+fn sorted_poles(planes: [Plane]) -> List<Vector> { in_order(planes).map(pole_of) }
 
 fn accepted_poles(entries: [Entry]) -> List<Vector> {
   sorted_poles(entries.filter_map(entry => entry.plane()))

@@ -20,7 +20,7 @@ proof fn filtering_poles(planes: [Plane], keep: fn(Vector) -> Bool) {
   )
 }
 
-proof fn members_are_the_share(
+proof fn members_have_the_nearest_planes(
   entries: [Entry],
   places: [Place],
   centers: [Vector],
@@ -42,11 +42,11 @@ proof fn members_are_the_share(
   )
 
   if count > 0 {
-    members_are_the_share(entries, places, centers, reach, at, count - 1)
+    members_have_the_nearest_planes(entries, places, centers, reach, at, count - 1)
   }
 }
 
-proof fn family_is_the_share(
+proof fn family_has_the_nearest_poles(
   entries: [Entry],
   places: [Place],
   centers: [Vector],
@@ -60,14 +60,17 @@ proof fn family_is_the_share(
   require members == range_list(0, places.size).filter(position => places[position] == :family(at))
 
   spec accepted = entries.filter_map(entry => entry.plane())
-  spec share = clustering.share_of(at, centers, sorted_poles(accepted), reach)
-  claim share.size == members.size
-  claim identical(share, sorted_poles(members.filter_map(member => entries.get(member)?.plane())))
+  spec own_poles = poles_nearest(at, centers, sorted_poles(accepted), reach)
+  claim own_poles.size == members.size
+  claim identical(
+    own_poles,
+    sorted_poles(members.filter_map(member => entries.get(member)?.plane())),
+  )
 
-  members_are_the_share(entries, places, centers, reach, at, entries.size)
+  members_have_the_nearest_planes(entries, places, centers, reach, at, entries.size)
   sorting_commutes(accepted, plane => nearest_center(pole_of(plane), centers, reach) == at)
   filtering_poles(in_order(accepted), pole => nearest_center(pole, centers, reach) == at)
   spec own = accepted.filter(plane => nearest_center(pole_of(plane), centers, reach) == at)
   prove identical(own, members.filter_map(member => entries.get(member)?.plane()))
-  prove identical(share, in_order(own).map(pole_of))
+  prove identical(own_poles, in_order(own).map(pole_of))
 }

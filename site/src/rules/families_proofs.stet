@@ -1,6 +1,5 @@
 // A rule about families that spans two groupings, each made as `divide` makes a section's.
-import ./clustering { in_order }
-import ./families { count_accepted, group }
+import ./families { count_accepted, group, in_order }
 import ./notebook { Entry }
 import ./settings { Settings }
 

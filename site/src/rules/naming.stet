@@ -1,5 +1,5 @@
 // Gives a family one name along the drive, though each stretch is grouped on its own.
-import ./clustering { cosine_of, rounding }
+import ./cones { cosine_of, rounding }
 import ./settings { Reach }
 import ./sphere { Vector, angle_between, closeness }
 

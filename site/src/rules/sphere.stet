@@ -47,6 +47,10 @@ pub fn resultant(lines: [Vector], toward: Vector) -> Vector {
   sum
 }
 
+pub fn average(poles: [Vector], near: Vector) -> Vector {
+  resultant(poles, near).normalize() else near
+}
+
 expect pole_of(Plane(90, 30)).x.is_near(-0.5, 1e-12)
 expect angle_between(pole_of(Plane(90, 88)), pole_of(Plane(270, 87))).is_near(5.0, 1e-9)
 

@@ -1,5 +1,5 @@
 // Suggests a notebook's convention. A suggestion does nothing until a person confirms it.
-import ./clustering { nearest_center }
+import ./cones { nearest_center }
 import ./families { Family }
 import ./notation { Convention }
 import ./notebook { Entry, Notebook }
