@@ -3,7 +3,7 @@ import ../helpers { poles_at }
 import ./grouping_helpers { group_planes, has_family_at, memberships, numbers }
 import ./made_up { any_pole, away_from, crowd_within, fisher_set }
 import ./plane { Plane }
-import ./settings { Reach, Settings }
+import ./settings { Settings }
 import ./sphere { plane_of, pole_of }
 
 // Each has a spread of 5°, so ten readings need 22.5° between the averages, and twenty need 20°.
