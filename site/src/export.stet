@@ -51,7 +51,7 @@ pub fn readings_text(rows: [ReadingRow], separator: csv.Separator) -> Text {
       cell(row.dip_direction),
       cell(row.dip),
       cell(row.strike),
-      row.place,
+      row.status,
       row.note,
       row.chainage.map(chainage_text) else "",
       row.stretch,

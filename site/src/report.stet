@@ -10,11 +10,11 @@ import ./rules/stretches { Stretches }
 import ./rules/tunnel { Rating, meet }
 import ./wording { convention_name }
 
-// `order` is its stretch's place along the drive, to sort by.
+// `stretch_index` counts along the drive, and is there to sort by.
 pub data FamilyRow {
   number: Int,
   stretch: Text,
-  order: Int,
+  stretch_index: Int,
   heading: Azimuth,
   readings: Int,
   dip_direction: Degrees,
@@ -30,8 +30,8 @@ pub data FamilyRow {
 
 pub FamilyRow is fields.Fields
 
-// A row has angles only if its reading was accepted. `place` is its family's name, or else says
-// where the reading is.
+// A row has angles only if its reading was accepted. `status` is its family's name, or else says
+// why it has none.
 pub data ReadingRow {
   position: Int,
   notebook: Text,
@@ -45,7 +45,7 @@ pub data ReadingRow {
   dip: Degrees?,
   strike: Degrees?,
   family: Int?,
-  place: Text,
+  status: Text,
   note: Text,
 }
 
@@ -54,24 +54,25 @@ pub ReadingRow is fields.Fields
 // A row for each family in each section. `headings` has an item for each of the sections.
 pub fn family_rows(sections: [Section], headings: [Azimuth]) -> List<FamilyRow> {
   claim result.size == sections.sum(section => section.grouping.families.size)
-  claim every at in 1..result.size { result[at - 1].order <= result[at].order }
+  claim every at in 1..result.size { result[at - 1].stretch_index <= result[at].stretch_index }
   claim every row in result {
-    0 <= row.order < sections.size and any family in sections[row.order].grouping.families {
-      row == family_row(family, sections[row.order].name, row.order, headings[row.order])
+    index = row.stretch_index
+    0 <= index < sections.size and any family in sections[index].grouping.families {
+      row == family_row(family, sections[index].name, index, headings[index])
     }
   }
 
   var rows = List<FamilyRow>()
-  for order, section in sections {
+  for index, section in sections {
     for family in section.grouping.families {
-      rows.push(family_row(family, section.name, order, headings[order]))
+      rows.push(family_row(family, section.name, index, headings[index]))
     }
   }
 
   rows
 }
 
-fn family_row(family: Family, stretch: Str, order: Int, heading: Azimuth) -> FamilyRow {
+fn family_row(family: Family, stretch: Str, stretch_index: Int, heading: Azimuth) -> FamilyRow {
   claim result.heading == heading and result.rating == meet(family.summary.average, heading).rating
   claim result.number == family.number and result.readings == family.members.size
   claim result.dip_direction == family.summary.average.direction
@@ -83,7 +84,7 @@ fn family_row(family: Family, stretch: Str, order: Int, heading: Azimuth) -> Fam
   FamilyRow {
     number: family.number,
     stretch,
-    order,
+    stretch_index,
     heading,
     readings: family.members.size,
     dip_direction: average.direction,
@@ -112,16 +113,16 @@ pub fn reading_rows(
     row.line == entry.line
       and row.written == entry.written
       and row.chainage == entry.chainage
-      and row.stretch == stretches.name_of(stretches.place_of(entry.chainage))
+      and row.stretch == stretches.name_of(stretches.index_of(entry.chainage))
       and row.family == family_numbers[position]
       and match entry.outcome {
         :accepted(plane) => row.dip_direction == some(plane.direction)
           and row.dip == some(plane.dip)
-          and row.place == if row.family is some(number) { "F{number}" } else { "Unassigned" }
-        :held(_, _, _) => row.dip_direction is none and row.dip is none and row.place == "Held"
+          and row.status == if row.family is some(number) { "F{number}" } else { "Unassigned" }
+        :held(_, _, _) => row.dip_direction is none and row.dip is none and row.status == "Held"
         :unreadable(_) =>
-          row.dip_direction is none and row.dip is none and row.place == "Unreadable"
-        :waiting => row.dip_direction is none and row.dip is none and row.place == "Waiting"
+          row.dip_direction is none and row.dip is none and row.status == "Unreadable"
+        :waiting => row.dip_direction is none and row.dip is none and row.status == "Waiting"
       }
   }
 
@@ -131,7 +132,7 @@ pub fn reading_rows(
     }
   }
 
-  names = List.filled_by(stretches.all.size + 1, place => stretches.name_of(place))
+  names = List.filled_by(stretches.all.size + 1, index => stretches.name_of(index))
   List.filled_by(entries.size, position => {
     entry = entries[position]
     notebook =
@@ -141,7 +142,7 @@ pub fn reading_rows(
       notebook: notebook.title(),
       line: entry.line,
       chainage: entry.chainage,
-      stretch: names[stretches.place_of(entry.chainage)],
+      stretch: names[stretches.index_of(entry.chainage)],
       written: entry.written,
       convention: convention_text(notebook),
       declination: notebook.declination,
@@ -149,7 +150,7 @@ pub fn reading_rows(
       dip: entry.plane()?.dip,
       strike: strike_of(entry.plane()),
       family: family_numbers[position],
-      place: place_name(entry.outcome, family_numbers[position]),
+      status: status_text(entry.outcome, family_numbers[position]),
       note: entry.note,
     }
   })
@@ -165,7 +166,7 @@ fn convention_text(notebook: Notebook) -> Text {
   if notebook.unit == :gon { "{name}, in gon" } else { name }
 }
 
-fn place_name(outcome: Outcome, family: Int?) -> Text {
+fn status_text(outcome: Outcome, family: Int?) -> Text {
   match outcome {
     :accepted(_) => family_name(family else return "Unassigned")
     :held(_, _, _) => "Held"

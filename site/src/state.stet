@@ -23,13 +23,13 @@ type Wanted = first | stretch(id: Int) | elsewhere
 // The section that the plot and the cards show. If it's gone, the first one takes its place.
 var wanted = Wanted.first
 
-pub live chosen_place: Size = @sections.find_where(it => wanted_for(it) == @wanted) else 0
-pub live chosen = @sections[@chosen_place]
+pub live chosen_index: Size = @sections.find_where(it => wanted_for(it) == @wanted) else 0
+pub live chosen = @sections[@chosen_index]
 
 fn wanted_for(section: Section) -> Wanted { :stretch(section.stretch?.id else return :elsewhere) }
 
-pub fn choose_section(place: Int) {
-  section = @sections.get(place) else return
+pub fn choose_section(index: Int) {
+  section = @sections.get(index) else return
   (@wanted, @dragged_heading) = (wanted_for(section), none)
 }
 
@@ -38,11 +38,11 @@ pub var dragged_heading: Azimuth? = none
 
 pub live headings = {
   var all = headings_of(@sections, saved.current.heading)
-  if @dragged_heading is some(dragged) { all[@chosen_place] = dragged }
+  if @dragged_heading is some(dragged) { all[@chosen_index] = dragged }
   all
 }
 
-pub live heading = @headings[@chosen_place]
+pub live heading = @headings[@chosen_index]
 pub live family_rows = report.family_rows(@sections, @headings)
 
 // The notebook that's open. If it's gone, the first one takes its place.
@@ -61,7 +61,7 @@ pub live suggestion = if @open_notebook is some(notebook) and notebook.conventio
 pub live preview =
   (@suggestion?.accepted else []).filter(is_on_plot).filter_map(entry => entry.plane())
 
-pub fn is_on_plot(entry: Entry) -> Bool { @stretches.place_of(entry.chainage) == @chosen_place }
+pub fn is_on_plot(entry: Entry) -> Bool { @stretches.index_of(entry.chainage) == @chosen_index }
 
 pub fn choose_notebook(id: Int) { @chosen_id = id }
 
@@ -69,7 +69,8 @@ pub fn notebook_title(id: Int) -> Text {
   @notebooks.first_where(it => it.id == id)?.title() else ""
 }
 
-pub fn place_of(entry: Entry) -> Text { "{notebook_title(entry.notebook_id)}, line {entry.line}" }
+// Where an entry was written, as in "Crew, line 8".
+pub fn source_of(entry: Entry) -> Text { "{notebook_title(entry.notebook_id)}, line {entry.line}" }
 
 // The family under the pointer, which the plot picks out from the rest.
 pub var spotlit: Int? = none

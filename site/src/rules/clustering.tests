@@ -1,7 +1,7 @@
 // What the search finds. The rules that every grouping keeps are tested in families.tests.
 import random
 import ./grouping_helpers {
-  group_planes, grouped, has_family_at, memberships, numbers, sizes_and_averages,
+  group_planes, grouped, has_family_at, member_lists, numbers, sizes_and_averages,
 }
 import ./made_up {
   any_pole, away_from, crowd_within, drawn_about, field_survey, fisher_set, fits_the_reach,
@@ -104,7 +104,7 @@ test "a crowd that fits the reach and stands alone is never one family that lack
 
   grouping =
     group_planes(crowd + others, Settings { reach, least_size: 2 + rng.below(crowd.size - 1) })
-  own = memberships(grouping).filter(members => members[0] < crowd.size)
+  own = member_lists(grouping).filter(members => members[0] < crowd.size)
   expect own.size > 1 or own == [numbers(0, crowd.size)]
 }
 
@@ -114,7 +114,7 @@ test "no made-up set of 12 that fits the reach is one family of fewer" {
     planes = fisher_set(Plane(135, 50), 12, 30.0, edit rng)
     if not fits_the_reach(planes, 20.0) { continue }
     tried += 1
-    families = memberships(group_planes(planes, Settings {}))
+    families = member_lists(group_planes(planes, Settings {}))
     expect families.size > 1 or families == [numbers(0, 12)]
   }
 }

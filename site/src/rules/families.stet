@@ -1,4 +1,4 @@
-// Shares the accepted readings out among the families, and sums each family up.
+// Assigns the accepted readings to the families, and sums each family up.
 import ./clustering { find_centers }
 import ./cones { cosine_of, is_nearest, nearest_center }
 import ./notebook { Entry }
@@ -51,7 +51,7 @@ pub spec fn times_listed(grouping: Grouping, position: Size) -> Int {
 }
 
 // Whether an accepted reading is in the nearest family that reaches it, or else is unassigned.
-spec fn is_well_placed(grouping: Grouping, position: Size, plane: Plane, reach: Reach) -> Bool {
+spec fn is_well_assigned(grouping: Grouping, position: Size, plane: Plane, reach: Reach) -> Bool {
   centers = grouping.centers()
   pole = pole_of(plane)
   (if grouping.unassigned.has(position) { is_nearest(none, pole, centers, cosine_of(F64(reach))) })
@@ -86,7 +86,7 @@ pub fn group(entries: [Entry], reach: Reach, least_size: FamilySize) -> Grouping
   claim every family in result.families { family.members.all(member => member < entries.size) }
 
   claim every position, entry in entries {
-    if entry.plane() is some(plane) { is_well_placed(result, position, plane, reach) }
+    if entry.plane() is some(plane) { is_well_assigned(result, position, plane, reach) }
   }
 
   // Each family is large enough, has its own readings' average, and is numbered by its size.
@@ -113,13 +113,13 @@ pub fn group(entries: [Entry], reach: Reach, least_size: FamilySize) -> Grouping
 
   poles = accepted_poles(entries)
   centers = find_centers(poles, reach, least_size)
-  places = entries.map(entry => place_of(entry, centers, reach))
+  memberships = entries.map(entry => membership_of(entry, centers, reach))
 
   var families = List<Family>()
   for at, center in centers {
     invariant every position in 0..entries.size {
       families.sum(family => family.members.count(member => member == position))
-        == if places[position] is :family(own) and own < at { 1 } else { 0 }
+        == if memberships[position] is :family(own) and own < at { 1 } else { 0 }
     }
 
     invariant families.size == at
@@ -127,10 +127,10 @@ pub fn group(entries: [Entry], reach: Reach, least_size: FamilySize) -> Grouping
       family.number == i + 1
         and identical(family.summary.center, centers[i])
         and family.summary.average == plane_of(centers[i])
-        and family.members == positions_of(:family(i), places)
+        and family.members == positions_of(:family(i), memberships)
     }
 
-    members = positions_of(:family(at), places)
+    members = positions_of(:family(at), memberships)
     planes = members.filter_map(member => entries[member].plane())
     families.push(Family { number: at + 1, members, summary: summarize(planes, center) })
   }
@@ -143,13 +143,13 @@ pub fn group(entries: [Entry], reach: Reach, least_size: FamilySize) -> Grouping
         sorted_poles(family.members.filter_map(member => entries.get(member)?.plane())),
       )
   } by {
-    family_has_the_nearest_poles(entries, places, centers, reach, at, family.members)
+    family_has_the_nearest_poles(entries, memberships, centers, reach, at, family.members)
   }
 
-  grouping = Grouping { families, unassigned: positions_of(:unassigned, places) }
+  grouping = Grouping { families, unassigned: positions_of(:unassigned, memberships) }
   prove identical(grouping.centers(), centers)
-  prove every position, place in places {
-    grouping.unassigned.has(position) == (place == :unassigned)
+  prove every position, membership in memberships {
+    grouping.unassigned.has(position) == (membership == :unassigned)
   }
 
   grouping
@@ -166,28 +166,28 @@ fn accepted_poles(entries: [Entry]) -> List<Vector> {
   sorted_poles(entries.filter_map(entry => entry.plane()))
 }
 
-type Place = family(Size) | unassigned | not_accepted
+type Membership = family(Size) | unassigned | not_accepted
 
-fn place_of(entry: Entry, centers: [Vector], reach: Reach) -> Place {
+fn membership_of(entry: Entry, centers: [Vector], reach: Reach) -> Membership {
   plane = entry.plane() else return :not_accepted
   :family(nearest_center(pole_of(plane), centers, reach) else return :unassigned)
 }
 
-fn positions_of(wanted: Place, places: [Place]) -> List<Size> {
-  claim every position in 0..places.size {
-    result.count(found => found == position) == if places[position] == wanted { 1 } else { 0 }
+fn positions_of(wanted: Membership, memberships: [Membership]) -> List<Size> {
+  claim every position in 0..memberships.size {
+    result.count(found => found == position) == if memberships[position] == wanted { 1 } else { 0 }
   }
 
-  claim result == range_list(0, places.size).filter(at => places[at] == wanted)
+  claim result == range_list(0, memberships.size).filter(at => memberships[at] == wanted)
 
   var positions = List<Size>()
-  for at, place in places {
-    invariant every position in 0..places.size {
+  for at, membership in memberships {
+    invariant every position in 0..memberships.size {
       positions.count(found => found == position)
-        == if position < at and places[position] == wanted { 1 } else { 0 }
+        == if position < at and memberships[position] == wanted { 1 } else { 0 }
     }
 
-    if place == wanted { positions.push(at) }
+    if membership == wanted { positions.push(at) }
   }
 
   positions

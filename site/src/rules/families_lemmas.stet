@@ -22,16 +22,18 @@ proof fn filtering_poles(planes: [Plane], keep: fn(Vector) -> Bool) {
 
 proof fn members_have_the_nearest_planes(
   entries: [Entry],
-  places: [Place],
+  memberships: [Membership],
   centers: [Vector],
   reach: Reach,
   at: Size,
   count: Size,
 ) {
-  require places.size == entries.size, count <= entries.size
-  require every position, entry in entries { places[position] == place_of(entry, centers, reach) }
+  require memberships.size == entries.size, count <= entries.size
+  require every position, entry in entries {
+    memberships[position] == membership_of(entry, centers, reach)
+  }
 
-  spec members = range_list(0, count).filter(position => places[position] == :family(at))
+  spec members = range_list(0, count).filter(position => memberships[position] == :family(at))
   spec planes = members.filter_map(member => entries.get(member)?.plane())
   claim planes.size == members.size
   claim identical(
@@ -42,22 +44,25 @@ proof fn members_have_the_nearest_planes(
   )
 
   if count > 0 {
-    members_have_the_nearest_planes(entries, places, centers, reach, at, count - 1)
+    members_have_the_nearest_planes(entries, memberships, centers, reach, at, count - 1)
   }
 }
 
 proof fn family_has_the_nearest_poles(
   entries: [Entry],
-  places: [Place],
+  memberships: [Membership],
   centers: [Vector],
   reach: Reach,
   at: Size,
   members: [Size],
 ) {
-  require places.size == entries.size
-  require every position, entry in entries { places[position] == place_of(entry, centers, reach) }
+  require memberships.size == entries.size
+  require every position, entry in entries {
+    memberships[position] == membership_of(entry, centers, reach)
+  }
 
-  require members == range_list(0, places.size).filter(position => places[position] == :family(at))
+  require members
+    == range_list(0, memberships.size).filter(position => memberships[position] == :family(at))
 
   spec accepted = entries.filter_map(entry => entry.plane())
   spec own_poles = poles_nearest(at, centers, sorted_poles(accepted), reach)
@@ -67,7 +72,7 @@ proof fn family_has_the_nearest_poles(
     sorted_poles(members.filter_map(member => entries.get(member)?.plane())),
   )
 
-  members_have_the_nearest_planes(entries, places, centers, reach, at, entries.size)
+  members_have_the_nearest_planes(entries, memberships, centers, reach, at, entries.size)
   sorting_commutes(accepted, plane => nearest_center(pole_of(plane), centers, reach) == at)
   filtering_poles(in_order(accepted), pole => nearest_center(pole, centers, reach) == at)
   spec own = accepted.filter(plane => nearest_center(pole_of(plane), centers, reach) == at)

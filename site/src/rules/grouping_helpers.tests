@@ -35,7 +35,7 @@ pub fn sizes_and_averages(grouping: Grouping) -> List<Text> {
 }
 
 // The members of each family, in the order of the readings.
-pub fn memberships(grouping: Grouping) -> List<List<Size>> {
+pub fn member_lists(grouping: Grouping) -> List<List<Size>> {
   grouping.families.map(family => family.members).sorted()
 }
 

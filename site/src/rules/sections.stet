@@ -1,4 +1,4 @@
-// Shares the readings out among the stretches, and groups each stretch on its own.
+// Divides the readings among the stretches, and groups each stretch on its own.
 import ./angles { Azimuth }
 import ./families { Family, Grouping, count_accepted, group, times_listed }
 import ./naming { name_families }
@@ -59,17 +59,17 @@ pub fn divide(entries: [Entry], stretches: Stretches, settings: Settings) -> Lis
   // Each stretch has a section, in order. Elsewhere is last, and is left out if it's empty.
   spec count = stretches.all.size
   spec has_elsewhere =
-    count == 0 or entries.any(entry => stretches.place_of(entry.chainage) == count)
+    count == 0 or entries.any(entry => stretches.index_of(entry.chainage) == count)
   claim result.size == if has_elsewhere { count + 1 } else { count }
-  claim every place, section in result {
-    section.stretch == stretches.all.get(place)
+  claim every index, section in result {
+    section.stretch == stretches.all.get(index)
       and section.positions == range_list(0, entries.size)
-        .filter(at => stretches.place_of(entries[at].chainage) == place)
+        .filter(at => stretches.index_of(entries[at].chainage) == index)
   }
 
   claim every position, entry in entries {
-    stretches.place_of(entry.chainage) < result.size and every place, section in result {
-      section.positions.has(position) == (place == stretches.place_of(entry.chainage))
+    stretches.index_of(entry.chainage) < result.size and every index, section in result {
+      section.positions.has(position) == (index == stretches.index_of(entry.chainage))
     }
   }
 
@@ -109,21 +109,21 @@ pub fn divide(entries: [Entry], stretches: Stretches, settings: Settings) -> Lis
   // survey.
   claim every i, family in result[0].grouping.families { family.number == i + 1 }
 
-  places = entries.map(entry => stretches.place_of(entry.chainage))
+  indexes = entries.map(entry => stretches.index_of(entry.chainage))
   var sections = List<Section>(), latest = List<Vector>()
   last = stretches.all.size
-  for place in 0..if last == 0 or places.has(last) { last + 1 } else { last } {
-    invariant sections.size == place and (place > 0 or latest.is_empty())
+  for index in 0..if last == 0 or indexes.has(last) { last + 1 } else { last } {
+    invariant sections.size == index and (index > 0 or latest.is_empty())
 
-    positions = positions_in(place, places)
-    stretch = stretches.all.get(place)
+    positions = positions_in(index, indexes)
+    stretch = stretches.all.get(index)
     own = positions.map(at => entries[at])
     least_size = settings.least_among(count_accepted(own))
     alone = group(own, settings.reach, least_size)
     numbers =
       name_families(edit latest, alone.families.map(it => it.summary.center), settings.reach)
     grouping = in_survey(alone, numbers, positions)
-    section = Section { stretch, name: stretches.name_of(place), positions, least_size, grouping }
+    section = Section { stretch, name: stretches.name_of(index), positions, least_size, grouping }
     prove is_grouped_alone(section, entries, settings.reach)
     prove every position, entry in entries {
       times_listed(section.grouping, position)
@@ -138,14 +138,14 @@ pub fn divide(entries: [Entry], stretches: Stretches, settings: Settings) -> Lis
   sections
 }
 
-fn positions_in(place: Size, places: [Size]) -> List<Size> {
-  claim result == range_list(0, places.size).filter(at => places[at] == place)
+fn positions_in(index: Size, indexes: [Size]) -> List<Size> {
+  claim result == range_list(0, indexes.size).filter(at => indexes[at] == index)
   claim has_no_repeats(result)
-  claim every at, own in places { result.has(at) == (own == place) }
+  claim every at, own in indexes { result.has(at) == (own == index) }
 
   var positions = List<Size>()
-  for at, own in places {
-    if own == place { positions.push(at) }
+  for at, own in indexes {
+    if own == index { positions.push(at) }
   }
 
   positions

@@ -99,20 +99,20 @@ test "each stretch has the families of a survey that was typed with just its rea
   // Each reading goes in the whole survey, and in its stretch's own, with its number as a note.
   var whole = List.filled(2, Text("")), own = List.filled(4, Text(""))
   for book in 0..2 {
-    var place = 3
+    var index = 3
     for number in 0..rng.below(120) {
       if rng.chance(0.2) {
         (mark, under) = [
           ("0", 0), ("19.99", 0), ("20", 1), ("30", 3), ("0+040", 2), ("60", 3), ("?", 3),
         ][rng.below(7)]
         whole[book].add("@ {mark}\n")
-        place = under
+        index = under
       }
 
       side = if rng.chance(0.05) { "N" } else { "" }
       line = "{100 * rng.below(3) + rng.below(30)}/{50 + rng.below(42)}{side} # {book}.{number}\n"
       whole[book].add(line)
-      own[place].add(line)
+      own[index].add(line)
     }
   }
 
@@ -120,8 +120,8 @@ test "each stretch has the families of a survey that was typed with just its rea
   entries = entries_in([dip_directions(whole[0]), dip_directions(whole[1], id: 2)])
   sections = divide(entries, stretches_of(spans), settings)
   expect sections.size == if own[3].is_empty() { 3 } else { 4 }
-  for place, section in sections {
-    just_these = dip_directions(own[place]).entries()
+  for index, section in sections {
+    just_these = dip_directions(own[index]).entries()
     alone = group(just_these, settings.reach, settings.least_among(count_accepted(just_these)))
     expect section.positions.map(at => entries[at].note) == just_these.map(entry => entry.note)
     expect section.grouping.unassigned.map(at => entries[at].note)

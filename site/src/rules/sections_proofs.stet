@@ -31,7 +31,7 @@ pub proof fn each_reading_is_in_one_section(
   }
 
   if divide(entries, stretches, settings) returns sections {
-    prove sections[stretches.place_of(chainage)].positions.has(position)
+    prove sections[stretches.index_of(chainage)].positions.has(position)
   }
 }
 
@@ -48,7 +48,7 @@ pub proof fn each_reading_shows_its_name(
   claim if divide(entries, stretches, settings) returns sections
       and all_together(sections) returns whole
       and whole.numbers(entries.size) returns numbers {
-    own = sections[stretches.place_of(entries[position].chainage)].grouping
+    own = sections[stretches.index_of(entries[position].chainage)].grouping
     is_accepted = entries[position].outcome is :accepted(_)
     (every family in own.families {
       family.members.has(position) == (numbers[position] == family.number)
@@ -59,10 +59,10 @@ pub proof fn each_reading_shows_its_name(
   }
 
   if divide(entries, stretches, settings) returns sections {
-    spec place = stretches.place_of(entries[position].chainage)
-    listings(sections[place].grouping, position)
+    spec index = stretches.index_of(entries[position].chainage)
+    listings(sections[index].grouping, position)
     prove every at, section in sections {
-      every family in section.grouping.families { at == place or not family.members.has(position) }
+      every family in section.grouping.families { at == index or not family.members.has(position) }
     } by {
       listings(section.grouping, position)
     }

@@ -27,8 +27,9 @@ pub type Refusal = not_beyond | overlaps(Stretch)
 
 pub fn Stretches.new() -> Stretches { Stretches {} }
 
-// The position of the stretch that has this chainage. Elsewhere comes after the last stretch.
-pub fn Stretches.place_of(self, chainage: Chainage?) -> Size {
+// The index of the stretch that has this chainage, counting from 0 along the drive. Elsewhere comes
+// after the last stretch.
+pub fn Stretches.index_of(self, chainage: Chainage?) -> Size {
   claim result <= @all.size
   claim every at, stretch in @all {
     (result == at) == (chainage is some(meters) and stretch.from <= meters < stretch.to)
@@ -37,9 +38,9 @@ pub fn Stretches.place_of(self, chainage: Chainage?) -> Size {
   @all.find_where(stretch => stretch.has(chainage)) else @all.size
 }
 
-// What the tables call a place. A survey that isn't divided has no Elsewhere.
-pub fn Stretches.name_of(self, place: Size) -> Text {
-  if @all.is_empty() { "" } else { @all.get(place)?.label() else "Elsewhere" }
+// What the tables call the stretch at this index. A survey that isn't divided has no Elsewhere.
+pub fn Stretches.name_of(self, index: Size) -> Text {
+  if @all.is_empty() { "" } else { @all.get(index)?.label() else "Elsewhere" }
 }
 
 pub fn Stretches.unused_id(self) -> Int {

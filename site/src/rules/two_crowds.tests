@@ -1,6 +1,6 @@
 import random
 import ../helpers { poles_at }
-import ./grouping_helpers { group_planes, has_family_at, memberships, numbers }
+import ./grouping_helpers { group_planes, has_family_at, member_lists, numbers }
 import ./made_up { any_pole, away_from, crowd_within, fisher_set }
 import ./plane { Plane }
 import ./settings { Settings }
@@ -47,7 +47,7 @@ test "well-measured crowds with a gap between them are two families, at any reac
   beside = away_from(middle, (1.25 + 0.75 * rng.float()) * degrees, edit rng)
   first = crowd_within(middle, 0.5 * degrees, 40 + rng.below(80), edit rng)
   second = crowd_within(beside, 0.5 * degrees, 40 + rng.below(80), edit rng)
-  expect memberships(group_planes(first + second, Settings { reach }))
+  expect member_lists(group_planes(first + second, Settings { reach }))
     == [numbers(0, first.size), numbers(first.size, first.size + second.size)]
 }
 

@@ -39,8 +39,8 @@ fn about_rings(found: Suggestion) -> Text {
   "The rings on the plot show where those in its stretch would fall."
 }
 
-table reason(evidence: Evidence, share: Str) -> Text {
-  :has_sides        | _ => "Letters give the side of the strike in {share} readings."
-  :reads_most       | _ => "It fits {share} readings, and no other fits as many."
-  :matches_families | _ => "Read that way, {share} readings join the other notebooks' families."
+table reason(evidence: Evidence, how_many: Str) -> Text {
+  :has_sides        | _ => "Letters give the side of the strike in {how_many} readings."
+  :reads_most       | _ => "It fits {how_many} readings, and no other fits as many."
+  :matches_families | _ => "Read that way, {how_many} readings join the other notebooks' families."
 }

@@ -16,11 +16,11 @@ pub action show_chosen() {
   restart if running
 
   await next_draw()
-  Window.scroll_into_view("column-{state.chosen_place}")
+  Window.scroll_into_view("column-{state.chosen_index}")
 }
 
-pub fn choose(place: Int) {
-  state.choose_section(place)
+pub fn choose(index: Int) {
+  state.choose_section(index)
   show_chosen()
 }
 
@@ -41,12 +41,12 @@ pub view DriveChart() {
       <div class="worst">"Worst"</div>
     </div>
     <div class="drive" style.min-width="{if @fits_whole { 0.0 } else { @layout.least_width }}rem">
-      for place, bar in @layout.bars key place {
-        <Column place={place} style.left="{bar.left}%" style.width="{bar.width}%"/>
+      for index, bar in @layout.bars key index {
+        <Column index={index} style.left="{bar.left}%" style.width="{bar.width}%"/>
       }
     </div>
     if state.sections.size > @layout.bars.size {
-      <div class="elsewhere"><Column place={@layout.bars.size}/></div>
+      <div class="elsewhere"><Column index={@layout.bars.size}/></div>
     }
   </div>
   <footer>
@@ -64,22 +64,22 @@ pub view DriveChart() {
   </footer>
 }
 
-view Column(place: Size, ...label) {
-  live rows = state.family_rows.filter(row => row.order == place)
+view Column(index: Size, ...label) {
+  live rows = state.family_rows.filter(row => row.stretch_index == index)
 
-  section = state.sections.get(place) else return
-  heading = "{azimuth_text(state.headings[place])}°"
+  section = state.sections.get(index) else return
+  heading = "{azimuth_text(state.headings[index])}°"
 
   <label class="column" ...>
-    <span class="sr-only" id="ratings-{place}">{described(@rows)}</span>
-    <span class="head" id="column-{place}" data-tip="{section.name}, toward {heading}">
+    <span class="sr-only" id="ratings-{index}">{described(@rows)}</span>
+    <span class="head" id="column-{index}" data-tip="{section.name}, toward {heading}">
       <input
         type="radio"
         name="stretch"
         aria-label={section.name}
-        aria-describedby="ratings-{place}"
-        checked={place == state.chosen_place}
-        on.change={choose(place)}
+        aria-describedby="ratings-{index}"
+        checked={index == state.chosen_index}
+        on.change={choose(index)}
       />
       <span class="in-view" aria-hidden="true"><b>{section.name}</b><small>{heading}</small></span>
     </span>

@@ -68,8 +68,8 @@ test "each of 30 stretches can be read and chosen, on a laptop and on a phone" {
     expect not tab.overflows_horizontally(css("#column-0"))
   }
 
-  for place, (from, to, _) in stretches {
-    tab.click(css("#column-{place}"))
+  for index, (from, to, _) in stretches {
+    tab.click(css("#column-{index}"))
     expect tab.texts(css(".plot .chosen-name")) == ["{from.units / 100}–{to.units / 100} m"]
   }
 

@@ -19,7 +19,7 @@ pub view FamilyTable() {
 
   live columns = [
     column("number", "Family"),
-    column("order", "Stretch"),
+    column("stretch_index", "Stretch"),
     column("readings", "Count"),
     column("dip_direction", "Dip direction"),
     column("dip", "Dip"),
@@ -34,9 +34,9 @@ pub view FamilyTable() {
 
   live table = data_table.table(
     @rows,
-    row => "{row.order} {row.number}",
+    row => "{row.stretch_index} {row.number}",
     @columns,
-    default_sort: if state.is_divided { "order" } else { "number" },
+    default_sort: if state.is_divided { "stretch_index" } else { "number" },
   )
 
   <section class="panel" id="families" aria-labelledby="families-title">
@@ -58,7 +58,7 @@ pub view FamilyTable() {
       view cell(row, field) {
         match field {
           "number" => <FamilyTag number={row.number}/>
-          "order" => "{row.stretch}"
+          "stretch_index" => "{row.stretch}"
           "dip_direction" => <Bearing degrees={row.dip_direction}/>
           "dip" => <Angle degrees={row.dip}/>
           "strike" => <Bearing degrees={row.strike}/>

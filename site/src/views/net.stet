@@ -106,7 +106,7 @@ view Poles(positions: [Size]) {
   }
 }
 
-fn tip(entry: Entry, plane: Plane) -> Text { "{plane.label()} · {state.place_of(entry)}" }
+fn tip(entry: Entry, plane: Plane) -> Text { "{plane.label()} · {state.source_of(entry)}" }
 
 // A held reading is marked at both of the places where it might belong.
 view Held() {
@@ -118,7 +118,7 @@ view Held() {
       <g
         class="held"
         role="presentation"
-        data-tip="Held: {entry.written} · {state.place_of(entry)}"
+        data-tip="Held: {entry.written} · {state.source_of(entry)}"
         on.click={Window.scroll_to("review")}
         transform="translate({at.x.round_to(1)} {at.y.round_to(1)})"
       >

@@ -10,9 +10,9 @@ import ./figures { Angle, Bearing }
 
 var query = Query {}
 
-// Brings the table into view, with only the readings in one place, such as "F1" or "Unassigned".
-pub fn show_readings(place: Str) {
-  @query = Query {}.with_filter("place", place, true)
+// Brings the table into view, with only the readings of one status, such as "F1" or "Unassigned".
+pub fn show_readings(status: Str) {
+  @query = Query {}.with_filter("status", status, true)
   Window.scroll_to("table")
 }
 
@@ -30,7 +30,7 @@ pub view ReadingTable() {
     column("strike", "Strike"),
     column("chainage", "Chainage"),
     column("stretch", "Stretch", filter: state.is_divided),
-    column("place", "Family", filter: true),
+    column("status", "Family", filter: true),
     column("note", "Note", cell_class: "wrap"),
   ]
 
@@ -61,7 +61,7 @@ pub view ReadingTable() {
           "dip" => <Angle degrees={row.dip}/>
           "strike" => <Bearing degrees={row.strike}/>
           "chainage" => if row.chainage is some(chainage) { "{chainage_text(chainage)} m" }
-          "place" if row.family is not none => <FamilyTag number={row.family}/>
+          "status" if row.family is not none => <FamilyTag number={row.family}/>
           else => "{@table.cell_text(row, field)}"
         }
       }

@@ -32,13 +32,13 @@ pub view Review() {
 }
 
 view Item(entry: Entry) {
-  live place = state.place_of(entry)
+  live source = state.source_of(entry)
 
   <li>
     <div class="about">
       <div>
         <code>{entry.written}</code>
-        <button class="link" on.click={state.reveal_entry(entry)}>{@place}</button>
+        <button class="link" on.click={state.reveal_entry(entry)}>{@source}</button>
       </div>
       if entry.outcome is :held(doubt, first, second) {
         <p>{doubt_text(doubt)}</p>
@@ -51,12 +51,12 @@ view Item(entry: Entry) {
     </div>
     <div class="choices">
       if entry.outcome is :held(_, first, second) {
-        <ChoiceButton entry={entry} choice={first} place={@place}/>
-        <ChoiceButton entry={entry} choice={second} place={@place}/>
+        <ChoiceButton entry={entry} choice={first} source={@source}/>
+        <ChoiceButton entry={entry} choice={second} source={@source}/>
       }
       if entry.outcome is :unreadable(:misfit_decision) {
         <button
-          aria-label="Remove the decision: {@place}"
+          aria-label="Remove the decision: {@source}"
           on.click={state.change_notebook(entry.notebook_id, it => it.remove_decision(entry))}
         >
           "Remove the decision"
@@ -66,7 +66,7 @@ view Item(entry: Entry) {
       if entry.outcome != :unreadable(:not_a_mark) {
         <button
           class="ghost icon"
-          aria-label="Leave out {@place}"
+          aria-label="Leave out {@source}"
           data-tip="Leave it out, and keep it as a note"
           on.click={state.change_notebook(entry.notebook_id, it => it.leave_out(entry))}
         >
@@ -77,10 +77,10 @@ view Item(entry: Entry) {
   </li>
 }
 
-view ChoiceButton(entry: Entry, choice: Choice, place: Str) {
+view ChoiceButton(entry: Entry, choice: Choice, source: Str) {
   <button
     class="choice"
-    aria-label="Dips {choice.side.letters}, {choice.plane.label()}: {place}"
+    aria-label="Dips {choice.side.letters}, {choice.plane.label()}: {source}"
     disabled={not choice.is_offered}
     on.click={state.change_notebook(entry.notebook_id, it => it.decide(entry, choice.side))}
   >

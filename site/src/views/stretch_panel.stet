@@ -18,11 +18,11 @@ pub view StretchPanel() {
         <div class="chosen">
           <select
             aria-label="Chosen stretch"
-            value={state.chosen_place}
+            value={state.chosen_index}
             on.change={drive_chart.choose(value)}
           >
-            for place, section in state.sections key place {
-              <option value="{place}">{section.name}</option>
+            for index, section in state.sections key index {
+              <option value="{index}">{section.name}</option>
             }
           </select>
           <button

@@ -7,7 +7,7 @@
 .labels strong { margin-inline-end: 0.6rem; }
 .labels button::before { content: ""; width: 0.65rem; height: 0.65rem; border-radius: 3px; background: var(--family); }
 
-[data-place="unassigned"] { --family: var(--unassigned); }
-[data-place="held"] { --family: light-dark(#e0a030, #f0b24a); }
-[data-place="unreadable"] { --family: var(--destructive); }
-[data-place="waiting"] { --family: repeating-linear-gradient(135deg, var(--unassigned) 0 2px, transparent 2px 4px); }
+[data-status="unassigned"] { --family: var(--unassigned); }
+[data-status="held"] { --family: light-dark(#e0a030, #f0b24a); }
+[data-status="unreadable"] { --family: var(--destructive); }
+[data-status="waiting"] { --family: repeating-linear-gradient(135deg, var(--unassigned) 0 2px, transparent 2px 4px); }

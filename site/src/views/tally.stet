@@ -5,54 +5,54 @@ import ../state
 import ./colors { color_of }
 import ./reading_table { show_readings }
 
-type Place = family(Int) | unassigned | held | unreadable | waiting
+type Status = family(Int) | unassigned | held | unreadable | waiting
 
-data Share { key place: Place, count: Int }
+data Segment { key status: Status, count: Int }
 
-live shares: List<Share> = {
-  families =
-    readings_by_name(state.sections).map((number, count) => Share { place: :family(number), count })
+live segments: List<Segment> = {
+  families = readings_by_name(state.sections)
+    .map((number, count) => Segment { status: :family(number), count })
   others = [
-    Share { place: :unassigned, count: state.whole.unassigned.size },
-    Share { place: :held, count: state.entries.count(it => it.outcome is :held(_, _, _)) },
-    Share { place: :unreadable, count: state.entries.count(it => it.outcome is :unreadable(_)) },
-    Share { place: :waiting, count: state.entries.count(it => it.outcome is :waiting) },
+    Segment { status: :unassigned, count: state.whole.unassigned.size },
+    Segment { status: :held, count: state.entries.count(it => it.outcome is :held(_, _, _)) },
+    Segment { status: :unreadable, count: state.entries.count(it => it.outcome is :unreadable(_)) },
+    Segment { status: :waiting, count: state.entries.count(it => it.outcome is :waiting) },
   ]
 
-  families + others.filter(share => share.count > 0)
+  families + others.filter(segment => segment.count > 0)
 }
 
 pub view Tally() {
   <section class="tally" aria-label="Where the readings are">
     <div class="bar" aria-hidden="true">
-      for share in @shares {
+      for segment in @segments {
         <span
-          class="color-{color(share.place)}"
-          data-place={kind(share.place)}
-          style.flex-grow={share.count}
+          class="color-{color(segment.status)}"
+          data-status={kind(segment.status)}
+          style.flex-grow={segment.count}
         ></span>
       }
     </div>
     <div class="labels">
       <strong>{state.entries.size.with_noun("reading", "readings")}</strong>
-      for share in @shares {
+      for segment in @segments {
         <button
-          class="ghost small color-{color(share.place)}"
-          data-place={kind(share.place)}
-          on.click={go_to(share.place)}
+          class="ghost small color-{color(segment.status)}"
+          data-status={kind(segment.status)}
+          on.click={go_to(segment.status)}
         >
-          {label(share)}
+          {label(segment)}
         </button>
       }
     </div>
   </section>
 }
 
-fn color(place: Place) -> Int {
-  if place is :family(number) { color_of(number) } else { 0 }
+fn color(status: Status) -> Int {
+  if status is :family(number) { color_of(number) } else { 0 }
 }
 
-table kind(place: Place) -> Literal {
+table kind(status: Status) -> Literal {
   :family(_)  => "family"
   :unassigned => "unassigned"
   :held       => "held"
@@ -60,18 +60,18 @@ table kind(place: Place) -> Literal {
   :waiting    => "waiting"
 }
 
-fn label(share: Share) -> Text {
-  match share.place {
-    :family(number) => "{share.count} in {family_name(number)}"
-    :unassigned => "{share.count} unassigned"
-    :held => "{share.count} held for review"
-    :unreadable => "{share.count} unreadable"
-    :waiting => "{share.count} waiting for a convention"
+fn label(segment: Segment) -> Text {
+  match segment.status {
+    :family(number) => "{segment.count} in {family_name(number)}"
+    :unassigned => "{segment.count} unassigned"
+    :held => "{segment.count} held for review"
+    :unreadable => "{segment.count} unreadable"
+    :waiting => "{segment.count} waiting for a convention"
   }
 }
 
-fn go_to(place: Place) {
-  match place {
+fn go_to(status: Status) {
+  match status {
     :family(number) => show_readings(family_name(number))
     :unassigned => show_readings("Unassigned")
     :held | :unreadable => Window.scroll_to("review")

@@ -41,7 +41,7 @@ test "the example is settled from start to finish" {
   expect tab.count(css(".pole")) == 106 - 63 and tab.count(css("article")) == 4
 }
 
-test "the bar's parts are as long as their shares" {
+test "the bar's parts are as long as their counts" {
   [four, three, one] = open_with(two_families, least_size: 3).bounding_boxes(css(".bar span"))
     else panic("there are three parts")
   expect (four.width / one.width).is_near(4.0, 0.05)
