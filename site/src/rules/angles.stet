@@ -1,5 +1,6 @@
 // Angles and compass points. Angles are exact hundredths of a degree, so two notations for one
 // plane come out equal, and not just close.
+import ./hundredths { hundredths_text }
 
 pub type Degrees = Decimal(2)
 
@@ -81,16 +82,8 @@ pub fn azimuth_near(degrees: F64) -> Azimuth {
   Degrees.units(to_tenth(degrees).units.floor_mod(36_000))
 }
 
-// Writes an angle with at least `digits` before the point, and with no zeros at the end.
 pub fn angle_text(angle: Degrees, digits: Size = 1) -> Text {
-  (whole, hundredths) = (angle.units.abs() / 100, angle.units.abs() % 100)
-  start = "{if angle < 0 { "-" } else { "" }}{whole.zero_pad(digits)}"
-  if hundredths == 0 { return start }
-  if hundredths % 10 == 0 {
-    "{start}.{hundredths / 10}"
-  } else {
-    "{start}.{hundredths.zero_pad(2)}"
-  }
+  hundredths_text(angle.units, digits: digits)
 }
 
 pub fn azimuth_text(direction: Azimuth) -> Text { angle_text(direction, digits: 3) }

@@ -1,4 +1,5 @@
 // Distances along the drive, and the marks that give them in a notebook, such as `@ 1+240`.
+import ./hundredths { hundredths_text }
 import ./shorthand { reading_part }
 
 pub type Meters = Decimal(2)
@@ -42,13 +43,5 @@ fn is_digits(text: Str) -> Bool { not text.is_empty() and text.bytes.all(c => c.
 // Pasted text can have no-break spaces, and a file can begin with a byte-order mark.
 fn with_plain_blanks(text: Str) -> Text { text.replace("\u{a0}", " ").replace("\u{feff}", " ") }
 
-// In meters, with no zeros at the end.
-pub fn chainage_text(chainage: Chainage) -> Text {
-  (whole, hundredths) = (chainage.units / 100, chainage.units % 100)
-  if hundredths == 0 { return "{whole}" }
-  if hundredths % 10 == 0 {
-    "{whole}.{hundredths / 10}"
-  } else {
-    "{whole}.{hundredths.zero_pad(2)}"
-  }
-}
+// In meters, without the unit.
+pub fn chainage_text(chainage: Chainage) -> Text { hundredths_text(chainage.units) }

@@ -3,6 +3,7 @@ import ./clustering { find_centers }
 import ./cones { cosine_of, is_nearest, nearest_center }
 import ./notebook { Entry }
 import ./plane { Plane }
+import ./positions { positions_of }
 import ./settings { FamilySize, Reach }
 import ./settling { poles_nearest }
 import ./sphere { Vector, angle_between, average, plane_of, pole_of, resultant }
@@ -171,26 +172,6 @@ type Membership = family(Size) | unassigned | not_accepted
 fn membership_of(entry: Entry, centers: [Vector], reach: Reach) -> Membership {
   plane = entry.plane() else return :not_accepted
   :family(nearest_center(pole_of(plane), centers, reach) else return :unassigned)
-}
-
-fn positions_of(wanted: Membership, memberships: [Membership]) -> List<Size> {
-  claim every position in 0..memberships.size {
-    result.count(found => found == position) == if memberships[position] == wanted { 1 } else { 0 }
-  }
-
-  claim result == range_list(0, memberships.size).filter(at => memberships[at] == wanted)
-
-  var positions = List<Size>()
-  for at, membership in memberships {
-    invariant every position in 0..memberships.size {
-      positions.count(found => found == position)
-        == if position < at and memberships[position] == wanted { 1 } else { 0 }
-    }
-
-    if membership == wanted { positions.push(at) }
-  }
-
-  positions
 }
 
 fn summarize(planes: [Plane], center: Vector) -> Summary {

@@ -3,6 +3,7 @@ import ./angles { Azimuth }
 import ./families { Family, Grouping, count_accepted, group, times_listed }
 import ./naming { name_families }
 import ./notebook { Entry }
+import ./positions { is_rising, positions_of }
 import ./settings { FamilySize, Reach, Settings }
 import ./sphere { Vector }
 import ./stretches { Stretch, Stretches }
@@ -115,7 +116,7 @@ pub fn divide(entries: [Entry], stretches: Stretches, settings: Settings) -> Lis
   for index in 0..if last == 0 or indexes.has(last) { last + 1 } else { last } {
     invariant sections.size == index and (index > 0 or latest.is_empty())
 
-    positions = positions_in(index, indexes)
+    positions = positions_of(index, indexes)
     stretch = stretches.all.get(index)
     own = positions.map(at => entries[at])
     least_size = settings.least_among(count_accepted(own))
@@ -136,19 +137,6 @@ pub fn divide(entries: [Entry], stretches: Stretches, settings: Settings) -> Lis
   }
 
   sections
-}
-
-fn positions_in(index: Size, indexes: [Size]) -> List<Size> {
-  claim result == range_list(0, indexes.size).filter(at => indexes[at] == index)
-  claim has_no_repeats(result)
-  claim every at, own in indexes { result.has(at) == (own == index) }
-
-  var positions = List<Size>()
-  for at, own in indexes {
-    if own == index { positions.push(at) }
-  }
-
-  positions
 }
 
 // Gives a stretch's families their names, and its readings their positions in the whole survey.

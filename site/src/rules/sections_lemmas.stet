@@ -2,19 +2,13 @@
 // shows that this loses and repeats no reading.
 part of sections
 
-spec fn has_no_repeats(positions: [Size]) -> Bool {
-  every later in 0..positions.size {
-    every earlier in 0..later { positions[earlier] < positions[later] }
-  }
-}
-
 proof fn moving_keeps_listings(
   grouping: Grouping,
   alone: Grouping,
   positions: [Size],
   position: Size,
 ) {
-  require has_no_repeats(positions), is_same_but_for_names(grouping, alone, positions)
+  require is_rising(positions), is_same_but_for_names(grouping, alone, positions)
   require alone.unassigned.all(at => at < positions.size)
   require every family in alone.families { family.members.all(at => at < positions.size) }
   claim times_listed(grouping, position)
