@@ -1,11 +1,13 @@
-// Everything that follows from the survey, and the changes that the views make to it.
+// Everything that follows from the survey, and the changes that the views make to it. Undo and
+// Redo are in saved.stet.
 import ./report
 import ./rules/angles { Azimuth }
 import ./rules/notebook { Entry, Notebook }
 import ./rules/sections { Section, all_together, divide, headings_of }
+import ./rules/settings { FamilySize, LeastPercent, Reach }
 import ./rules/stretches { Stretch }
 import ./rules/suggestion { suggest }
-import ./rules/survey { entries_in }
+import ./rules/survey { Survey, entries_in }
 import ./saved
 
 pub live notebooks = saved.current.notebooks
@@ -94,6 +96,12 @@ pub action reveal_entry(entry: Entry) {
   @revealed = ""
 }
 
+pub fn start_over(fresh: Survey) {
+  saved.start_over(fresh)
+  choose_notebook(1)
+  choose_section(0)
+}
+
 pub fn change_notebook(id: Int, make_change: pure fn(edit Notebook), field: Str = "") {
   saved.change(
     survey => survey.change_notebook(id, make_change),
@@ -114,6 +122,19 @@ pub fn put_stretch(stretch: Stretch) {
 }
 
 pub fn remove_stretch(id: Int) { saved.change(survey => survey.stretches.remove(id)) }
+
+// Each slider is a field of its own, so that a drag of it is one step to undo.
+pub fn set_reach(reach: Reach) {
+  saved.change(survey => survey.settings.reach = reach, field: "reach")
+}
+
+pub fn set_least_size(size: FamilySize) {
+  saved.change(survey => survey.settings.least_size = size, field: "size")
+}
+
+pub fn set_least_percent(percent: LeastPercent) {
+  saved.change(survey => survey.settings.least_percent = percent, field: "share")
+}
 
 pub fn set_heading(direction: Azimuth) {
   if @chosen.stretch?.id is some(id) {

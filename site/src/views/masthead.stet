@@ -74,7 +74,5 @@ action start_over(fresh: Survey) {
     if not is_sure { return }
   }
 
-  saved.start_over(fresh)
-  state.choose_notebook(1)
-  state.choose_section(0)
+  state.start_over(fresh)
 }

@@ -138,7 +138,8 @@ view Preview() {
 view Average(family: Family) {
   at = pole_point(family.summary.average)
 
-  // The name goes just outside the cone, toward the middle of the plot, where it hides no dots.
+  // The name goes just outside the cone, toward the middle of the plot. It may cover another
+  // family's dots or name there.
   offset =
     toward(as_float(family.summary.average.direction), 2.4 * F64(state.settings.reach) + 13.0)
 

@@ -1,14 +1,11 @@
-// The circular plot's panel, with its key and the settings that shape the families.
-import ../saved
+// The circular plot's panel, with its heading, its key and the sliders.
 import ../state
 import ./chosen_name { ChosenName }
 import ./heading_dial { HeadingDial }
 import ./net { Net }
+import ./sliders { Sliders }
 
 pub view Plot() {
-  // In a large survey even the strays form crowds, so the slider has to go further.
-  live largest_size = max(max(30, state.entries.size / 10), state.settings.least_size)
-
   <section class="panel plot" aria-labelledby="plot">
     <header>
       <h2 id="plot">"Plot" <ChosenName/></h2>
@@ -24,45 +21,7 @@ pub view Plot() {
     </header>
     <HeadingDial><Net/></HeadingDial>
     <Key/>
-    <div class="sliders">
-      <label>
-        <span>"Family's reach " <strong>"{state.settings.reach}°"</strong></span>
-        <input
-          type="range"
-          aria-label="Family's reach"
-          min="5"
-          max="40"
-          value={state.settings.reach}
-          on.input={saved.change(survey => survey.settings.reach = value, field: "reach")}
-        />
-      </label>
-      <label>
-        <span>"Smallest family " <strong>"{state.settings.least_size} readings"</strong></span>
-        <input
-          type="range"
-          aria-label="Smallest family"
-          min="2"
-          max={@largest_size}
-          value={state.settings.least_size}
-          on.input={saved.change(survey => survey.settings.least_size = value, field: "size")}
-        />
-      </label>
-      <label>
-        <span>"Smallest share " <strong>"{state.settings.least_percent}%"</strong></span>
-        <input
-          type="range"
-          aria-label="Smallest share"
-          min="0"
-          max="25"
-          value={state.settings.least_percent}
-          on.input={saved.change(survey => survey.settings.least_percent = value, field: "share")}
-        />
-      </label>
-      <p role="status">
-        "A family takes at least {state.chosen.least_size} readings"
-        if state.is_divided { " in this stretch" }
-      </p>
-    </div>
+    <Sliders/>
   </section>
 }
 

@@ -25,6 +25,14 @@ test "the sliders regroup the readings" {
   expect tab.texts(css(".results .tag")) == ["–", "F2", "–", "F2", "F1", "F1", "F1", "–"]
 }
 
+test "each slider goes from its lowest setting to its highest" {
+  tab = open_with("")
+  ends = ["Family's reach", "Smallest family", share].map(
+    name => "{tab.attribute(name, "min") else ""} to {tab.attribute(name, "max") else ""}"
+  )
+  expect ends == ["5 to 40", "2 to 30", "0 to 25"]
+}
+
 test "a large survey can ask for large families" {
   tab = open_with("100/60\n".repeat(360) + "280/30\n".repeat(39) + "010/90")
   expect tab.count(css("article")) == 2
