@@ -1,15 +1,45 @@
-// The texts that one notebook has had, for the undo keys in its readings. Each step is a whole
+// The texts that each notebook has had, for the undo keys in its readings. Each step is a whole
 // text, so none can be played onto a text that it wasn't made for.
 import extra/undo
+import ./notebook { Notebook }
+import ./undo_steps { Direction, most_steps, take_step }
 
-pub type Direction = back | forward
+pub type TextHistories { by_id: Map<Int, TextHistory> = Map() }
 
-pub type TextHistory { steps: undo.History<Text>, is_typing: Bool = false }
+pub fn TextHistories.new() -> TextHistories { TextHistories {} }
 
-pub fn TextHistory.new() -> TextHistory { TextHistory { steps: undo.History.new(max_steps: 200) } }
+// Records each text that has changed, and forgets the notebooks that have gone.
+pub fn TextHistories.record(
+  edit self,
+  before: [Notebook],
+  after: [Notebook],
+  continues_burst: Bool,
+) {
+  @by_id.retain((id, _) => after.any(it => it.id == id))
+  for notebook in after {
+    was = before.first_where(it => it.id == notebook.id) else continue
+    if was.text != notebook.text {
+      edit history = @by_id.get_or_insert(notebook.id, TextHistory())
+      history.record(was.text, notebook.text, continues_burst)
+    }
+  }
+}
+
+// The text that's one step from the notebook's current one, if there is one.
+pub fn TextHistories.step(edit self, direction: Direction, notebook: Notebook) -> Text? {
+  var text = copy notebook.text
+  edit history = @by_id.get_or_insert(notebook.id, TextHistory())
+  if history.step(direction, edit text) { text } else { none }
+}
+
+type TextHistory { steps: undo.History<Text>, is_typing: Bool = false }
+
+fn TextHistory.new() -> TextHistory {
+  TextHistory { steps: undo.History.new(max_steps: most_steps) }
+}
 
 // Within a burst of changes, a run of keystrokes is one step, and a paste is a step of its own.
-pub fn TextHistory.record(edit self, before: Str, after: Str, continues_burst: Bool) {
+fn TextHistory.record(edit self, before: Str, after: Str, continues_burst: Bool) {
   change = difference(before, after)
   is_keystroke = change.removed <= 1 and change.inserted <= 1
   if not (continues_burst and @is_typing and is_keystroke) { @steps.record(before) }
@@ -17,12 +47,9 @@ pub fn TextHistory.record(edit self, before: Str, after: Str, continues_burst: B
 }
 
 // Returns false, and leaves the text alone, if there's no step that way.
-pub fn TextHistory.step(edit self, direction: Direction, edit text: Text) -> Bool {
+fn TextHistory.step(edit self, direction: Direction, edit text: Text) -> Bool {
   @is_typing = false
-  match direction {
-    :back => @steps.undo(edit text)
-    :forward => @steps.redo(edit text)
-  }
+  take_step(edit @steps, direction, edit text)
 }
 
 // The part of `after` up to the end of what changed, which is where the caret belongs.

@@ -3,7 +3,8 @@ import browser
 import extra/code_view
 import widgets/shortcuts
 import ../rules/notebook { Entry, Notebook }
-import ../rules/text_history { Direction }
+import ../rules/text_history { up_to_change }
+import ../rules/undo_steps { Direction }
 import ../saved
 import ../state
 import ../wording { doubt_text, problem_text }
@@ -29,7 +30,8 @@ pub view Ledger(notebook: Notebook) {
   }
 
   fn step(direction: Direction) {
-    before_caret = saved.step_text(notebook.id, direction) else return
+    was = copy (state.open_notebook else return).text
+    before_caret = up_to_change(was, saved.step_text(notebook.id, direction) else return)
     Window.place_caret("readings", before_caret)
 
     // Only the lines that have results can be scrolled to.
