@@ -67,9 +67,7 @@ pub fn is_on_plot(entry: Entry) -> Bool { @stretches.index_of(entry.chainage) ==
 
 pub fn choose_notebook(id: Int) { @chosen_id = id }
 
-pub fn notebook_title(id: Int) -> Text {
-  @notebooks.first_where(it => it.id == id)?.title() else ""
-}
+fn notebook_title(id: Int) -> Text { @notebooks.first_where(it => it.id == id)?.title() else "" }
 
 // Where an entry was written, as in "Crew, line 8".
 pub fn source_of(entry: Entry) -> Text { "{notebook_title(entry.notebook_id)}, line {entry.line}" }

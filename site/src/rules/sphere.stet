@@ -16,7 +16,7 @@ pub fn pole_of(plane: Plane) -> Vector {
   level_line(as_float(plane.direction)) * -dip.sin() + vec3(0.0, 0.0, -dip.cos())
 }
 
-pub fn downward(line: Vector) -> Vector {
+fn downward(line: Vector) -> Vector {
   if line.z > 0.0 { -line } else { line }
 }
 
