@@ -29,6 +29,7 @@ pub fn find_centers(poles: [Vector], reach: Reach, least_size: FamilySize) -> Li
   // So a larger one goes on from the very families that a smaller one gives.
   var centers = search(poles, reach)
   loop {
+    // The rules hold after each drop, so it can stop as soon as every family has enough.
     invariant are_all_apart(centers, reach) and is_settled(centers, poles, reach)
     decreases centers.size
 
