@@ -12,6 +12,7 @@ data Version { survey: Survey, edition: Int }
 pub type SurveyHistory {
   steps: undo.History<Version>,
   pub readonly edition: Int = 0,
+  newest_edition: Int = 0,
   last_change: (Text, Moment)? = none,
 }
 
@@ -38,7 +39,11 @@ pub fn SurveyHistory.record_in(edit self, field: Str, before: Survey, now: Momen
   continues
 }
 
-pub fn SurveyHistory.begin_edition(edit self) { @edition += 1 }
+// An edition that was undone may still be redone, so its number isn't used again.
+pub fn SurveyHistory.begin_edition(edit self) {
+  @newest_edition += 1
+  @edition = @newest_edition
+}
 
 // The survey that's one step from the current one, if there is one.
 pub fn SurveyHistory.step(edit self, direction: Direction, current: Survey) -> Survey? {

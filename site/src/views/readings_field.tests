@@ -167,6 +167,20 @@ test "a notebook doesn't get the texts of an earlier one that had its id" {
   expect tab.value("Readings") == ""
 }
 
+// Starting over on a blank survey changes nothing, so it leaves the step to redo.
+test "a notebook that Redo brings back doesn't get the text of a survey that was started since" {
+  tab = open_tab("/")
+  example = tab.value("Readings")
+  for button in ["Start your own survey", "Load the example", "Undo", "New survey", "Redo"] {
+    tab.click(button)
+    wait(1s)
+  }
+
+  expect tab.value("Readings") == example
+  tab.press_in("Readings", "ctrl+z")
+  expect tab.value("Readings") == example
+}
+
 test "the keys can't erase another tab's work" {
   first = open_with("100/50")
   first.type("Readings", "100/60")
